@@ -35,6 +35,14 @@ pub fn Side.clockwise(self) -> Side {
 pub fn Side.opposite(self) -> Side { @clockwise().clockwise() }
 pub fn Side.vector(self) -> Vector { Vector { x: F64(@across), y: F64(@down) } }
 
+pub fn Side.nearest(direction: Vector) -> Side {
+  if direction.x.abs() > direction.y.abs() {
+    if direction.x > 0.0 { :east } else { :west }
+  } else {
+    if direction.y < 0.0 { :north } else { :south }
+  }
+}
+
 pub fn Cell.index(self) -> Int { @row * width + @column }
 pub fn Cell.position(self) -> Vector { Vector { x: F64(@column), y: F64(@row) } }
 

@@ -1,0 +1,52 @@
+// One flake, and the forces on it.
+import ./grid { Cell, Side }
+import ./vector { Vector }
+import ./water { Water }
+
+// A settled flake holds on until the globe has tilted by 25 degrees, and this is that angle's
+// cosine.
+const least_level = 0.9063
+
+// The lightest flake holds on until the current is this fast, and the heaviest until it's twice
+// that.
+pub const lifting_current = 20.0
+
+// The water is still at a wall, so a flake feels the current this far above its bed.
+const feeling_height = 7.0
+
+const gravity = 115.0
+
+// `bed` is the side that a settled flake lies on, and `down` is the way that gravity then pointed.
+pub data Rest { bed: Side, down: Vector }
+
+pub data Flake {
+  cell: Cell,
+  // This goes from 0 for the lightest flake to 1 for the heaviest.
+  weight: F64,
+  // Where it is within its cell, up to half a cell from the middle.
+  offset: Vector = Vector {},
+  velocity: Vector = Vector {},
+  rest: Rest? = none,
+}
+
+// What the flakes feel of the hand that holds the globe. `down` has a length of 1, and `jolt` is
+// the globe's acceleration.
+pub data Pull { down: Vector = Vector { y: 1.0 }, jolt: Vector = Vector {} }
+
+pub fn Flake.is_settled(self) -> Bool { @rest is not none }
+pub fn Flake.position(self) -> Vector { @cell.position() + @offset }
+
+pub fn is_tilt_strong(rest: Rest, down: Vector) -> Bool { rest.down.along(down) < least_level }
+
+pub fn is_current_strong(flake: Flake, bed: Side, water: Water) -> Bool {
+  current = water.current_at(flake.cell.position() - bed.vector() * feeling_height)
+  current.length() > lifting_current * (1.0 + flake.weight)
+}
+
+// A light flake soon takes on the water's velocity. A heavy one takes longer, sinks faster, and is
+// left behind when the globe is jolted.
+pub fn Flake.velocity_after(self, seconds: F64, current: Vector, pull: Pull) -> Vector {
+  drag = (current - @velocity) / (0.16 + 0.28 * @weight)
+  throw = pull.jolt * (-0.3 * @weight)
+  @velocity + (drag + pull.down * gravity + throw) * seconds
+}

@@ -1,0 +1,141 @@
+// Where all the flakes are. Only this file can move one, settle one or lift one, so the rules here
+// hold whatever the physics in the other files asks for.
+import ./flake { Flake, Rest, is_current_strong, is_tilt_strong }
+import ./grid { Cell, Side, cell_count }
+import ./terrain { Terrain, is_clear }
+import ./vector { Vector }
+import ./water { Water }
+
+const nobody: i32 = -1
+
+pub type Snow {
+  pub readonly terrain: Terrain,
+  pub readonly flakes: List<Flake>,
+  // For each cell, the number of the flake that's in it.
+  holders: List<i32>,
+}
+  // No flake is in a building, under the ground or outside the glass.
+  claim every flake in @flakes { is_clear(flake.cell, @terrain.parts) }
+  // `holders` agrees with `flakes`, and so no two flakes share a cell.
+  claim @holders.size == cell_count
+  claim every id in 0..@flakes.size { @holders[@flakes[id].cell.index()] == id }
+  claim every index in 0..cell_count {
+    @holders[index] == nobody
+      or (0 <= @holders[index] < @flakes.size and @flakes[@holders[index]].cell.index() == index)
+  }
+  // No settled flake hangs in the water.
+  claim every flake in @flakes {
+    if flake.rest is some(rest) { has_bed(@terrain, @flakes, @holders, flake.cell, rest.bed) }
+  }
+
+pub fn Snow.new(take terrain: Terrain) -> Snow {
+  Snow { terrain, flakes: [], holders: List.filled(cell_count, nobody) }
+}
+
+pub fn Snow.is_vacant(self, cell: Cell) -> Bool {
+  @terrain.is_water(cell) and @holders[cell.index()] == nobody
+}
+
+pub fn Snow.has_settled_flake(self, cell: Cell) -> Bool {
+  claim result == any flake in @flakes { flake.cell == cell and flake.is_settled() }
+
+  id = @holders[cell.index()]
+  id != nobody and @flakes[id].is_settled()
+}
+
+pub fn Snow.is_solid(self, cell: Cell) -> Bool {
+  not @terrain.is_water(cell) or @has_settled_flake(cell)
+}
+
+pub fn Snow.is_covered(self, cell: Cell, bed: Side) -> Bool {
+  @has_settled_flake(cell.next(bed.opposite()))
+}
+
+// Adds a drifting flake, if its cell is vacant.
+pub fn Snow.add(edit self, cell: Cell, weight: F64) {
+  claim @flakes.size == old @flakes.size + (if old @is_vacant(cell) { 1 } else { 0 })
+  claim identical(@terrain, old @terrain)
+
+  if not @is_vacant(cell) { return }
+  @holders[cell.index()] = i32(@flakes.size)
+  @flakes.push(Flake { cell, weight })
+}
+
+// Moves a drifting flake. If the cell isn't vacant, the flake stays in the one that it has.
+pub fn Snow.move(edit self, id: Size, cell: Cell, offset: Vector, velocity: Vector) {
+  require id < @flakes.size
+  claim keeps_settled_flakes(old self, self)
+
+  if @flakes[id].is_settled() { return }
+  if @is_vacant(cell) {
+    @holders[@flakes[id].cell.index()] = nobody
+    @holders[cell.index()] = i32(id)
+    @flakes[id].cell = cell
+  }
+
+  @flakes[id].offset = offset
+  @flakes[id].velocity = velocity
+}
+
+// Settles a drifting flake where it is, if there's something to lie on. It can't slip in under a
+// settled flake, or each of the two might cover the other, and neither would ever lift.
+pub fn Snow.settle(edit self, id: Size, rest: Rest) {
+  require id < @flakes.size
+  claim keeps_settled_flakes(old self, self)
+
+  cell = @flakes[id].cell
+  if @flakes[id].is_settled() or @is_covered(cell, rest.bed) { return }
+  if not has_bed(@terrain, @flakes, @holders, cell, rest.bed) { return }
+  @flakes[id] = Flake { cell, weight: @flakes[id].weight, rest }
+}
+
+// Lifts the top layer of snow, wherever the current or the tilt is strong enough.
+pub fn Snow.lift(edit self, water: Water, down: Vector) {
+  claim @flakes.size == old @flakes.size and identical(@terrain, old @terrain)
+  claim every id in 0..@flakes.size {
+    identical(@flakes[id], after_lift(old self, id, water, down))
+  }
+
+  spec before = self
+  loose = @flakes.map(flake => @is_loose(flake, water, down))
+  for id, is_loose in loose {
+    invariant @flakes.size == before.flakes.size
+    invariant every other in 0..@flakes.size {
+      identical(
+        @flakes[other],
+        if other < id { after_lift(before, other, water, down) } else { before.flakes[other] },
+      )
+    }
+
+    if is_loose { @flakes[id].rest = none }
+  }
+}
+
+pub fn Snow.is_loose(self, flake: Flake, water: Water, down: Vector) -> Bool {
+  rest = flake.rest else return false
+  not @is_covered(flake.cell, rest.bed)
+    and (is_tilt_strong(rest, down) or is_current_strong(flake, rest.bed, water))
+}
+
+// A flake can lie on a wall, or on a settled flake that lies the same way.
+fn has_bed(terrain: Terrain, flakes: [Flake], holders: [i32], cell: Cell, bed: Side) -> Bool {
+  below = cell.next(bed)
+  id = holders[below.index()]
+  not terrain.is_water(below) or (id != nobody and flakes[id].rest?.bed == bed)
+}
+
+spec fn after_lift(snow: Snow, id: Int, water: Water, down: Vector) -> Flake {
+  require 0 <= id < snow.flakes.size
+
+  flake = snow.flakes[id]
+  if snow.is_loose(flake, water, down) { Flake { ..flake, rest: none } } else { flake }
+}
+
+// The city and the number of flakes are the same, and so is each flake that was settled.
+pub spec fn keeps_settled_flakes(before: Snow, after: Snow) -> Bool {
+  identical(after.terrain, before.terrain)
+    and after.flakes.size == before.flakes.size
+    and every id in 0..before.flakes.size {
+      if before.flakes[id].is_settled() { identical(after.flakes[id], before.flakes[id]) }
+    }
+}

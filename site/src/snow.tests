@@ -1,0 +1,79 @@
+import ./flake { Rest }
+import ./grid { Cell }
+import ./part { Part }
+import ./terrain { Terrain }
+import ./vector { Vector }
+import ./water { Water }
+
+const upright = Vector { y: 1.0 }
+const on_the_ground = Rest { bed: :south, down: upright }
+
+// Flakes of these weights lie one on another, in the middle of an empty globe.
+fn stack_of(weights: [F64]) -> Snow {
+  var snow = Snow(Terrain([]))
+  for id, weight in weights {
+    snow.add(Cell { column: 240, row: 365 - id }, weight)
+    snow.settle(id, on_the_ground)
+  }
+
+  snow
+}
+
+fn settled(snow: Snow) -> List<Bool> { snow.flakes.map(flake => flake.is_settled()) }
+
+// Water that crosses the middle of the ground at about this speed.
+fn water_flowing_at(speed: F64) -> Water {
+  var water = Water(Terrain([]))
+  while water.current_at(Vector { x: 240.0, y: 358.0 }).length() < speed {
+    water.twist(0.01)
+    water.advance(0.001)
+  }
+
+  water
+}
+
+test "a flake holds on at a tilt of 24 degrees, and lets go at 26" {
+  sign = each(-1.0, 1.0)
+  var snow = stack_of([0.5])
+  snow.lift(water_flowing_at(0.0), upright.turned(sign * 24.0.to_radians()))
+  expect settled(snow) == [true]
+  snow.lift(water_flowing_at(0.0), upright.turned(sign * 26.0.to_radians()))
+  expect settled(snow) == [false]
+}
+
+test "a heavier flake needs a faster current" {
+  (weight, too_slow, fast_enough) = each((0.0, 17.0, 21.0), (1.0, 37.0, 41.0))
+  var snow = stack_of([weight])
+  snow.lift(water_flowing_at(too_slow), upright)
+  expect settled(snow) == [true]
+  snow.lift(water_flowing_at(fast_enough), upright)
+  expect settled(snow) == [false]
+}
+
+test "even upside down in a torrent, a drift lifts one layer at a time" {
+  torrent = water_flowing_at(100.0)
+  var snow = stack_of([0.0, 0.0, 1.0])
+  snow.lift(torrent, upright * -1.0)
+  expect settled(snow) == [true, true, false]
+  snow.lift(torrent, upright * -1.0)
+  expect settled(snow) == [true, false, false]
+}
+
+test "a flake can't be put in a building, the ground, the glass or another flake" {
+  var snow =
+    Snow(Terrain([Part { outline: :block, column: 200, top: 300, half_width: 9, height: 66 }]))
+  start = Cell { column: 200, row: 200 }
+  snow.add(start, 0.5)
+  snow.add(Cell { column: 201, row: 200 }, 0.5)
+  (column, row) = each((200, 300), (240, 366), (240, 4), (201, 200))
+  snow.move(0, Cell { column, row }, Vector {}, Vector {})
+  snow.add(Cell { column, row }, 0.5)
+  expect snow.flakes[0].cell == start and snow.flakes.size == 2
+}
+
+test "a flake can't settle in open water, or on a flake that's drifting" {
+  var snow = Snow(Terrain([]))
+  for row in [200, 364, 365] { snow.add(Cell { column: 240, row }, 0.5) }
+  for id in 0..3 { snow.settle(id, on_the_ground) }
+  expect settled(snow) == [false, false, true]
+}
