@@ -47,6 +47,6 @@ pub fn is_current_strong(flake: Flake, bed: Side, water: Water) -> Bool {
 // left behind when the globe is jolted.
 pub fn Flake.velocity_after(self, seconds: F64, current: Vector, pull: Pull) -> Vector {
   drag = (current - @velocity) / (0.16 + 0.28 * @weight)
-  throw = pull.jolt * (-0.3 * @weight)
+  throw = pull.jolt * (-0.35 * @weight * @weight)
   @velocity + (drag + pull.down * gravity + throw) * seconds
 }

@@ -11,17 +11,20 @@ const nobody: i32 = -1
 pub type Snow {
   pub readonly terrain: Terrain,
   pub readonly flakes: List<Flake>,
-  // For each cell, the number of the flake that's in it.
+  // For each cell, the number of the flake that has settled in it. Drifting flakes pass each other.
   holders: List<i32>,
 }
   // No flake is in a building, under the ground or outside the glass.
   claim every flake in @flakes { is_clear(flake.cell, @terrain.parts) }
-  // `holders` agrees with `flakes`, and so no two flakes share a cell.
+  // `holders` agrees with `flakes`, and so no two settled flakes share a cell.
   claim @holders.size == cell_count
-  claim every id in 0..@flakes.size { @holders[@flakes[id].cell.index()] == id }
+  claim every id in 0..@flakes.size {
+    if @flakes[id].is_settled() { @holders[@flakes[id].cell.index()] == id }
+  }
   claim every index in 0..cell_count {
-    @holders[index] == nobody
-      or (0 <= @holders[index] < @flakes.size and @flakes[@holders[index]].cell.index() == index)
+    id = @holders[index]
+    id == nobody
+      or (0 <= id < @flakes.size and @flakes[id].is_settled() and @flakes[id].cell.index() == index)
   }
   // No settled flake hangs in the water.
   claim every flake in @flakes {
@@ -32,15 +35,10 @@ pub fn Snow.new(take terrain: Terrain) -> Snow {
   Snow { terrain, flakes: [], holders: List.filled(cell_count, nobody) }
 }
 
-pub fn Snow.is_vacant(self, cell: Cell) -> Bool {
-  @terrain.is_water(cell) and @holders[cell.index()] == nobody
-}
-
 pub fn Snow.has_settled_flake(self, cell: Cell) -> Bool {
   claim result == any flake in @flakes { flake.cell == cell and flake.is_settled() }
 
-  id = @holders[cell.index()]
-  id != nobody and @flakes[id].is_settled()
+  @holders[cell.index()] != nobody
 }
 
 pub fn Snow.is_solid(self, cell: Cell) -> Bool {
@@ -51,28 +49,18 @@ pub fn Snow.is_covered(self, cell: Cell, bed: Side) -> Bool {
   @has_settled_flake(cell.next(bed.opposite()))
 }
 
-// Adds a drifting flake, if its cell is vacant.
+// Adds a drifting flake, if its cell is in the water.
 pub fn Snow.add(edit self, cell: Cell, weight: F64) {
-  claim @flakes.size == old @flakes.size + (if old @is_vacant(cell) { 1 } else { 0 })
-  claim identical(@terrain, old @terrain)
-
-  if not @is_vacant(cell) { return }
-  @holders[cell.index()] = i32(@flakes.size)
-  @flakes.push(Flake { cell, weight })
+  if @terrain.is_water(cell) { @flakes.push(Flake { cell, weight }) }
 }
 
-// Moves a drifting flake. If the cell isn't vacant, the flake stays in the one that it has.
+// Moves a drifting flake. If the cell isn't in the water, the flake stays in the one that it has.
 pub fn Snow.move(edit self, id: Size, cell: Cell, offset: Vector, velocity: Vector) {
   require id < @flakes.size
   claim keeps_settled_flakes(old self, self)
 
   if @flakes[id].is_settled() { return }
-  if @is_vacant(cell) {
-    @holders[@flakes[id].cell.index()] = nobody
-    @holders[cell.index()] = i32(id)
-    @flakes[id].cell = cell
-  }
-
+  if @terrain.is_water(cell) { @flakes[id].cell = cell }
   @flakes[id].offset = offset
   @flakes[id].velocity = velocity
 }
@@ -84,8 +72,9 @@ pub fn Snow.settle(edit self, id: Size, rest: Rest) {
   claim keeps_settled_flakes(old self, self)
 
   cell = @flakes[id].cell
-  if @flakes[id].is_settled() or @is_covered(cell, rest.bed) { return }
+  if @flakes[id].is_settled() or @has_settled_flake(cell) or @is_covered(cell, rest.bed) { return }
   if not has_bed(@terrain, @flakes, @holders, cell, rest.bed) { return }
+  @holders[cell.index()] = i32(id)
   @flakes[id] = Flake { cell, weight: @flakes[id].weight, rest }
 }
 
@@ -107,7 +96,9 @@ pub fn Snow.lift(edit self, water: Water, down: Vector) {
       )
     }
 
-    if is_loose { @flakes[id].rest = none }
+    if not is_loose { continue }
+    @holders[@flakes[id].cell.index()] = nobody
+    @flakes[id].rest = none
   }
 }
 

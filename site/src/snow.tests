@@ -59,21 +59,20 @@ test "even upside down in a torrent, a drift lifts one layer at a time" {
   expect settled(snow) == [true, false, false]
 }
 
-test "a flake can't be put in a building, the ground, the glass or another flake" {
+test "a flake can't be put in a building, the ground or the glass" {
   var snow =
     Snow(Terrain([Part { outline: :block, column: 200, top: 300, half_width: 9, height: 66 }]))
   start = Cell { column: 200, row: 200 }
   snow.add(start, 0.5)
-  snow.add(Cell { column: 201, row: 200 }, 0.5)
-  (column, row) = each((200, 300), (240, 366), (240, 4), (201, 200))
+  (column, row) = each((200, 300), (240, 366), (240, 4))
   snow.move(0, Cell { column, row }, Vector {}, Vector {})
   snow.add(Cell { column, row }, 0.5)
-  expect snow.flakes[0].cell == start and snow.flakes.size == 2
+  expect snow.flakes[0].cell == start and snow.flakes.size == 1
 }
 
-test "a flake can't settle in open water, or on a flake that's drifting" {
+test "a flake can't settle in open water, on a drifting flake, or where another has" {
   var snow = Snow(Terrain([]))
-  for row in [200, 364, 365] { snow.add(Cell { column: 240, row }, 0.5) }
-  for id in 0..3 { snow.settle(id, on_the_ground) }
-  expect settled(snow) == [false, false, true]
+  for row in [200, 364, 365, 365] { snow.add(Cell { column: 240, row }, 0.5) }
+  for id in 0..4 { snow.settle(id, on_the_ground) }
+  expect settled(snow) == [false, false, true, false]
 }

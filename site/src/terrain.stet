@@ -1,5 +1,5 @@
 // A map of the cells that are open water, and of what the others are like to land on.
-import ./grid { Cell, cell_count, ground_row }
+import ./grid { Cell, Side, cell_count, ground_row }
 import ./part { Part }
 
 pub type Surface = water | slick | firm | rough
@@ -36,6 +36,12 @@ pub fn Terrain.new(parts: [Part]) -> Terrain {
 
 pub fn Terrain.surface(self, cell: Cell) -> Surface { @surfaces[cell.index()] }
 pub fn Terrain.is_water(self, cell: Cell) -> Bool { @surface(cell) == :water }
+
+pub fn Terrain.first_wall(self, from: Cell, toward: Side) -> Cell {
+  var cell = from
+  while @is_water(cell) { cell = cell.next(toward) }
+  cell
+}
 
 fn bare_surface(cell: Cell) -> Surface {
   if not cell.is_in_glass() { :slick } else if cell.row >= ground_row { :firm } else { :water }

@@ -24,16 +24,17 @@ const wall_drag = 14.0
 const fastest_spin = 90.0
 
 type Node = i32 where row_size <= it < node_count - row_size
+type Field = List<F64> where it.size == node_count
 
 pub type Water {
   wet_nodes: List<Node>,
   // A wet node is listed here once for each wall that it's next to.
   shore_nodes: List<Node>,
-  spin: List<F64> = List.filled(node_count, 0.0),
-  earlier_spin: List<F64> = List.filled(node_count, 0.0),
-  stream: List<F64> = List.filled(node_count, 0.0),
-  flow_x: List<F64> = List.filled(node_count, 0.0),
-  flow_y: List<F64> = List.filled(node_count, 0.0),
+  spin: Field = List.filled(node_count, 0.0),
+  earlier_spin: Field = List.filled(node_count, 0.0),
+  stream: Field = List.filled(node_count, 0.0),
+  flow_x: Field = List.filled(node_count, 0.0),
+  flow_y: Field = List.filled(node_count, 0.0),
 }
 
 pub fn Water.new(terrain: Terrain) -> Water {
@@ -129,7 +130,7 @@ fn x_of(node: Node) -> F64 { F64(node % row_size * spacing) }
 fn y_of(node: Node) -> F64 { F64(node / row_size * spacing) }
 
 // Blends the values of the four nodes around a place.
-fn sample(values: [F64], x: F64, y: F64) -> F64 {
+fn sample(values: Field, x: F64, y: F64) -> F64 {
   across = (x / F64(spacing)).clamp(0.0, F64(row_size - 1))
   down = (y / F64(spacing)).clamp(0.0, F64(row_size - 1))
   (column, row) = (across.to_int_clamped(0, row_size - 2), down.to_int_clamped(0, row_size - 2))

@@ -1,0 +1,115 @@
+// A whole globe, with its city, its water and its snow.
+import ./city { City }
+import ./dice { Dice }
+import ./drift { drift }
+import ./flake { Flake, Pull, is_current_strong, is_tilt_strong }
+import ./grid { Cell }
+import ./snow { Snow, keeps_settled_flakes }
+import ./terrain { Terrain }
+import ./vector { Vector }
+import ./water { Water }
+
+pub const flake_count = 4000
+
+// A new globe has just been put down, so some of its snow has landed and its water is still
+// turning.
+const landed_at_first = 1700
+const first_swirl = 0.7
+
+// How the globe is being held, as seen from the room. `spin` is in radians a second, and `jolt` is
+// its acceleration.
+pub data Motion { angle: F64 = 0.0, spin: F64 = 0.0, jolt: Vector = Vector {} }
+
+pub type Globe {
+  pub readonly city: City,
+  pub readonly water: Water,
+  pub readonly snow: Snow,
+  spin: F64,
+  dice: Dice,
+}
+  claim @snow.flakes.size == flake_count
+  claim @snow.terrain.parts == @city.parts
+
+pub proof fn snow_stays_in_the_water(globe: Globe) {
+  claim globe.snow.flakes.size == 4000
+  claim every flake in globe.snow.flakes {
+    flake.cell.is_in_glass() and flake.cell.row < grid.ground_row
+  }
+
+  claim every flake in globe.snow.flakes {
+    every part in globe.city.parts { not part.covers(flake.cell) }
+  }
+}
+
+pub fn Globe.new(name: Str) -> Globe {
+  claim identical(result.city, City(name))
+
+  city = City(name)
+  var dice = Dice(city.seed), snow = Snow(Terrain(city.parts))
+  while snow.flakes.size < flake_count {
+    cell = Cell { column: dice.between(0, grid.width - 1), row: dice.between(0, grid.ground_row) }
+    start = if snow.flakes.size < landed_at_first { landing_below(cell, snow) } else { cell }
+    snow.add(start, dice.amount(0.0, 1.0))
+  }
+
+  Globe { city, water: Water(snow.terrain), snow, spin: first_swirl, dice }
+}
+
+// Moves everything on by a moment, which should be no more than about a fiftieth of a second.
+pub fn Globe.advance(edit self, motion: Motion, seconds: F64) {
+  claim identical(@city, old @city)
+
+  // A settled flake is left exactly as it was, unless it may lift.
+  claim every id in 0..flake_count {
+    flake = (old @snow).flakes[id]
+    if flake.is_settled() and not may_lift(flake, old @snow, @water, motion.pull().down) {
+      identical(@snow.flakes[id], flake)
+    }
+  }
+
+  pull = motion.pull()
+  @water.twist(motion.spin - @spin)
+  @spin = motion.spin
+  slosh(edit @water, pull.jolt * seconds, edit @dice)
+  @water.advance(seconds)
+  @snow.lift(@water, pull.down)
+  drift_all(edit @snow, @water, pull, seconds, edit @dice)
+}
+
+spec fn may_lift(flake: Flake, snow: Snow, water: Water, down: Vector) -> Bool {
+  rest = flake.rest else return false
+  above = flake.cell.next(rest.bed.opposite())
+  is_covered = any other in snow.flakes { other.is_settled() and other.cell == above }
+  not is_covered and (is_current_strong(flake, rest.bed, water) or is_tilt_strong(rest, down))
+}
+
+fn Motion.pull(self) -> Pull {
+  Pull { down: Vector { y: 1.0 }.turned(-@angle), jolt: @jolt.turned(-@angle) }
+}
+
+// A shove sends the middle of the water along with it. No hand shakes quite straight, so it also
+// sets off smaller gusts, which the shove back doesn't undo.
+fn slosh(edit water: Water, shove: Vector, edit dice: Dice) {
+  if shove.length() < 0.5 { return }
+  water.push(Vector { x: 240.0, y: 150.0 }, 170.0, shove * 0.4)
+  for radius in [90.0, 50.0, 30.0] {
+    place = Vector { x: dice.amount(40.0, 440.0), y: dice.amount(40.0, 366.0) }
+    water.push(place, radius, shove.turned(dice.amount(-1.2, 1.2)))
+  }
+}
+
+fn drift_all(edit snow: Snow, water: Water, pull: Pull, seconds: F64, edit dice: Dice) {
+  claim keeps_settled_flakes(old snow, snow)
+
+  for id in 0..snow.flakes.size {
+    invariant keeps_settled_flakes(old snow, snow)
+
+    drift(edit snow, id, water, pull, seconds, edit dice)
+  }
+}
+
+fn landing_below(start: Cell, snow: Snow) -> Cell {
+  var cell = start
+  while not snow.is_solid(cell.next(:south)) { cell = cell.next(:south) }
+  cell
+}

@@ -1,0 +1,69 @@
+import math { pi }
+import ./census { Census }
+import ./vector { Vector }
+
+const tick = 1.0 / 60.0
+
+fn hold(edit globe: Globe, angle: F64, seconds: Int) {
+  for _ in 0..seconds * 60 { globe.advance(Motion { angle }, tick) }
+}
+
+test "left alone, all the snow settles on the roofs and in the streets, and stays there" {
+  var globe = Globe(each("Oslo", "Kyoto", ""))
+  hold(edit globe, 0.0, 30)
+  census = Census.of(globe.snow)
+  expect census.count(:adrift) == 0
+  expect census.count(:roofs) > 300 and census.count(:streets) > 2000
+
+  before = globe.snow.flakes
+  hold(edit globe, 20.0.to_radians(), 1)
+  expect globe.snow.flakes == before
+}
+
+test "upside down, every flake gathers in the crown, and righted, they all fall" {
+  var globe = Globe(each("Oslo", "Kyoto", "Lima"))
+  hold(edit globe, 0.0, 10)
+  hold(edit globe, pi, 30)
+  expect globe.snow.flakes.count(flake => flake.is_settled() and flake.cell.row < 70) == 4000
+
+  hold(edit globe, 0.0, 1)
+  expect Census.of(globe.snow).count(:adrift) == 4000
+}
+
+// This is for the flakes of these weights that are in an eastward current.
+fn mean_eastward_speed(globe: Globe, lightest: F64, heaviest: F64) -> F64 {
+  flakes = globe.snow.flakes.filter(flake => {
+    lightest <= flake.weight <= heaviest and globe.water.current_at(flake.position()).x > 50.0
+  })
+
+  flakes.sum(flake => flake.velocity.x) / F64(flakes.size)
+}
+
+test "a jolt throws the heavy flakes against the flow, while the light ones go with it" {
+  var globe = Globe("Oslo")
+  for _ in 0..8 {
+    globe.advance(Motion { spin: first_swirl, jolt: Vector { x: 6000.0 } }, tick)
+  }
+
+  expect mean_eastward_speed(globe, 0.0, 0.15) > 10.0
+  expect mean_eastward_speed(globe, 0.85, 1.0) < -50.0
+}
+
+data Jerk { degrees: i16, spin: i8, x: i16, y: i16 }
+
+test "however it's handled, nothing blows up, and no flake strays from its cell" (
+  name: Text,
+  jerks: [Jerk; 6],
+) {
+  var globe = Globe(name)
+  for jerk in jerks {
+    jolt = Vector { x: F64(jerk.x), y: F64(jerk.y) }
+    globe.advance(
+      Motion { angle: F64(jerk.degrees).to_radians(), spin: F64(jerk.spin), jolt },
+      0.02,
+    )
+  }
+
+  expect globe.snow.flakes.all(flake => flake.velocity.length() < 10_000.0)
+  expect globe.snow.flakes.all(flake => flake.offset.x.abs() <= 0.5 and flake.offset.y.abs() <= 0.5)
+}
