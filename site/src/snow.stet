@@ -41,6 +41,12 @@ pub fn Snow.has_settled_flake(self, cell: Cell) -> Bool {
   @holders[cell.index()] != nobody
 }
 
+// The side that the flake in a cell lies on, if one has settled there.
+pub fn Snow.bed_at(self, cell: Cell) -> Side? {
+  id = @holders[cell.index()]
+  if id == nobody { none } else { @flakes[id].rest?.bed }
+}
+
 pub fn Snow.is_solid(self, cell: Cell) -> Bool {
   not @terrain.is_water(cell) or @has_settled_flake(cell)
 }
