@@ -6,7 +6,7 @@ import ./paint/picture { Picture }
 fn animate(canvas: HTMLCanvasElement) {
   pen = canvas.get_context("2d") else return
   var globe = Globe("Winterhaven")
-  picture = Picture(globe.city, Framing(800.0, 800.0))
+  picture = Picture(globe.city, "Winterhaven", Framing(800.0, 800.0))
   loop {
     _ = await Window.next_frame()
     globe.advance(Motion {}, 1.0 / 60.0)

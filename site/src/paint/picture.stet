@@ -5,20 +5,24 @@ import ../framing { Framing }
 import ../globe { Globe }
 import ../grid
 import ../vector { Vector }
-import ./brush { layer_height, layer_width, new_layer }
+import ./backdrop
+import ./brush { Brush, layer_height, layer_width, new_layer, trace_glass }
+import ./casing
+import ./river
 import ./skyline
 import ./snowfall
-import ./theme { Theme }
 
-pub type Picture { framing: Framing, sky: OffscreenCanvas, town: OffscreenCanvas }
+pub type Picture { framing: Framing, sky: Brush, town: Brush, glass: Brush, base: Brush }
 
-pub fn Picture.new(city: City, framing: Framing) -> Picture {
-  (sky, town) = (new_layer(framing.scale), new_layer(framing.scale))
-  brush.trace_glass(sky)
-  sky.fill_style = brush.fade_down(sky, 0.0, F64(grid.ground_row), Theme.of(city).sky)
-  sky.fill()
+pub fn Picture.new(city: City, name: Str, framing: Framing) -> Picture {
+  (sky, town) = (layer_in_glass(framing.scale), layer_in_glass(framing.scale))
+  (glass, base) = (new_layer(framing.scale), new_layer(framing.scale))
+  backdrop.paint(sky, city)
   skyline.paint(town, city)
-  Picture { framing, sky: sky.canvas, town: town.canvas }
+  river.paint(town, city)
+  casing.paint_glass(glass)
+  casing.paint_base(base, city, name)
+  Picture { framing, sky, town, glass, base }
 }
 
 pub fn Picture.paint(self, pen: CanvasRenderingContext2D, globe: Globe) {
@@ -28,7 +32,18 @@ pub fn Picture.paint(self, pen: CanvasRenderingContext2D, globe: Globe) {
   pen.translate(center.x, center.y)
   pen.scale(@framing.scale, @framing.scale)
   pen.translate(-grid.center.x, -grid.center.y)
-  pen.draw_image(@sky, 0, 0, layer_width, layer_height)
+  copy_layer(pen, @sky)
   snowfall.paint(pen, globe.snow)
-  pen.draw_image(@town, 0, 0, layer_width, layer_height)
+  for layer in [@town, @glass, @base] { copy_layer(pen, layer) }
+}
+
+fn layer_in_glass(scale: F64) -> Brush {
+  layer = new_layer(scale)
+  trace_glass(layer)
+  layer.clip()
+  layer
+}
+
+fn copy_layer(pen: CanvasRenderingContext2D, layer: Brush) {
+  pen.draw_image(layer.canvas, 0, 0, layer_width, layer_height)
 }
