@@ -1,5 +1,83 @@
 @import "stet/look";
 
-/* The build works out the page's colors from this one. `stet doc PAGE-PARTS.look` has the other settings, and the classes. */
-@palette { color: #2a5bd7 }
-body { background: #0b1020 }
+@palette { color: #e9c273; gray: cool }
+
+:root {
+  --serif: Georgia, "Times New Roman", serif;
+  --brass: #e9c273;
+  --frost: #eef3ff;
+  --dim: #a3afcc;
+  --line: #ffffff24;
+  --radius: 10px;
+}
+
+body {
+  background:
+    radial-gradient(ellipse 55% 70% at 66% 45%, #232f57, transparent) no-repeat,
+    #0a0e1d;
+}
+
+/* The globe fills the right of the window, and everything else goes down the left. */
+main {
+  display: grid;
+  grid-template:
+    ". globe" 1fr
+    "title globe"
+    "moves globe"
+    ". globe" 1fr
+    / 21rem minmax(0, 1fr);
+  gap: 1.25rem 1rem;
+  max-width: 100rem;
+  min-height: 100dvh;
+  margin: 0 auto;
+  padding: 0 0 0 clamp(1.25rem, 5vw, 6rem);
+  background: none;
+  color: var(--frost);
+}
+
+#globe {
+  grid-area: globe;
+  position: sticky;
+  top: 0;
+  width: 100%;
+  height: 100dvh;
+  cursor: grab;
+  touch-action: none;
+  user-select: none;
+}
+
+#globe.held { cursor: grabbing }
+
+header { grid-area: title; display: grid; gap: 1.25rem }
+h1 { margin: 0; font: 400 1.75rem/1.05 var(--serif) }
+h1 em { display: block; color: var(--brass); font-size: 3.25rem }
+
+.moves { grid-area: moves; display: grid; gap: 0.75rem }
+.moves > div { display: grid; grid-template-columns: repeat(3, 1fr); gap: 0.5rem }
+
+.moves button {
+  flex-direction: column;
+  gap: 0.35rem;
+  height: auto;
+  padding: 0.7rem 0;
+  border: 1px solid var(--line);
+  background: #ffffff0d;
+}
+
+.moves button:hover { border-color: var(--brass); background: #e9c2731a }
+.moves button svg { width: 1.4rem; height: 1.4rem; color: var(--brass) }
+.hint { margin: 0; color: var(--dim); font-size: 0.85rem }
+
+@media (max-width: 46rem) {
+  body { background: radial-gradient(ellipse 90% 22rem at 50% 22rem, #232f57, transparent) no-repeat, #0a0e1d }
+
+  main {
+    grid-template: "title" "globe" "moves" / minmax(0, 1fr);
+    align-content: start;
+    padding: 1rem 1rem 2rem;
+  }
+
+  #globe { position: static; width: calc(100% + 2rem); max-width: none; height: min(114vw, 66svh); margin: -1rem }
+  header { gap: 0.75rem }
+  h1 em { display: inline; font-size: inherit }
+}

@@ -1,25 +1,27 @@
-import browser
-import ./framing { Framing }
-import ./globe { Globe, Motion }
-import ./paint/picture { Picture }
-
-fn animate(canvas: HTMLCanvasElement) {
-  pen = canvas.get_context("2d") else return
-  var globe = Globe("Winterhaven")
-  picture = Picture(globe.city, "Winterhaven", Framing(800.0, 800.0))
-  loop {
-    _ = await Window.next_frame()
-    globe.advance(Motion {}, 1.0 / 60.0)
-    picture.paint(pen, globe)
-  }
-}
+// A snow globe to shake and twist, with a city that's grown from any name.
+import icons { Icon }
+import ./stage { Stage }
 
 view Page() {
-  <canvas
-    width="800"
-    height="800"
-    role="img"
-    aria-label="A snow globe"
-    on.mount={await animate(element)}
-  ></canvas>
+  <main class="dark">
+    <header>
+      <h1>"City in a " <em>"Snow Globe"</em></h1>
+    </header>
+    <Stage name="Winterhaven"/>
+    <Moves/>
+  </main>
+}
+
+view Moves() {
+  <section class="moves" aria-label="Move the globe">
+    <div>
+      <button on.click={stage.shake()}><Icon name={icons.vibrate}/>"Shake"</button>
+      <button on.click={stage.twist()}><Icon name={icons.rotate_cw}/>"Twist"</button>
+      <button on.click={stage.turn_over()}>
+        <Icon name={icons.arrow_down_up}/>
+        if stage.is_overturned { "Set upright" } else { "Turn over" }
+      </button>
+    </div>
+    <p class="hint">"Drag the glass to shake it, or drag around its rim to twist."</p>
+  </section>
 }

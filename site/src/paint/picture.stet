@@ -4,6 +4,7 @@ import ../city { City }
 import ../framing { Framing }
 import ../globe { Globe }
 import ../grid
+import ../hand { Hand }
 import ../vector { Vector }
 import ./backdrop
 import ./brush { Brush, layer_height, layer_width, new_layer, trace_glass }
@@ -12,7 +13,13 @@ import ./river
 import ./skyline
 import ./snowfall
 
-pub type Picture { framing: Framing, sky: Brush, town: Brush, glass: Brush, base: Brush }
+pub type Picture {
+  pub readonly framing: Framing,
+  sky: Brush,
+  town: Brush,
+  glass: Brush,
+  base: Brush,
+}
 
 pub fn Picture.new(city: City, name: Str, framing: Framing) -> Picture {
   (sky, town) = (layer_in_glass(framing.scale), layer_in_glass(framing.scale))
@@ -25,16 +32,29 @@ pub fn Picture.new(city: City, name: Str, framing: Framing) -> Picture {
   Picture { framing, sky, town, glass, base }
 }
 
-pub fn Picture.paint(self, pen: CanvasRenderingContext2D, globe: Globe) {
+pub fn Picture.paint(self, pen: CanvasRenderingContext2D, globe: Globe, hand: Hand) {
   pen.reset_transform()
   pen.clear_rect(0, 0, pen.canvas.width, pen.canvas.height)
-  center = @framing.center(Vector {}, 0.0)
-  pen.translate(center.x, center.y)
-  pen.scale(@framing.scale, @framing.scale)
-  pen.translate(-grid.center.x, -grid.center.y)
+  angle = hand.motion.angle
+  center = @framing.center(hand.shift, angle)
+
+  @aim(pen, center, angle)
   copy_layer(pen, @sky)
   snowfall.paint(pen, globe.snow)
-  for layer in [@town, @glass, @base] { copy_layer(pen, layer) }
+  copy_layer(pen, @town)
+
+  // The gleams on the glass come from the room, so they don't turn with it.
+  @aim(pen, center, 0.0)
+  copy_layer(pen, @glass)
+  @aim(pen, center, angle)
+  copy_layer(pen, @base)
+}
+
+// Sets the pen to draw in the grid's cells.
+fn Picture.aim(self, pen: CanvasRenderingContext2D, center: Vector, angle: F64) {
+  pen.set_transform(@framing.scale, 0, 0, @framing.scale, center.x, center.y)
+  pen.rotate(angle)
+  pen.translate(-grid.center.x, -grid.center.y)
 }
 
 fn layer_in_glass(scale: F64) -> Brush {

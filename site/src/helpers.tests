@@ -1,0 +1,43 @@
+// What the page tests share.
+import test_tabs { BrowserTab, TestColor, css, open_blank_tab, wait }
+
+// Every frame is painted in software, so these tests go at the slowest rate that loses no time.
+pub fn open_page(address: Str = "/") -> BrowserTab {
+  tab = open_blank_tab()
+  tab.resize(1100, 640)
+  tab.visit(address)
+  tab.set_frame_rate(10)
+  wait(200ms)
+  tab
+}
+
+pub fn globe() -> Text { css("#globe") }
+
+// In a window of that size, a cell is one pixel. `x` and `y` are measured from the canvas's middle.
+// The center of the glass is at -28 when it's upright, and at 28 when it's upside down.
+pub fn from_middle(tab: BrowserTab, x: Int, y: Int) -> (F64, F64) {
+  box = tab.bounding_box(globe())
+  (box.width / 2.0 + F64(x), box.height / 2.0 + F64(y))
+}
+
+pub fn point(tab: BrowserTab, x: Int, y: Int) {
+  (left, top) = from_middle(tab, x, y)
+  tab.point_at(globe(), left, top)
+}
+
+pub fn color(tab: BrowserTab, x: Int, y: Int) -> TestColor {
+  (left, top) = from_middle(tab, x, y)
+  tab.color_at(globe(), left, top)
+}
+
+// The side of the canvas where the corners of the base are drawn, which stick out beyond the glass.
+pub fn base_side(tab: BrowserTab) -> Text {
+  corners = [(-160, 254), (160, 254), (-160, -254), (160, -254), (-254, 160), (254, 160)]
+  match corners.map(((x, y)) => color(tab, x, y).a == 255) {
+    [true, true, false, false, false, false] => "bottom"
+    [false, false, true, true, false, false] => "top"
+    [false, false, false, false, true, false] => "left"
+    [false, false, false, false, false, true] => "right"
+    else => "elsewhere"
+  }
+}

@@ -1,0 +1,92 @@
+// The canvas, the hand on it, and the loop that keeps the globe moving.
+import browser
+import math { tau }
+import ./city { City }
+import ./framing { Framing }
+import ./globe { Globe }
+import ./hand { Grip, Hand }
+import ./paint/picture { Picture }
+import ./vector { Vector }
+
+// These are in seconds. A hidden tab gets no frames, so a long gap counts as a short one.
+const longest_frame = 0.1
+const longest_step = 0.02
+
+var hand = Hand()
+
+// The pointer that has hold of the globe. Any other finger is ignored until it lets go.
+var holder: Int? = none
+
+pub live is_overturned = @hand.is_overturned()
+
+pub fn shake() { @hand.shake() }
+pub fn twist() { @hand.turn(tau) }
+pub fn turn_over() { @hand.turn_over() }
+
+pub view Stage(name: Str) {
+  live description = City(name).description()
+
+  fn animate(canvas: HTMLCanvasElement) {
+    pen = canvas.get_context("2d") else return
+    var globe = Globe(name), picture = Picture(globe.city, name, fit(canvas))
+    var last_frame = await Window.next_frame()
+    loop {
+      framing = fit(canvas)
+      if framing != picture.framing { picture = Picture(globe.city, name, framing) }
+      picture.paint(pen, globe, @hand)
+
+      now = await Window.next_frame()
+      advance(edit globe, min((now - last_frame) / 1000.0, longest_frame))
+      last_frame = now
+    }
+  }
+
+  <canvas
+    id="globe"
+    role="img"
+    aria-label="A snow globe of {name}, with {@description}"
+    class.held={@holder is not none}
+    on.mount={await animate(element)}
+    on.pointerdown={grab(event)}
+    on.pointermove={if @holder == event.id { @hand.drag(place_of(event)) }}
+    on.pointerup={let_go(event)}
+    on.pointercancel={let_go(event)}
+  ></canvas>
+}
+
+fn advance(edit globe: Globe, seconds: F64) {
+  steps = (seconds / longest_step).ceil().to_int_clamped()
+  for _ in 0..steps {
+    @hand.advance(seconds / F64(steps))
+    globe.advance(@hand.motion, seconds / F64(steps))
+  }
+}
+
+// Gives the canvas a pixel for each of the screen's, up to two for each CSS pixel.
+fn fit(canvas: HTMLCanvasElement) -> Framing {
+  ratio = min(window.device_pixel_ratio, 2.0)
+  width = (F64(canvas.client_width) * ratio).round().to_int_clamped(1)
+  height = (F64(canvas.client_height) * ratio).round().to_int_clamped(1)
+  if canvas.width != width { canvas.width = width }
+  if canvas.height != height { canvas.height = height }
+  Framing(F64(width), F64(height))
+}
+
+fn grab(event: PointerEvent) {
+  if event.button != 0 or (@holder is some(id) and id != event.id) { return }
+  @holder = event.id
+  @hand.grab(place_of(event))
+}
+
+fn let_go(event: PointerEvent) {
+  if @holder != event.id { return }
+  @holder = none
+  @hand.let_go()
+}
+
+// This leaves out the hand's shift, so that a globe that's carried doesn't chase itself.
+fn place_of(event: PointerEvent) -> Vector {
+  framing = Framing(event.width, event.height)
+  (Vector { x: event.x, y: event.y } - framing.center(Vector {}, @hand.motion.angle))
+    / framing.scale
+}
