@@ -6,8 +6,6 @@ import ./snow { Snow, keeps_settled_flakes }
 import ./vector { Vector }
 import ./water { Water }
 
-// These are speeds. A flake flutters as it sinks, and is urged along when it's on a slope.
-const flutter = 42.0
 const sliding_speed = 26.0
 
 // A flake that has landed looks this many cells to each side for a way down.
@@ -19,52 +17,64 @@ pub fn drift(edit snow: Snow, id: Size, water: Water, pull: Pull, seconds: F64, 
   claim keeps_settled_flakes(old snow, snow)
 
   if snow.flakes[id].is_settled() { return }
-  flake = snow.flakes[id]
+  var flake = copy snow.flakes[id]
   bed = Side.nearest(pull.down)
   if snow.has_settled_flake(flake.cell) {
-    // Another flake has settled in this cell, so this one climbs on top of it.
-    snow.move(id, flake.cell.next(bed.opposite()), flake.offset, flake.velocity)
+    snow.move(id, Flake { ..flake, cell: way_out(snow, flake.cell, bed, edit dice) })
     return
   }
 
-  wobble = Vector { x: dice.amount(-flutter, flutter), y: dice.amount(-flutter, flutter) }
-  var velocity = flake.velocity_after(seconds, water.current_at(flake.position()) + wobble, pull)
-
+  swim(edit flake, water, pull, seconds, edit dice)
   below = flake.cell.next(bed)
   if snow.is_solid(below) {
     if is_current_strong(flake, bed, water) {
       // A current that scours the snow makes it hop, up into the faster water.
-      velocity -= bed.vector() * dice.amount(20.0, 110.0)
+      flake.velocity -= bed.vector() * dice.amount(20.0, 110.0)
     } else if way_down(snow, flake, bed, pull.down) is some(side) {
-      velocity += side.vector() * max(sliding_speed - velocity.along(side.vector()), 0.0)
+      flake.velocity += side.vector()
+        * max(sliding_speed - flake.velocity.along(side.vector()), 0.0)
     } else if not is_overhang(snow, below, bed) {
       snow.settle(id, Rest { bed, down: pull.down })
     }
   }
 
-  travel(edit snow, id, velocity, seconds)
+  travel(edit flake, snow, seconds)
+  snow.move(id, flake)
+}
+
+// When another has settled in its cell, a flake climbs on top, or squeezes out from under a ledge.
+fn way_out(snow: Snow, cell: Cell, bed: Side, edit dice: Dice) -> Cell {
+  above = cell.next(bed.opposite())
+  if snow.terrain.is_water(above) { return above }
+  cell.next(dice.pick([bed.clockwise(), bed.clockwise().opposite()]))
+}
+
+// A flake's lean wanders, and the rougher the water is, the faster it skims.
+fn swim(edit flake: Flake, water: Water, pull: Pull, seconds: F64, edit dice: Dice) {
+  tumble = Vector { x: dice.amount(-2.0, 2.0), y: dice.amount(-2.0, 2.0) }
+  flake.lean = flake.lean * (1.0 - 0.7 * seconds) + tumble * seconds.sqrt()
+  current = water.current_at(flake.position())
+  skim = flake.lean * (4.0 + 0.06 * current.length() + 85.0 * water.churn)
+  flake.velocity = flake.velocity_after(seconds, current + skim, pull)
 }
 
 // Goes a cell at a time, so that even the fastest flake can't jump a wall.
-fn travel(edit snow: Snow, id: Size, launch: Vector, seconds: F64) {
-  require id < snow.flakes.size
-  claim keeps_settled_flakes(old snow, snow)
+fn travel(edit flake: Flake, snow: Snow, seconds: F64) {
+  flake.offset += flake.velocity * seconds
+  while flake.offset.x.abs() > 0.5 or flake.offset.y.abs() > 0.5 {
+    side = Side.nearest(flake.offset)
+    (step, next) = (side.vector(), flake.cell.next(side))
+    if snow.is_solid(next) {
+      flake.offset -= step * (flake.offset.along(step) - 0.45)
+      flake.velocity -= step * flake.velocity.along(step)
 
-  var cell = snow.flakes[id].cell, velocity = launch
-  var offset = snow.flakes[id].offset + velocity * seconds
-  while offset.x.abs() > 0.5 or offset.y.abs() > 0.5 {
-    side = Side.nearest(offset)
-    step = side.vector()
-    if snow.is_solid(cell.next(side)) {
-      offset -= step * (offset.along(step) - 0.45)
-      velocity -= step * velocity.along(step)
+      // It glances off, or the flakes would collect along the walls.
+      flake.lean -= step * (2.0 * max(flake.lean.along(step), 0.0))
     } else {
-      offset -= step
-      cell = cell.next(side)
+      flake.offset -= step
+      flake.cell = next
     }
   }
-
-  snow.move(id, cell, offset, velocity)
 }
 
 // The side that a flake slides off to, or none if it can lie where it is.

@@ -14,8 +14,6 @@ pub const lifting_current = 20.0
 // The water is still at a wall, so a flake feels the current this far above its bed.
 const feeling_height = 7.0
 
-const gravity = 115.0
-
 // `bed` is the side that a settled flake lies on, and `down` is the way that gravity then pointed.
 pub data Rest { bed: Side, down: Vector }
 
@@ -26,6 +24,8 @@ pub data Flake {
   // Where it is within its cell, up to half a cell from the middle.
   offset: Vector = Vector {},
   velocity: Vector = Vector {},
+  // A flake is flat, so it skims through the water the way that it's leaning.
+  lean: Vector = Vector {},
   rest: Rest? = none,
 }
 
@@ -46,7 +46,8 @@ pub fn is_current_strong(flake: Flake, bed: Side, water: Water) -> Bool {
 // A light flake soon takes on the water's velocity. A heavy one takes longer, sinks faster, and is
 // left behind when the globe is jolted.
 pub fn Flake.velocity_after(self, seconds: F64, current: Vector, pull: Pull) -> Vector {
-  drag = (current - @velocity) / (0.16 + 0.28 * @weight)
-  throw = pull.jolt * (-0.35 * @weight * @weight)
-  @velocity + (drag + pull.down * gravity + throw) * seconds
+  sinking = pull.down * (16.0 + 16.0 * @weight)
+  drag = (current + sinking - @velocity) / (0.04 + 0.12 * @weight * @weight)
+  throw = pull.jolt * (-0.5 * @weight * @weight)
+  @velocity + (drag + throw) * seconds
 }

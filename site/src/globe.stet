@@ -70,6 +70,7 @@ pub fn Globe.advance(edit self, motion: Motion, seconds: F64) {
   pull = motion.pull()
   @water.twist(motion.spin - @spin)
   @spin = motion.spin
+  @water.churn_up(motion.roughness() * seconds)
   slosh(edit @water, pull.jolt * seconds, edit @dice)
   @water.advance(seconds)
   @snow.lift(@water, pull.down)
@@ -87,13 +88,16 @@ fn Motion.pull(self) -> Pull {
   Pull { down: Vector { y: 1.0 }.turned(-@angle), jolt: @jolt.turned(-@angle) }
 }
 
+// A slow turn or a gentle sway counts for almost nothing.
+fn Motion.roughness(self) -> F64 { @jolt.length() / 5000.0 + @spin * @spin / 8.0 }
+
 // A shove sends the middle of the water along with it. No hand shakes quite straight, so it also
 // sets off smaller gusts, which the shove back doesn't undo.
 fn slosh(edit water: Water, shove: Vector, edit dice: Dice) {
   if shove.length() < 0.5 { return }
   water.push(Vector { x: 240.0, y: 150.0 }, 170.0, shove * 0.4)
-  for radius in [90.0, 50.0, 30.0] {
-    place = Vector { x: dice.amount(40.0, 440.0), y: dice.amount(40.0, 366.0) }
+  for radius in [130.0, 80.0, 45.0] {
+    place = Vector { x: dice.amount(40.0, 440.0), y: dice.amount(20.0, 300.0) }
     water.push(place, radius, shove.turned(dice.amount(-1.2, 1.2)))
   }
 }

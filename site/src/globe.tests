@@ -1,5 +1,6 @@
-import math { pi }
+import math { pi, tau }
 import ./census { Census }
+import ./hand { Hand }
 import ./vector { Vector }
 
 const tick = 1.0 / 60.0
@@ -28,6 +29,39 @@ test "upside down, every flake gathers in the crown, and righted, they all fall"
 
   hold(edit globe, 0.0, 1)
   expect Census.of(globe.snow).count(:adrift) == 4000
+}
+
+fn handle(edit globe: Globe, edit hand: Hand, seconds: Int) {
+  for _ in 0..seconds * 60 {
+    hand.advance(tick)
+    globe.advance(hand.motion, tick)
+  }
+}
+
+// The sky is cut into a west, a middle and an east. This is how many flakes the emptiest one has.
+fn thinnest_snowfall(globe: Globe) -> Int {
+  aloft = globe.snow.flakes.filter(flake => not flake.is_settled() and flake.cell.row < 240)
+  [0, 1, 2].map(third => aloft.count(flake => flake.cell.column / 160 == third)).min() else 0
+}
+
+test "a shake or a twist lifts the old drifts and fills the sky, and then new drifts are laid" {
+  var globe = Globe("Oslo"), hand = Hand()
+  handle(edit globe, edit hand, 30)
+  if each("shake", "twist") == "shake" { hand.shake() } else { hand.turn(tau) }
+  handle(edit globe, edit hand, 2)
+  expect Census.of(globe.snow).count(:adrift) > 3800
+  expect thinnest_snowfall(globe) > 300
+  handle(edit globe, edit hand, 35)
+  expect Census.of(globe.snow).count(:adrift) == 0
+}
+
+test "righting the globe makes a blizzard across the whole sky, and not a clump" {
+  var globe = Globe("Oslo"), hand = Hand()
+  hand.turn_over()
+  handle(edit globe, edit hand, 25)
+  hand.turn_over()
+  handle(edit globe, edit hand, 3)
+  expect thinnest_snowfall(globe) > 300
 }
 
 // This is for the flakes of these weights that are in an eastward current.

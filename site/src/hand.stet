@@ -11,9 +11,11 @@ const carrying_radius = F64(glass_radius) - 36.0
 const reach = 64.0
 const fastest_spin = 7.0
 
-// The natural frequencies of the two springs, in radians a second.
+// The natural frequencies of the springs, in radians a second. The globe turns briskly after a
+// pointer, and gently by itself.
 const shift_stiffness = 22.0
-const turn_stiffness = 8.0
+const held_stiffness = 10.0
+const free_stiffness = 5.0
 
 const shake_seconds = 1.3
 
@@ -93,6 +95,7 @@ pub fn Hand.advance(edit self, seconds: F64) {
   @velocity += @motion.jolt * seconds
   @shift += @velocity * seconds
 
+  turn_stiffness = if @grip is some(:twisting(_)) { held_stiffness } else { free_stiffness }
   wanted = ((@goal_angle - @motion.angle) * turn_stiffness / 2.0).clamp(-fastest_spin, fastest_spin)
   @motion.spin += (wanted - @motion.spin) * 2.0 * turn_stiffness * seconds
   @motion.angle += @motion.spin * seconds

@@ -60,15 +60,13 @@ pub fn Snow.add(edit self, cell: Cell, weight: F64) {
   if @terrain.is_water(cell) { @flakes.push(Flake { cell, weight }) }
 }
 
-// Moves a drifting flake. If the cell isn't in the water, the flake stays in the one that it has.
-pub fn Snow.move(edit self, id: Size, cell: Cell, offset: Vector, velocity: Vector) {
+// Moves a drifting flake, unless that would take it out of the water.
+pub fn Snow.move(edit self, id: Size, moved: Flake) {
   require id < @flakes.size
   claim keeps_settled_flakes(old self, self)
 
-  if @flakes[id].is_settled() { return }
-  if @terrain.is_water(cell) { @flakes[id].cell = cell }
-  @flakes[id].offset = offset
-  @flakes[id].velocity = velocity
+  if @flakes[id].is_settled() or moved.is_settled() { return }
+  if @terrain.is_water(moved.cell) { @flakes[id] = moved }
 }
 
 // Settles a drifting flake where it is, if there's something to lie on. It can't slip in under a

@@ -1,4 +1,4 @@
-import ./flake { Rest }
+import ./flake { Flake, Rest }
 import ./grid { Cell }
 import ./part { Part }
 import ./terrain { Terrain }
@@ -65,7 +65,7 @@ test "a flake can't be put in a building, the ground or the glass" {
   start = Cell { column: 200, row: 200 }
   snow.add(start, 0.5)
   (column, row) = each((200, 300), (240, 366), (240, 4))
-  snow.move(0, Cell { column, row }, Vector {}, Vector {})
+  snow.move(0, Flake { cell: Cell { column, row }, weight: 0.5 })
   snow.add(Cell { column, row }, 0.5)
   expect snow.flakes[0].cell == start and snow.flakes.size == 1
 }

@@ -2,7 +2,7 @@
 //
 // Each node has a spin (its vorticity), which the water carries along with it. From the spins comes
 // a stream function, a kind of hill whose contours are the paths that the water takes. It's zero at
-// every wall, so the water goes around the towers, and is never squeezed or lost.
+// every wall, so the water goes around the towers.
 import ./grid { Cell }
 import ./terrain { Terrain }
 import ./vector { Vector }
@@ -23,6 +23,12 @@ const wall_drag = 14.0
 // No shaking, however wild, spins the water faster than this many radians a second.
 const fastest_spin = 90.0
 
+// Rough handling also churns the water in ways that a flat grid can't hold. That scatters the
+// flakes, and makes water well up out of the streets, as far as this row.
+const top_of_upwelling = 40.0
+const fastest_upwelling = 190.0
+const churn_seconds = 1.4
+
 type Node = i32 where row_size <= it < node_count - row_size
 type Field = List<F64> where it.size == node_count
 
@@ -35,6 +41,8 @@ pub type Water {
   stream: Field = List.filled(node_count, 0.0),
   flow_x: Field = List.filled(node_count, 0.0),
   flow_y: Field = List.filled(node_count, 0.0),
+  // This goes from 0 for calm water to 1.
+  pub readonly churn: F64 = 0.0,
 }
 
 pub fn Water.new(terrain: Terrain) -> Water {
@@ -54,7 +62,11 @@ pub fn Water.new(terrain: Terrain) -> Water {
 
 // The water's velocity, in cells a second.
 pub fn Water.current_at(self, place: Vector) -> Vector {
-  Vector { x: sample(@flow_x, place.x, place.y), y: sample(@flow_y, place.x, place.y) }
+  depth = max(place.y - top_of_upwelling, 0.0) / (F64(grid.ground_row) - top_of_upwelling)
+  Vector {
+    x: sample(@flow_x, place.x, place.y),
+    y: sample(@flow_y, place.x, place.y) - fastest_upwelling * @churn * @churn * depth,
+  }
 }
 
 // The glass has begun to turn faster, by this many radians a second. The water is left behind, so
@@ -75,7 +87,10 @@ pub fn Water.push(edit self, place: Vector, radius: F64, kick: Vector) {
   }
 }
 
+pub fn Water.churn_up(edit self, amount: F64) { @churn = min(@churn + amount, 1.0) }
+
 pub fn Water.advance(edit self, seconds: F64) {
+  @churn *= 1.0 - seconds / churn_seconds
   @carry_spin(seconds)
   @rub_on_walls(seconds)
   @solve_stream()
