@@ -48,9 +48,18 @@ main {
 
 #globe.held { cursor: grabbing }
 
+button { border: 1px solid var(--line); background: #ffffff0d }
+button:enabled:hover { border-color: var(--brass); background: #e9c2731a }
+button svg { color: var(--brass) }
+
 header { grid-area: title; display: grid; gap: 1.25rem }
 h1 { margin: 0; font: 400 1.75rem/1.05 var(--serif) }
 h1 em { display: block; color: var(--brass); font-size: 3.25rem }
+
+.naming { display: grid; grid-template-columns: minmax(0, 1fr) auto; align-items: end; gap: 0.5rem }
+.naming label { color: var(--dim); font-size: 0.85rem; font-weight: 400 }
+.naming input { height: 3rem; background: #00000040; color: var(--frost); font: italic 1.4rem var(--serif) }
+.naming button { width: 3rem; height: 3rem; padding: 0 }
 
 .moves { grid-area: moves; display: grid; gap: 0.75rem }
 .moves > div { display: grid; grid-template-columns: repeat(3, 1fr); gap: 0.5rem }
@@ -60,12 +69,9 @@ h1 em { display: block; color: var(--brass); font-size: 3.25rem }
   gap: 0.35rem;
   height: auto;
   padding: 0.7rem 0;
-  border: 1px solid var(--line);
-  background: #ffffff0d;
 }
 
-.moves button:hover { border-color: var(--brass); background: #e9c2731a }
-.moves button svg { width: 1.4rem; height: 1.4rem; color: var(--brass) }
+:is(.moves, .naming) svg { width: 1.4rem; height: 1.4rem }
 .hint { margin: 0; color: var(--dim); font-size: 0.85rem }
 
 @media (max-width: 46rem) {

@@ -1,15 +1,54 @@
 // A snow globe to shake and twist, with a city that's grown from any name.
 import icons { Icon }
+import widgets/tooltips
+import ./names
 import ./stage { Stage }
 
-view Page() {
+// The address follows what's typed, so a link to it gives the same city.
+view Page(edit name: Text = names.first_name) at "/" {
+  var shown = names.engraved(@name)
+
+  // A city grows when the typing pauses.
+  task follow_typing {
+    restart on @name
+
+    await sleep(250ms)
+    @shown = names.engraved(@name)
+  }
+
+  <title>"{@shown} in a Snow Globe"</title>
   <main class="dark">
     <header>
       <h1>"City in a " <em>"Snow Globe"</em></h1>
+      <NameField name={edit @name}/>
     </header>
-    <Stage name="Winterhaven"/>
+    <Stage name={@shown}/>
     <Moves/>
+    <tooltips.Tooltips/>
   </main>
+}
+
+view NameField(edit name: Text) {
+  fn surprise() {
+    choices = names.other_than(@name)
+    @name = choices[Random.below(choices.size)]
+  }
+
+  <div class="naming">
+    <label>
+      "Type any name, and a city grows from it"
+      <input
+        value={edit @name}
+        maxlength="40"
+        placeholder="Nowhere"
+        autocomplete="off"
+        spellcheck="false"
+      />
+    </label>
+    <button aria-label="Surprise me" data-tip="Surprise me" on.click={surprise()}>
+      <Icon name={icons.dices}/>
+    </button>
+  </div>
 }
 
 view Moves() {

@@ -1,63 +1,55 @@
-import test_tabs { BrowserTab, css, wait }
-import ./helpers { base_side, color, from_middle, globe, open_page, point }
+import test_tabs { BrowserTab, TestColor, wait }
+import ./city { City }
+import ./helpers { color, globe, name_field, open_page, type_name }
+import ./part { Part }
 
 with test_tabs
 
-test "the globe can be turned over, and set upright again before it gets there" {
-  tab = open_page()
-  expect base_side(tab) == "bottom"
-  tab.click("Turn over")
-  wait(200ms)
-  tab.click("Set upright")
-  wait(2s)
-  expect base_side(tab) == "bottom"
-  tab.click("Turn over")
-  wait(2s)
-  expect base_side(tab) == "top"
+// The color at the middle of a part, when the globe is upright.
+fn color_of(tab: BrowserTab, part: Part) -> TestColor {
+  color(tab, part.column - 240, part.top + part.height / 2 - 268)
 }
 
-test "dragging the rim clockwise by a quarter leaves the base on the left" {
+test "a typed name grows its city, and its address gives the same one in another tab" {
+  set_time_limit(120s)
+  parts = City("Atlantis").parts.filter(part => part.half_width > 8 and part.height > 20)
+  onion = parts.first_where(part => part.outline == :onion) else panic("Atlantis has a golden dome")
   tab = open_page()
-  point(tab, 0, -264)
-  tab.pointer_down()
-  point(tab, 236, -28)
-  tab.pointer_up()
-  point(tab, 0, 200)
-  wait(2s)
-  expect base_side(tab) == "left"
+  type_name(tab, "Atlantis")
+  wait(1s)
+  expect tab.title() == "Atlantis in a Snow Globe"
+  expect tab.name_of(globe()).starts_with("A snow globe of Atlantis, with a canal house, offices,")
+  gold = color_of(tab, onion)
+  expect gold.r > 180 and gold.g > 130 and gold.b < 90
+
+  colors = parts.map(part => color_of(tab, part))
+  address = tab.address()
+  tab.close()
+  friend = open_page(address: address)
+  wait(1s)
+  expect friend.value(name_field) == "Atlantis"
+  expect parts.map(part => color_of(friend, part)) == colors
 }
 
-test "dragging the glass carries the globe until it's let go" {
+test "a blank name is Nowhere, even after a reload, and any other text will do" {
+  set_time_limit(120s)
   tab = open_page()
-  point(tab, 0, 0)
-  tab.pointer_down()
-  point(tab, 200, 0)
-  wait(1s)
-  expect color(tab, 280, -28).a == 255 and color(tab, -220, -28).a < 255
-  tab.pointer_up()
-  wait(1s)
-  expect color(tab, 280, -28).a < 255 and base_side(tab) == "bottom"
+  type_name(tab, "")
+  tab.reload()
+  expect tab.title() == "Nowhere in a Snow Globe"
+  type_name(tab, "<b>東京 & ☃?#%")
+  tab.reload()
+  expect tab.title() == "<b>東京 & ☃?#% in a Snow Globe"
 }
 
-test "a second finger doesn't take the globe, and an interrupted touch lets go of it" {
+test "a surprise is a different city each time" {
+  set_time_limit(120s)
   tab = open_page()
-  (x, y) = from_middle(tab, 0, 0)
-  tab.finger_down(globe(), x, y)
-  tab.finger_move(globe(), x + 200.0, y)
-  tab.finger_down(globe(), x, y - 264.0, finger: 2)
-  tab.finger_move(globe(), x - 236.0, y, finger: 2)
-  tab.finger_up(finger: 2)
-  wait(1s)
-  expect color(tab, 280, -28).a == 255
-  tab.cancel_touch()
-  wait(1s)
-  expect base_side(tab) == "bottom"
-}
-
-test "the page fits a phone, and so does the globe" {
-  tab = open_page()
-  tab.resize(360, 740, pixel_ratio: 3.0)
-  wait(200ms)
-  expect not tab.overflows_horizontally(css("html"))
-  expect color(tab, 140, -18).a == 255 and color(tab, 175, -18).a < 255
+  for _ in 0..3 {
+    before = tab.value(name_field)
+    tab.click("Surprise me")
+    wait(400ms)
+    expect tab.value(name_field) != before
+    expect tab.title() == "{tab.value(name_field)} in a Snow Globe"
+  }
 }

@@ -109,7 +109,7 @@ fn Pile.add_domed_hall(edit self, lot: Lot, edit dice: Dice) {
 }
 
 fn Pile.add_cathedral(edit self, lot: Lot, edit dice: Dice) {
-  walls = min(lot.height - 50, 120)
+  walls = min(lot.height - 50, 155)
   @add_floors(lot.half_width, walls * 3 / 5, :arches)
   @add_floors(lot.half_width - 8, walls * 2 / 5, :arches)
   @add(:onion, lot.half_width - 3, 50, dice.pick([Material.gold, Material.copper]))

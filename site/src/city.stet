@@ -7,7 +7,7 @@ import ./grid { middle }
 import ./part { Part }
 
 // No building stands further than this from the middle, which leaves a gap beside the glass.
-const city_limit = 184
+const city_limit = 188
 
 const towers = [Kind.skyscraper, Kind.needle, Kind.clock_tower, Kind.cathedral]
 
@@ -71,7 +71,7 @@ fn spread(edit sites: List<Site>, from: Lot, direction: Int, edit dice: Dice) {
   var reach = (from.column - middle) * direction + from.half_width
   var is_after_landmark = true
   loop {
-    reach += dice.between(10, 19)
+    reach += dice.between(8, 15)
     room = city_limit - reach
     wants_landmark = room > 60 and dice.chance(if is_after_landmark { 45 } else { 90 })
     choices = kinds_that_fit(room, wants_landmark, sites)
@@ -79,7 +79,7 @@ fn spread(edit sites: List<Site>, from: Lot, direction: Int, edit dice: Dice) {
 
     kind = dice.pick(choices)
     half_width = dice.between(kind.narrowest, min(kind.widest, room / 2))
-    height = dice.between(130, 130 + min(room / 3, 65))
+    height = dice.between(135, 150 + min(room / 3, 55))
     column = middle + (reach + half_width) * direction
     sites.push(Site { kind, lot: Lot { column, half_width, height } })
     reach += 2 * half_width

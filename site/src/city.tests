@@ -1,3 +1,4 @@
+import fnv
 import ./grid { Cell }
 
 test "capitals, spacing and the way an accent is typed don't change a city" {
@@ -24,4 +25,15 @@ test "any name gives a full skyline that fits in the glass" (name: Text) {
 test "a description lists the buildings in order" {
   city = City { seed: 0, kinds: [:fir, :pagoda, :offices], parts: [] }
   expect city.description() == "a fir, a pagoda and offices"
+}
+
+// People keep links to their cities, so this fails if a change would give them different ones.
+test "Atlantis is the city that it has always been" {
+  city = City("Atlantis")
+  expect city.kinds
+    == [:canal_house, :offices, :skyscraper, :cottage, :cathedral, :domed_hall, :apartments]
+  shapes = city.parts.map(
+    part => "{part.outline.name} {part.column} {part.top} {part.half_width} {part.height}"
+  )
+  expect fnv.hash_32(shapes.join(",")) == 3345113901
 }

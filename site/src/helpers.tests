@@ -41,3 +41,10 @@ pub fn base_side(tab: BrowserTab) -> Text {
     else => "elsewhere"
   }
 }
+
+pub const name_field = "Type any name, and a city grows from it"
+
+pub fn type_name(tab: BrowserTab, name: Str) {
+  tab.type(name_field, name)
+  wait(400ms)
+}

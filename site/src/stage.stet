@@ -11,6 +11,7 @@ import ./vector { Vector }
 // These are in seconds. A hidden tab gets no frames, so a long gap counts as a short one.
 const longest_frame = 0.1
 const longest_step = 0.02
+const growing_seconds = 0.7
 
 var hand = Hand()
 
@@ -28,15 +29,23 @@ pub view Stage(name: Str) {
 
   fn animate(canvas: HTMLCanvasElement) {
     pen = canvas.get_context("2d") else return
-    var globe = Globe(name), picture = Picture(globe.city, name, fit(canvas))
+    var globe = Globe(name), age = 0.0
+    var picture = Picture(globe.city, name, fit(canvas))
     var last_frame = await Window.next_frame()
     loop {
+      // A change of capitals only changes the plaque.
+      if name != picture.name and City(name) != globe.city { (globe, age) = (Globe(name), 0.0) }
       framing = fit(canvas)
-      if framing != picture.framing { picture = Picture(globe.city, name, framing) }
-      picture.paint(pen, globe, @hand)
+      if name != picture.name or framing != picture.framing {
+        picture = Picture(globe.city, name, framing)
+      }
+
+      picture.paint(pen, globe, @hand, growth: min(age / growing_seconds, 1.0))
 
       now = await Window.next_frame()
-      advance(edit globe, min((now - last_frame) / 1000.0, longest_frame))
+      seconds = min((now - last_frame) / 1000.0, longest_frame)
+      advance(edit globe, seconds)
+      age += seconds
       last_frame = now
     }
   }

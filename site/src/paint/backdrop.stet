@@ -37,7 +37,7 @@ fn paint_stars(brush: Brush, edit dice: Dice) {
 }
 
 fn paint_moon(brush: Brush, edit dice: Dice) {
-  (x, y, radius) = (dice.amount(290.0, 360.0), dice.amount(85.0, 120.0), dice.amount(19.0, 25.0))
+  (x, y, radius) = (dice.amount(130.0, 355.0), dice.amount(85.0, 120.0), dice.amount(19.0, 25.0))
   glow(brush, x, y, 110.0, "255 230 190", 0.22)
 
   lean = dice.amount(0.2, 0.7)

@@ -14,6 +14,7 @@ import ./skyline
 import ./snowfall
 
 pub type Picture {
+  pub readonly name: Text,
   pub readonly framing: Framing,
   sky: Brush,
   town: Brush,
@@ -29,10 +30,17 @@ pub fn Picture.new(city: City, name: Str, framing: Framing) -> Picture {
   river.paint(town, city)
   casing.paint_glass(glass)
   casing.paint_base(base, city, name)
-  Picture { framing, sky, town, glass, base }
+  Picture { name, framing, sky, town, glass, base }
 }
 
-pub fn Picture.paint(self, pen: CanvasRenderingContext2D, globe: Globe, hand: Hand) {
+// `growth` goes from 0 to 1 as a new city rises.
+pub fn Picture.paint(
+  self,
+  pen: CanvasRenderingContext2D,
+  globe: Globe,
+  hand: Hand,
+  growth: F64 = 1.0,
+) {
   pen.reset_transform()
   pen.clear_rect(0, 0, pen.canvas.width, pen.canvas.height)
   angle = hand.motion.angle
@@ -40,8 +48,14 @@ pub fn Picture.paint(self, pen: CanvasRenderingContext2D, globe: Globe, hand: Ha
 
   @aim(pen, center, angle)
   copy_layer(pen, @sky)
+  pen.global_alpha = growth.powi(4)
   snowfall.paint(pen, globe.snow)
-  copy_layer(pen, @town)
+  pen.global_alpha = 1
+  if growth < 1.0 {
+    copy_rising(pen, @town, 1.0 - (1.0 - growth).powi(3))
+  } else {
+    copy_layer(pen, @town)
+  }
 
   // The gleams on the glass come from the room, so they don't turn with it.
   @aim(pen, center, 0.0)
@@ -66,4 +80,33 @@ fn layer_in_glass(scale: F64) -> Brush {
 
 fn copy_layer(pen: CanvasRenderingContext2D, layer: Brush) {
   pen.draw_image(layer.canvas, 0, 0, layer_width, layer_height)
+}
+
+// Copies a layer, with all that's above the ground squashed to a share of its height.
+fn copy_rising(pen: CanvasRenderingContext2D, layer: Brush, share: F64) {
+  (width, height) = (F64(layer.canvas.width), F64(layer.canvas.height))
+  ground = F64(grid.ground_row)
+  cut = height * ground / layer_height
+  pen.draw_image(
+    layer.canvas,
+    0,
+    0,
+    width,
+    cut,
+    0,
+    ground * (1.0 - share),
+    layer_width,
+    ground * share,
+  )
+  pen.draw_image(
+    layer.canvas,
+    0,
+    cut,
+    width,
+    height - cut,
+    0,
+    ground,
+    layer_width,
+    layer_height - ground,
+  )
 }

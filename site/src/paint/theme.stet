@@ -2,7 +2,6 @@
 import ../city { City }
 
 pub data Theme {
-  hour: Text,
   // These go from the top of the sky down to the horizon.
   sky: List<Text>,
   haze: Text,
@@ -11,23 +10,21 @@ pub data Theme {
   has_aurora: Bool = false,
 }
 
+// These are midnight, dusk, the northern lights, first light and a red sunset.
 const themes: List<Theme> = [
   Theme {
-    hour: "Midnight",
     sky: ["#070f2e", "#14306a", "#2f62a3", "#7fb0d6"],
     haze: "#1d3c75",
     masonry: ["#27304f", "#6b4048", "#2c4b5c", "#6d5a4c"],
     lacquer: "#7d1f2a",
   },
   Theme {
-    hour: "Dusk",
     sky: ["#171445", "#472a75", "#b04f7c", "#f7a672"],
     haze: "#5b3070",
     masonry: ["#2c2447", "#63304a", "#2f3a5c", "#6a4747"],
     lacquer: "#1d4d5c",
   },
   Theme {
-    hour: "Northern lights",
     sky: ["#040f20", "#08283f", "#10525f", "#58a596"],
     haze: "#0f3d4d",
     masonry: ["#1d2b3d", "#71363a", "#35405e", "#75603c"],
@@ -35,14 +32,12 @@ const themes: List<Theme> = [
     has_aurora: true,
   },
   Theme {
-    hour: "First light",
     sky: ["#102449", "#2b5683", "#7f8ba6", "#f3b987"],
     haze: "#44597f",
     masonry: ["#2a3350", "#74423c", "#2b4a50", "#5d4a5c"],
     lacquer: "#1c5238",
   },
   Theme {
-    hour: "Lamplight",
     sky: ["#140c2a", "#37184a", "#7e2f4c", "#e58746"],
     haze: "#4a1f45",
     masonry: ["#251d38", "#5a2c34", "#25394a", "#5c4336"],
