@@ -24,6 +24,7 @@ main {
     ". globe" 1fr
     "title globe"
     "moves globe"
+    "tally globe"
     ". globe" 1fr
     / 21rem minmax(0, 1fr);
   gap: 1.25rem 1rem;
@@ -55,6 +56,7 @@ button svg { color: var(--brass) }
 header { grid-area: title; display: grid; gap: 1.25rem }
 h1 { margin: 0; font: 400 1.75rem/1.05 var(--serif) }
 h1 em { display: block; color: var(--brass); font-size: 3.25rem }
+h2 { margin: 0; color: var(--brass); font: italic 1.1rem var(--serif); letter-spacing: 0 }
 
 .naming { display: grid; grid-template-columns: minmax(0, 1fr) auto; align-items: end; gap: 0.5rem }
 .naming label { color: var(--dim); font-size: 0.85rem; font-weight: 400 }
@@ -78,7 +80,7 @@ h1 em { display: block; color: var(--brass); font-size: 3.25rem }
   body { background: radial-gradient(ellipse 90% 22rem at 50% 22rem, #232f57, transparent) no-repeat, #0a0e1d }
 
   main {
-    grid-template: "title" "globe" "moves" / minmax(0, 1fr);
+    grid-template: "title" "globe" "moves" "tally" / minmax(0, 1fr);
     align-content: start;
     padding: 1rem 1rem 2rem;
   }

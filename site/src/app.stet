@@ -3,6 +3,7 @@ import icons { Icon }
 import widgets/tooltips
 import ./names
 import ./stage { Stage }
+import ./tally { Tally }
 
 // The address follows what's typed, so a link to it gives the same city.
 view Page(edit name: Text = names.first_name) at "/" {
@@ -24,6 +25,7 @@ view Page(edit name: Text = names.first_name) at "/" {
     </header>
     <Stage name={@shown}/>
     <Moves/>
+    <Tally census={stage.snow_count}/>
     <tooltips.Tooltips/>
   </main>
 }

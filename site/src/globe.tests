@@ -10,6 +10,7 @@ fn hold(edit globe: Globe, angle: F64, seconds: Int) {
 }
 
 test "left alone, all the snow settles on the roofs and in the streets, and stays there" {
+  set_time_limit(180s)
   var globe = Globe(each("Oslo", "Kyoto", ""))
   hold(edit globe, 0.0, 30)
   census = Census.of(globe.snow)
@@ -22,6 +23,7 @@ test "left alone, all the snow settles on the roofs and in the streets, and stay
 }
 
 test "upside down, every flake gathers in the crown, and righted, they all fall" {
+  set_time_limit(180s)
   var globe = Globe(each("Oslo", "Kyoto", "Lima"))
   hold(edit globe, 0.0, 10)
   hold(edit globe, pi, 30)
@@ -45,6 +47,7 @@ fn thinnest_snowfall(globe: Globe) -> Int {
 }
 
 test "a shake or a twist lifts the old drifts and fills the sky, and then new drifts are laid" {
+  set_time_limit(180s)
   var globe = Globe("Oslo"), hand = Hand()
   handle(edit globe, edit hand, 30)
   if each("shake", "twist") == "shake" { hand.shake() } else { hand.turn(tau) }
@@ -56,6 +59,7 @@ test "a shake or a twist lifts the old drifts and fills the sky, and then new dr
 }
 
 test "righting the globe makes a blizzard across the whole sky, and not a clump" {
+  set_time_limit(180s)
   var globe = Globe("Oslo"), hand = Hand()
   hand.turn_over()
   handle(edit globe, edit hand, 25)

@@ -48,3 +48,12 @@ pub fn type_name(tab: BrowserTab, name: Str) {
   tab.type(name_field, name)
   wait(400ms)
 }
+
+// The number of flakes that the page gives for a place, such as "Adrift".
+pub fn flakes(tab: BrowserTab, place: Str) -> Int {
+  row = tab.texts(css(".tally dt")).find(place) else panic("the page doesn't list {place}")
+  tab.texts(css(".tally dd"))[row].replace(",", "").to_int() else panic("that isn't a number")
+}
+
+// A small window is much quicker to paint, which suits a test that has to wait for the snow.
+pub fn shrink(tab: BrowserTab) { tab.resize(800, 200) }

@@ -1,10 +1,11 @@
 // The canvas, the hand on it, and the loop that keeps the globe moving.
 import browser
 import math { tau }
+import ./census { Census }
 import ./city { City }
 import ./framing { Framing }
 import ./globe { Globe }
-import ./hand { Grip, Hand }
+import ./hand { Hand }
 import ./paint/picture { Picture }
 import ./vector { Vector }
 
@@ -13,11 +14,15 @@ const longest_frame = 0.1
 const longest_step = 0.02
 const growing_seconds = 0.7
 
+// Figures that changed with every frame couldn't be read.
+const counts_a_second = 5.0
+
 var hand = Hand()
 
 // The pointer that has hold of the globe. Any other finger is ignored until it lets go.
 var holder: Int? = none
 
+pub var snow_count = Census {}
 pub live is_overturned = @hand.is_overturned()
 
 pub fn shake() { @hand.shake() }
@@ -45,6 +50,7 @@ pub view Stage(name: Str) {
       now = await Window.next_frame()
       seconds = min((now - last_frame) / 1000.0, longest_frame)
       advance(edit globe, seconds)
+      if (age * counts_a_second).ceil() != ((age + seconds) * counts_a_second).ceil() { @snow_count = Census.of(globe.snow) }
       age += seconds
       last_frame = now
     }

@@ -1,0 +1,32 @@
+import test_tabs { becomes_true, css, wait }
+import ./helpers { flakes, open_page, shrink, type_name }
+
+with test_tabs
+
+test "the snow settles, stays put when only capitals are changed, and is lifted by a shake" {
+  set_time_limit(180s)
+  tab = open_page()
+  shrink(tab)
+  expect becomes_true(35s, () => flakes(tab, "Adrift") == 0)
+  (roofs, streets) = (flakes(tab, "On the roofs"), flakes(tab, "In the streets"))
+  expect streets > roofs > 200
+  expect roofs + streets + flakes(tab, "On the glass") == 4000
+
+  type_name(tab, "WINTERHAVEN")
+  expect flakes(tab, "Adrift") == 0 and flakes(tab, "On the roofs") == roofs
+  tab.click("Shake")
+  wait(1500ms)
+  expect flakes(tab, "Adrift") > 3800
+}
+
+test "turning the globe over gathers every flake, and righting it lets them all go" {
+  set_time_limit(180s)
+  tab = open_page()
+  shrink(tab)
+  tab.click("Turn over")
+  expect becomes_true(40s, () => tab.texts(css(".tally dd")) == ["0", "0", "0", "4,000"])
+  expect tab.attribute(css(".bar .at-glass"), "style") == "width: 100%;"
+  tab.click("Set upright")
+  wait(1500ms)
+  expect tab.texts(css(".tally dd")) == ["4,000", "0", "0", "0"]
+}
