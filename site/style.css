@@ -76,6 +76,13 @@ h2 { margin: 0; color: var(--brass); font: italic 1.1rem var(--serif); letter-sp
 :is(.moves, .naming) svg { width: 1.4rem; height: 1.4rem }
 .hint { margin: 0; color: var(--dim); font-size: 0.85rem }
 
+.currents { display: flex; align-items: center; gap: 0.9rem; min-height: 1.5rem; margin: 0 }
+.currents span { display: flex; align-items: center; gap: 0.3rem }
+.currents span::before { content: ""; width: 1.25rem; border-top: 2px solid }
+.currents svg { width: 1rem; height: 1rem }
+.clockwise { color: #ffcf70 }
+.counterclockwise { color: #6fe0ff }
+
 @media (max-width: 46rem) {
   body { background: radial-gradient(ellipse 90% 22rem at 50% 22rem, #232f57, transparent) no-repeat, #0a0e1d }
 

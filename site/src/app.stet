@@ -8,6 +8,7 @@ import ./tally { Tally }
 // The address follows what's typed, so a link to it gives the same city.
 view Page(edit name: Text = names.first_name) at "/" {
   var shown = names.engraved(@name)
+  var shows_currents = false
 
   // A city grows when the typing pauses.
   task follow_typing {
@@ -23,8 +24,8 @@ view Page(edit name: Text = names.first_name) at "/" {
       <h1>"City in a " <em>"Snow Globe"</em></h1>
       <NameField name={edit @name}/>
     </header>
-    <Stage name={@shown}/>
-    <Moves/>
+    <Stage name={@shown} shows_currents={@shows_currents}/>
+    <Moves shows_currents={edit @shows_currents}/>
     <Tally census={stage.snow_count}/>
     <tooltips.Tooltips/>
   </main>
@@ -53,7 +54,7 @@ view NameField(edit name: Text) {
   </div>
 }
 
-view Moves() {
+view Moves(edit shows_currents: Bool) {
   <section class="moves" aria-label="Move the globe">
     <div>
       <button on.click={stage.shake()}><Icon name={icons.vibrate}/>"Shake"</button>
@@ -63,6 +64,20 @@ view Moves() {
         if stage.is_overturned { "Set upright" } else { "Turn over" }
       </button>
     </div>
-    <p class="hint">"Drag the glass to shake it, or drag around its rim to twist."</p>
+    <p class="hint">"Drag the glass to shake it, or its rim to twist it."</p>
+    <p class="currents">
+      <label>
+        <input type="checkbox" role="switch" checked={edit @shows_currents}/>
+        "Show the currents"
+      </label>
+      if @shows_currents {
+        <span class="clockwise" role="img" aria-label="Gold lines turn clockwise">
+          <Icon name={icons.rotate_cw}/>
+        </span>
+        <span class="counterclockwise" role="img" aria-label="Blue lines turn counterclockwise">
+          <Icon name={icons.rotate_ccw}/>
+        </span>
+      }
+    </p>
   </section>
 }

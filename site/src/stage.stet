@@ -6,7 +6,7 @@ import ./city { City }
 import ./framing { Framing }
 import ./globe { Globe }
 import ./hand { Hand }
-import ./paint/picture { Picture }
+import ./paint/picture { Look, Picture }
 import ./vector { Vector }
 
 // These are in seconds. A hidden tab gets no frames, so a long gap counts as a short one.
@@ -29,7 +29,7 @@ pub fn shake() { @hand.shake() }
 pub fn twist() { @hand.turn(tau) }
 pub fn turn_over() { @hand.turn_over() }
 
-pub view Stage(name: Str) {
+pub view Stage(name: Str, shows_currents: Bool) {
   live description = City(name).description()
 
   fn animate(canvas: HTMLCanvasElement) {
@@ -45,12 +45,18 @@ pub view Stage(name: Str) {
         picture = Picture(globe.city, name, framing)
       }
 
-      picture.paint(pen, globe, @hand, growth: min(age / growing_seconds, 1.0))
+      picture.paint(pen, globe, @hand, Look {
+        growth: min(age / growing_seconds, 1.0),
+        shows_currents,
+      })
 
       now = await Window.next_frame()
       seconds = min((now - last_frame) / 1000.0, longest_frame)
       advance(edit globe, seconds)
-      if (age * counts_a_second).ceil() != ((age + seconds) * counts_a_second).ceil() { @snow_count = Census.of(globe.snow) }
+      if (age * counts_a_second).ceil() != ((age + seconds) * counts_a_second).ceil() {
+        @snow_count = Census.of(globe.snow)
+      }
+
       age += seconds
       last_frame = now
     }

@@ -66,3 +66,20 @@ test "the page fits a phone, and so does the globe" {
   expect not tab.overflows_horizontally(css("html"))
   expect color(tab, 140, -18).a == 255 and color(tab, 175, -18).a < 255
 }
+
+test "after a twist, the currents are drawn in the color for clockwise" {
+  set_time_limit(120s)
+  tab = open_page()
+  tab.click("Twist")
+  wait(3s)
+  tab.click("Show the currents")
+  wait(200ms)
+  sky = List.filled_by(50, y => color(tab, -80, y - 210))
+  expect sky.any(pixel => pixel.a > 150 and pixel.r > pixel.b + 50)
+  expect not sky.any(pixel => pixel.a > 150 and pixel.g > pixel.r + 50)
+  expect sky.any(pixel => pixel.a < 150)
+
+  tab.click("Show the currents")
+  wait(200ms)
+  expect List.filled_by(10, y => color(tab, -80, y - 210)).all(pixel => pixel.a == 255)
+}

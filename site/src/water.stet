@@ -7,7 +7,7 @@ import ./grid { Cell }
 import ./terrain { Terrain }
 import ./vector { Vector }
 
-const spacing = 5
+pub const spacing = 5
 const row_size = grid.width.ceil_div(spacing)
 const node_count = row_size * row_size
 
@@ -68,6 +68,8 @@ pub fn Water.current_at(self, place: Vector) -> Vector {
     y: sample(@flow_y, place.x, place.y) - fastest_upwelling * @churn * @churn * depth,
   }
 }
+
+pub fn Water.stream_at(self, place: Vector) -> F64 { sample(@stream, place.x, place.y) }
 
 // The glass has begun to turn faster, by this many radians a second. The water is left behind, so
 // from the city it seems to turn the other way, until the walls have dragged it up to speed.

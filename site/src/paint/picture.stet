@@ -9,9 +9,13 @@ import ../vector { Vector }
 import ./backdrop
 import ./brush { Brush, layer_height, layer_width, new_layer, trace_glass }
 import ./casing
+import ./guides
 import ./river
 import ./skyline
 import ./snowfall
+
+// `growth` goes from 0 to 1 as a new city rises.
+pub data Look { growth: F64 = 1.0, shows_currents: Bool = false }
 
 pub type Picture {
   pub readonly name: Text,
@@ -33,26 +37,21 @@ pub fn Picture.new(city: City, name: Str, framing: Framing) -> Picture {
   Picture { name, framing, sky, town, glass, base }
 }
 
-// `growth` goes from 0 to 1 as a new city rises.
-pub fn Picture.paint(
-  self,
-  pen: CanvasRenderingContext2D,
-  globe: Globe,
-  hand: Hand,
-  growth: F64 = 1.0,
-) {
+pub fn Picture.paint(self, pen: CanvasRenderingContext2D, globe: Globe, hand: Hand, look: Look) {
   pen.reset_transform()
   pen.clear_rect(0, 0, pen.canvas.width, pen.canvas.height)
   angle = hand.motion.angle
   center = @framing.center(hand.shift, angle)
 
   @aim(pen, center, angle)
+  pen.global_alpha = if look.shows_currents { 0.3 } else { 1.0 }
   copy_layer(pen, @sky)
-  pen.global_alpha = growth.powi(4)
+  pen.global_alpha = look.growth.powi(4)
+  if look.shows_currents { guides.paint_currents(pen, globe.water) }
   snowfall.paint(pen, globe.snow)
   pen.global_alpha = 1
-  if growth < 1.0 {
-    copy_rising(pen, @town, 1.0 - (1.0 - growth).powi(3))
+  if look.growth < 1.0 {
+    copy_rising(pen, @town, 1.0 - (1.0 - look.growth).powi(3))
   } else {
     copy_layer(pen, @town)
   }
