@@ -75,6 +75,7 @@ h2 { margin: 0; color: var(--brass); font: italic 1.1rem var(--serif); letter-sp
 
 :is(.moves, .naming) svg { width: 1.4rem; height: 1.4rem }
 .hint { margin: 0; color: var(--dim); font-size: 0.85rem }
+@media (hover: none) { .keys { display: none } }
 
 .currents { display: flex; align-items: center; gap: 0.9rem; min-height: 1.5rem; margin: 0 }
 .currents span { display: flex; align-items: center; gap: 0.3rem }

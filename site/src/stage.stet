@@ -5,7 +5,7 @@ import ./census { Census }
 import ./city { City }
 import ./framing { Framing }
 import ./globe { Globe }
-import ./hand { Hand }
+import ./hand { Grip, Hand }
 import ./paint/picture { Look, Picture }
 import ./vector { Vector }
 
@@ -21,12 +21,15 @@ var hand = Hand()
 
 // The pointer that has hold of the globe. Any other finger is ignored until it lets go.
 var holder: Int? = none
+var pixels_dragged = 0.0
+var is_over_rim = false
 
 pub var snow_count = Census {}
 pub live is_overturned = @hand.is_overturned()
 
 pub fn shake() { @hand.shake() }
 pub fn twist() { @hand.turn(tau) }
+pub fn tilt(degrees: F64) { @hand.turn(degrees.to_radians()) }
 pub fn turn_over() { @hand.turn_over() }
 
 pub view Stage(name: Str, shows_currents: Bool) {
@@ -48,6 +51,7 @@ pub view Stage(name: Str, shows_currents: Bool) {
       picture.paint(pen, globe, @hand, Look {
         growth: min(age / growing_seconds, 1.0),
         shows_currents,
+        handles: if @is_over_rim { :lit } else { :faint },
       })
 
       now = await Window.next_frame()
@@ -69,8 +73,9 @@ pub view Stage(name: Str, shows_currents: Bool) {
     class.held={@holder is not none}
     on.mount={await animate(element)}
     on.pointerdown={grab(event)}
-    on.pointermove={if @holder == event.id { @hand.drag(place_of(event)) }}
-    on.pointerup={let_go(event)}
+    on.pointermove={follow(event)}
+    on.pointerleave={@is_over_rim = false}
+    on.pointerup={lift(event)}
     on.pointercancel={let_go(event)}
   ></canvas>
 }
@@ -96,7 +101,21 @@ fn fit(canvas: HTMLCanvasElement) -> Framing {
 fn grab(event: PointerEvent) {
   if event.button != 0 or (@holder is some(id) and id != event.id) { return }
   @holder = event.id
+  @pixels_dragged = 0.0
   @hand.grab(place_of(event))
+}
+
+fn follow(event: PointerEvent) {
+  @is_over_rim = (@hand.grip else Grip.at(place_of(event))) is :twisting(_)
+  if @holder != event.id { return }
+  @pixels_dragged += event.dx.hypot(event.dy)
+  @hand.drag(place_of(event))
+}
+
+// A tap on the glass gives it a shake.
+fn lift(event: PointerEvent) {
+  if @holder == event.id and @hand.grip is some(:carrying(_)) and @pixels_dragged < 6.0 { shake() }
+  let_go(event)
 }
 
 fn let_go(event: PointerEvent) {

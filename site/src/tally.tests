@@ -1,5 +1,5 @@
 import test_tabs { becomes_true, css, wait }
-import ./helpers { flakes, open_page, shrink, type_name }
+import ./helpers { flakes, globe, open_page, point, shrink, type_name }
 
 with test_tabs
 
@@ -29,4 +29,27 @@ test "turning the globe over gathers every flake, and righting it lets them all 
   tab.click("Set upright")
   wait(1500ms)
   expect tab.texts(css(".tally dd")) == ["4,000", "0", "0", "0"]
+}
+
+test "a tap on the glass, a drag to and fro, and the S key each stir up the snow" {
+  set_time_limit(180s)
+  tab = open_page()
+  shrink(tab)
+  wait(2s)
+  expect flakes(tab, "Adrift") < 2800
+  match each("tap", "drag", "key") {
+    "tap" => tab.click(globe())
+    "key" => tab.press("s")
+    else => {
+      point(tab, 0, 0)
+      tab.pointer_down()
+      for swing in [40, -40, 40, -40, 40] {
+        point(tab, swing, swing)
+        wait(200ms)
+      }
+    }
+  }
+
+  wait(1s)
+  expect flakes(tab, "Adrift") > 3600
 }

@@ -14,8 +14,10 @@ import ./river
 import ./skyline
 import ./snowfall
 
+pub type Handles = hidden | faint | lit
+
 // `growth` goes from 0 to 1 as a new city rises.
-pub data Look { growth: F64 = 1.0, shows_currents: Bool = false }
+pub data Look { growth: F64 = 1.0, shows_currents: Bool = false, handles: Handles = :hidden }
 
 pub type Picture {
   pub readonly name: Text,
@@ -61,6 +63,7 @@ pub fn Picture.paint(self, pen: CanvasRenderingContext2D, globe: Globe, hand: Ha
   copy_layer(pen, @glass)
   @aim(pen, center, angle)
   copy_layer(pen, @base)
+  if look.handles != :hidden { guides.paint_handles(pen, look.handles == :lit) }
 }
 
 // Sets the pen to draw in the grid's cells.
