@@ -25,6 +25,7 @@ main {
     "title globe"
     "moves globe"
     "tally globe"
+    "shelf globe"
     ". globe" 1fr
     / 21rem minmax(0, 1fr);
   gap: 1.25rem 1rem;
@@ -88,7 +89,7 @@ h2 { margin: 0; color: var(--brass); font: italic 1.1rem var(--serif); letter-sp
   body { background: radial-gradient(ellipse 90% 22rem at 50% 22rem, #232f57, transparent) no-repeat, #0a0e1d }
 
   main {
-    grid-template: "title" "globe" "moves" "tally" / minmax(0, 1fr);
+    grid-template: "title" "globe" "moves" "tally" "shelf" / minmax(0, 1fr);
     align-content: start;
     padding: 1rem 1rem 2rem;
   }

@@ -3,6 +3,7 @@ import icons { Icon }
 import widgets/tooltips
 import ./moves { Moves }
 import ./names
+import ./shelf { Shelf }
 import ./stage { Stage }
 import ./tally { Tally }
 
@@ -27,6 +28,7 @@ view Page(edit name: Text = names.first_name) at "/" {
     <Stage name={@shown} shows_currents={moves.shows_currents}/>
     <Moves/>
     <Tally census={stage.snow_count}/>
+    <Shelf name={@shown}/>
     <tooltips.Tooltips/>
   </main>
 }

@@ -66,6 +66,11 @@ pub fn Picture.paint(self, pen: CanvasRenderingContext2D, globe: Globe, hand: Ha
   if look.handles != :hidden { guides.paint_handles(pen, look.handles == :lit) }
 }
 
+pub fn Picture.paint_without_snow(self, pen: CanvasRenderingContext2D) {
+  @aim(pen, @framing.center(Vector {}, 0.0), 0.0)
+  for layer in [@sky, @town, @glass, @base] { copy_layer(pen, layer) }
+}
+
 // Sets the pen to draw in the grid's cells.
 fn Picture.aim(self, pen: CanvasRenderingContext2D, center: Vector, angle: F64) {
   pen.set_transform(@framing.scale, 0, 0, @framing.scale, center.x, center.y)

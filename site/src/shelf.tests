@@ -1,0 +1,44 @@
+import test_tabs { BrowserTab, css, role, wait }
+import ./helpers { name_field, open_page, shrink, type_name }
+
+with test_tabs
+
+fn on_shelf(tab: BrowserTab) -> List<Text> { tab.texts(css(".shelf li")) }
+
+test "kept globes outlast a reload, and can be taken down and removed" {
+  set_time_limit(120s)
+  tab = open_page()
+  expect tab.is_visible("The globes that you keep will stand here.")
+  tab.click("Keep this globe")
+  type_name(tab, "Tom & Jo #1")
+  tab.click("Keep this globe")
+  type_name(tab, "Prague")
+  tab.click("Keep this globe")
+  tab.reload()
+  wait(200ms)
+  expect on_shelf(tab) == ["Prague", "Tom & Jo #1", "Winterhaven"]
+
+  // Prague's base is red.
+  base = tab.color_at(css(".shelf li:first-child canvas"), 34.0, 68.5)
+  expect base.a == 255 and base.r > 2 * base.g
+
+  tab.click(role(:link, "Tom & Jo #1"))
+  wait(400ms)
+  expect tab.value(name_field) == "Tom & Jo #1"
+  expect tab.texts(css(".shelf [aria-current]")) == ["Tom & Jo #1"]
+  tab.click("Remove this globe")
+  expect on_shelf(tab) == ["Prague", "Winterhaven"]
+  tab.back()
+  wait(400ms)
+  expect tab.title() == "Prague in a Snow Globe"
+}
+
+test "two tabs share one shelf, even if what was saved is damaged" {
+  set_time_limit(120s)
+  first = open_page(address: "/?name=Oslo")
+  first.store(:local, "shelf", "[oops")
+  second = open_page(address: "/?name=Lima")
+  first.click("Keep this globe")
+  second.click("Keep this globe")
+  expect on_shelf(first) == ["Lima", "Oslo"] and on_shelf(second) == ["Lima", "Oslo"]
+}
