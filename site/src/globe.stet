@@ -55,6 +55,10 @@ pub fn Globe.new(name: Str) -> Globe {
   Globe { city, water: Water(snow.terrain), snow, spin: first_swirl, dice }
 }
 
+pub fn Globe.is_calm(self) -> Bool {
+  @snow.flakes.all(flake => flake.is_settled()) and @water.is_calm()
+}
+
 // Moves everything on by a moment, which should be no more than about a fiftieth of a second.
 pub fn Globe.advance(edit self, motion: Motion, seconds: F64) {
   claim identical(@city, old @city)

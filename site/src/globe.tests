@@ -12,7 +12,9 @@ fn hold(edit globe: Globe, angle: F64, seconds: Int) {
 test "left alone, all the snow settles on the roofs and in the streets, and stays there" {
   set_time_limit(180s)
   var globe = Globe(each("Oslo", "Kyoto", ""))
+  expect not globe.is_calm()
   hold(edit globe, 0.0, 30)
+  expect globe.is_calm()
   census = Census.of(globe.snow)
   expect census.count(:adrift) == 0
   expect census.count(:roofs) > 300 and census.count(:streets) > 2000

@@ -45,6 +45,8 @@ pub fn Hand.new() -> Hand { Hand {} }
 // Whether the globe is, or is about to be, nearer to upside down than to upright.
 pub fn Hand.is_overturned(self) -> Bool { @goal_angle.cos() < -0.01 }
 
+pub fn Hand.is_still(self) -> Bool { @motion.spin.abs() < 0.0001 and @motion.jolt.length() < 0.01 }
+
 pub fn Hand.grab(edit self, place: Vector) { @grip = Grip.at(place) }
 
 pub fn Hand.drag(edit self, place: Vector) {

@@ -2,7 +2,6 @@
 import browser
 import icons { Icon }
 import storage
-import ./city { City }
 import ./collection { Collection, is_same_city }
 import ./framing { Framing }
 import ./paint/picture { Picture }
@@ -45,8 +44,7 @@ view Souvenir(name: Str, position: Int, is_shown: Bool) {
   fn paint(canvas: HTMLCanvasElement) {
     await sleep(40ms * position)
     pen = canvas.get_context("2d") else return
-    Picture(City(name), name, Framing(F64(canvas.width), F64(canvas.height)))
-      .paint_without_snow(pen)
+    Picture(name, Framing(F64(canvas.width), F64(canvas.height))).paint_without_snow(pen)
   }
 
   <li>

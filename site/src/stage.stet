@@ -4,18 +4,16 @@ import math { tau }
 import ./census { Census }
 import ./city { City }
 import ./framing { Framing }
-import ./globe { Globe }
 import ./hand { Grip, Hand }
-import ./paint/picture { Look, Picture }
+import ./paint/picture { Look }
+import ./scene { Scene }
 import ./vector { Vector }
 
-// These are in seconds. A hidden tab gets no frames, so a long gap counts as a short one.
-const longest_frame = 0.1
-const longest_step = 0.02
-const growing_seconds = 0.7
-
-// Figures that changed with every frame couldn't be read.
-const counts_a_second = 5.0
+// These are in milliseconds. A hidden tab gets no frames, so a long gap counts as a short one. The
+// flakes are only counted now and then, since figures that changed with every frame couldn't be
+// read.
+const longest_frame = 100.0
+const between_counts = 200.0
 
 var hand = Hand()
 
@@ -37,31 +35,21 @@ pub view Stage(name: Str, shows_currents: Bool) {
 
   fn animate(canvas: HTMLCanvasElement) {
     pen = canvas.get_context("2d") else return
-    var globe = Globe(name), age = 0.0
-    var picture = Picture(globe.city, name, fit(canvas))
-    var last_frame = await Window.next_frame()
+    var scene = Scene(name, fit(canvas))
+    var last_frame = 0.0
     loop {
-      // A change of capitals only changes the plaque.
-      if name != picture.name and City(name) != globe.city { (globe, age) = (Globe(name), 0.0) }
-      framing = fit(canvas)
-      if name != picture.name or framing != picture.framing {
-        picture = Picture(globe.city, name, framing)
-      }
-
-      picture.paint(pen, globe, @hand, Look {
-        growth: min(age / growing_seconds, 1.0),
+      now = await Window.next_frame()
+      scene.show(name, fit(canvas))
+      scene.advance(edit @hand, min(now - last_frame, longest_frame) / 1000.0)
+      scene.paint(pen, @hand, Look {
         shows_currents,
         handles: if @is_over_rim { :lit } else { :faint },
       })
 
-      now = await Window.next_frame()
-      seconds = min((now - last_frame) / 1000.0, longest_frame)
-      advance(edit globe, seconds)
-      if (age * counts_a_second).ceil() != ((age + seconds) * counts_a_second).ceil() {
-        @snow_count = Census.of(globe.snow)
+      if (now / between_counts).ceil() != (last_frame / between_counts).ceil() {
+        @snow_count = Census.of(scene.globe.snow)
       }
 
-      age += seconds
       last_frame = now
     }
   }
@@ -78,14 +66,6 @@ pub view Stage(name: Str, shows_currents: Bool) {
     on.pointerup={lift(event)}
     on.pointercancel={let_go(event)}
   ></canvas>
-}
-
-fn advance(edit globe: Globe, seconds: F64) {
-  steps = (seconds / longest_step).ceil().to_int_clamped()
-  for _ in 0..steps {
-    @hand.advance(seconds / F64(steps))
-    globe.advance(@hand.motion, seconds / F64(steps))
-  }
 }
 
 // Gives the canvas a pixel for each of the screen's, up to two for each CSS pixel.

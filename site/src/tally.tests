@@ -1,5 +1,5 @@
 import test_tabs { becomes_true, css, wait }
-import ./helpers { flakes, globe, open_page, point, shrink, type_name }
+import ./helpers { base_side, color, flakes, globe, open_page, point, shrink, type_name }
 
 with test_tabs
 
@@ -11,6 +11,15 @@ test "the snow settles, stays put when only capitals are changed, and is lifted 
   (roofs, streets) = (flakes(tab, "On the roofs"), flakes(tab, "In the streets"))
   expect streets > roofs > 200
   expect roofs + streets + flakes(tab, "On the glass") == 4000
+
+  // By now the page has stopped painting, but a new size wipes the canvas.
+  wait(10s)
+  tab.resize(1100, 640)
+  wait(200ms)
+  expect base_side(tab) == "bottom"
+
+  // There's a drift in the street beside the glass, and open sky above it.
+  expect color(tab, -194, 93).g > 200 and color(tab, -194, 30).g < 200
 
   type_name(tab, "WINTERHAVEN")
   expect flakes(tab, "Adrift") == 0 and flakes(tab, "On the roofs") == roofs

@@ -71,6 +71,9 @@ pub fn Water.current_at(self, place: Vector) -> Vector {
 
 pub fn Water.stream_at(self, place: Vector) -> F64 { sample(@stream, place.x, place.y) }
 
+// Nothing that's left of the flow could move a flake or be seen.
+pub fn Water.is_calm(self) -> Bool { @churn < 0.01 and @stream.all(height => height.abs() < 0.5) }
+
 // The glass has begun to turn faster, by this many radians a second. The water is left behind, so
 // from the city it seems to turn the other way, until the walls have dragged it up to speed.
 pub fn Water.twist(edit self, change: F64) {

@@ -28,7 +28,8 @@ pub type Picture {
   base: Brush,
 }
 
-pub fn Picture.new(city: City, name: Str, framing: Framing) -> Picture {
+pub fn Picture.new(name: Str, framing: Framing) -> Picture {
+  city = City(name)
   (sky, town) = (layer_in_glass(framing.scale), layer_in_glass(framing.scale))
   (glass, base) = (new_layer(framing.scale), new_layer(framing.scale))
   backdrop.paint(sky, city)

@@ -1,0 +1,48 @@
+// The globe that's on show, and its picture. Once all is still, it isn't moved or painted again.
+import browser
+import ./city { City }
+import ./framing { Framing }
+import ./globe { Globe }
+import ./hand { Hand }
+import ./paint/picture { Look, Picture }
+
+const longest_step = 0.02
+const growing_seconds = 0.7
+
+pub type Scene {
+  pub readonly globe: Globe,
+  picture: Picture,
+  age: F64 = 0.0,
+  // How the canvas was last painted, or none if something has changed since.
+  painted: Look? = none,
+}
+
+pub fn Scene.new(name: Str, framing: Framing) -> Scene {
+  Scene { globe: Globe(name), picture: Picture(name, framing) }
+}
+
+// A change of size or of capitals leaves the snow where it is.
+pub fn Scene.show(edit self, name: Str, framing: Framing) {
+  if name == @picture.name and framing == @picture.framing { return }
+  if City(name) != @globe.city { (@globe, @age) = (Globe(name), 0.0) }
+  @picture = Picture(name, framing)
+  @painted = none
+}
+
+pub fn Scene.advance(edit self, edit hand: Hand, seconds: F64) {
+  @age += seconds
+  steps = (seconds / longest_step).ceil().to_int_clamped()
+  for _ in 0..steps {
+    hand.advance(seconds / F64(steps))
+    if hand.is_still() and @globe.is_calm() { continue }
+    @globe.advance(hand.motion, seconds / F64(steps))
+    @painted = none
+  }
+}
+
+pub fn Scene.paint(edit self, pen: CanvasRenderingContext2D, hand: Hand, wanted: Look) {
+  look = Look { ..wanted, growth: min(@age / growing_seconds, 1.0) }
+  if @painted == look { return }
+  @picture.paint(pen, @globe, hand, look)
+  @painted = look
+}
