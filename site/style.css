@@ -26,6 +26,7 @@ main {
     "moves globe"
     "tally globe"
     "shelf globe"
+    "sharing globe"
     ". globe" 1fr
     / 21rem minmax(0, 1fr);
   gap: 1.25rem 1rem;
@@ -85,11 +86,13 @@ h2 { margin: 0; color: var(--brass); font: italic 1.1rem var(--serif); letter-sp
 .clockwise { color: #ffcf70 }
 .counterclockwise { color: #6fe0ff }
 
+.sharing { grid-area: sharing; display: grid; grid-template-columns: 1fr 1fr; gap: 0.5rem }
+
 @media (max-width: 46rem) {
   body { background: radial-gradient(ellipse 90% 22rem at 50% 22rem, #232f57, transparent) no-repeat, #0a0e1d }
 
   main {
-    grid-template: "title" "globe" "moves" "tally" "shelf" / minmax(0, 1fr);
+    grid-template: "title" "globe" "moves" "tally" "shelf" "sharing" / minmax(0, 1fr);
     align-content: start;
     padding: 1rem 1rem 2rem;
   }

@@ -1,8 +1,10 @@
 // A snow globe to shake and twist, with a city that's grown from any name.
 import icons { Icon }
+import widgets/toasts
 import widgets/tooltips
 import ./moves { Moves }
 import ./names
+import ./sharing { Sharing }
 import ./shelf { Shelf }
 import ./stage { Stage }
 import ./tally { Tally }
@@ -29,7 +31,9 @@ view Page(edit name: Text = names.first_name) at "/" {
     <Moves/>
     <Tally census={stage.snow_count}/>
     <Shelf name={@shown}/>
+    <Sharing/>
     <tooltips.Tooltips/>
+    <toasts.ToastList/>
   </main>
 }
 

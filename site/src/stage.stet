@@ -1,11 +1,13 @@
 // The canvas, the hand on it, and the loop that keeps the globe moving.
 import browser
 import math { tau }
+import widgets/toasts
 import ./census { Census }
 import ./city { City }
 import ./framing { Framing }
 import ./hand { Grip, Hand }
 import ./paint/picture { Look }
+import ./paint/postcard
 import ./scene { Scene }
 import ./vector { Vector }
 
@@ -22,6 +24,9 @@ var holder: Int? = none
 var pixels_dragged = 0.0
 var is_over_rim = false
 
+// Only the loop has the globe, so it makes the postcard at its next frame.
+var wants_postcard = false
+
 pub var snow_count = Census {}
 pub live is_overturned = @hand.is_overturned()
 
@@ -29,6 +34,7 @@ pub fn shake() { @hand.shake() }
 pub fn twist() { @hand.turn(tau) }
 pub fn tilt(degrees: F64) { @hand.turn(degrees.to_radians()) }
 pub fn turn_over() { @hand.turn_over() }
+pub fn ask_for_postcard() { @wants_postcard = true }
 
 pub view Stage(name: Str, shows_currents: Bool) {
   live description = City(name).description()
@@ -50,6 +56,11 @@ pub view Stage(name: Str, shows_currents: Bool) {
         @snow_count = Census.of(scene.globe.snow)
       }
 
+      if @wants_postcard {
+        save_postcard(postcard.paint(scene.globe, name, @hand), name)
+      }
+
+      @wants_postcard = false
       last_frame = now
     }
   }
@@ -66,6 +77,16 @@ pub view Stage(name: Str, shows_currents: Bool) {
     on.pointerup={lift(event)}
     on.pointercancel={let_go(event)}
   ></canvas>
+}
+
+action save_postcard(card: HTMLCanvasElement, name: Text) {
+  skip if running
+
+  if await card.blob("image/png") is some(png) {
+    Files.download(File([png], "Greetings from {name}.png", type: "image/png"))
+  } else {
+    toasts.show("This browser couldn't make the postcard.", kind: :error)
+  }
 }
 
 // Gives the canvas a pixel for each of the screen's, up to two for each CSS pixel.
