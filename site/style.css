@@ -88,16 +88,32 @@ h2 { margin: 0; color: var(--brass); font: italic 1.1rem var(--serif); letter-sp
 
 .sharing { grid-area: sharing; display: grid; grid-template-columns: 1fr 1fr; gap: 0.5rem }
 
-@media (max-width: 46rem) {
+@media (max-height: 46rem) {
+  main { row-gap: 0.8rem }
+  header { gap: 0.6rem }
+  h1 em { display: inline; font-size: inherit }
+}
+
+@media (max-width: 36rem), (orientation: portrait) {
   body { background: radial-gradient(ellipse 90% 22rem at 50% 22rem, #232f57, transparent) no-repeat, #0a0e1d }
 
   main {
     grid-template: "title" "globe" "moves" "tally" "shelf" "sharing" / minmax(0, 1fr);
     align-content: start;
-    padding: 1rem 1rem 2rem;
+    padding: 1rem max(1rem, 50vw - 19rem) 2rem;
+    overflow-x: clip;
   }
 
-  #globe { position: static; width: calc(100% + 2rem); max-width: none; height: min(114vw, 66svh); margin: -1rem }
+  /* The globe is larger if a shake may take it a little way off the screen. */
+  #globe {
+    position: static;
+    justify-self: center;
+    width: 114vw;
+    max-width: none;
+    height: min(114vw, 66svh);
+    margin: -1rem 0;
+  }
+
   header { gap: 0.75rem }
   h1 em { display: inline; font-size: inherit }
 }

@@ -5,11 +5,14 @@ import ./vector { Vector }
 // cells from the glass's center, toward the base.
 const pivot_drop = 28.0
 
+// This many cells, across and down, is enough to shake and turn the globe in.
+const room_needed = 640.0
+
 // `scale` is in pixels for each cell.
 pub data Framing { pivot: Vector, scale: F64 }
 
 pub fn Framing.new(width: F64, height: F64) -> Framing {
-  Framing { pivot: Vector { x: width, y: height } / 2.0, scale: min(width / 560.0, height / 640.0) }
+  Framing { pivot: Vector { x: width, y: height } / 2.0, scale: min(width, height) / room_needed }
 }
 
 // The pixel at the center of the glass, for a globe that's been moved and turned.

@@ -8,7 +8,7 @@ import ./vector { Vector }
 // A press this near the center picks the globe up, and one further out takes hold of the rim.
 const carrying_radius = F64(glass_radius) - 36.0
 
-const reach = 64.0
+const reach = 54.0
 const fastest_spin = 7.0
 
 // The natural frequencies of the springs, in radians a second. The globe turns briskly after a

@@ -13,7 +13,7 @@ test "dragging the middle carries the globe, which springs back when it's let go
   hand.grab(Vector { x: 50.0 })
   hand.drag(Vector { x: 5000.0 })
   rest(edit hand, 1)
-  expect 60.0 < hand.shift.x <= 64.0 and degrees(hand) == 0.0
+  expect 50.0 < hand.shift.x <= 54.0 and degrees(hand) == 0.0
   hand.let_go()
   rest(edit hand, 1)
   expect hand.shift.length() < 0.01

@@ -51,8 +51,8 @@ pub view Moves() {
       </button>
     </div>
     <p class="hint">
-      "Drag the glass to shake, or its rim to twist."
-      <span class="keys">" ← → tilt."</span>
+      "Drag the glass to and fro to shake it, or drag around its rim to twist it."
+      <span class="keys">" The ← and → keys tilt it."</span>
     </p>
     <p class="currents">
       <label>
