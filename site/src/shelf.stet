@@ -5,6 +5,9 @@ import storage
 import ./collection { Collection, is_same_city }
 import ./framing { Framing }
 import ./paint/picture { Picture }
+import ./vector { Vector }
+
+const miniature = Framing { pivot: Vector { x: 70.0, y: 80.0 }, scale: 0.25 }
 
 live saved = storage.slot("shelf", Collection {})
 
@@ -44,7 +47,7 @@ view Souvenir(name: Str, position: Int, is_shown: Bool) {
   fn paint(canvas: HTMLCanvasElement) {
     await sleep(40ms * position)
     pen = canvas.get_context("2d") else return
-    Picture(name, Framing(F64(canvas.width), F64(canvas.height))).paint_without_snow(pen)
+    Picture(name, miniature).paint_without_snow(pen)
   }
 
   <li>
