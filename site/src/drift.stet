@@ -3,6 +3,7 @@ import ./dice { Dice }
 import ./flake { Flake, Pull, Rest, is_current_strong }
 import ./grid { Cell, Side }
 import ./snow { Snow, keeps_settled_flakes }
+import ./terrain { Terrain }
 import ./vector { Vector }
 import ./water { Water }
 
@@ -20,21 +21,21 @@ pub fn drift(edit snow: Snow, id: Size, water: Water, pull: Pull, seconds: F64, 
   var flake = copy snow.flakes[id]
   bed = Side.nearest(pull.down)
   if snow.has_settled_flake(flake.cell) {
-    snow.move(id, Flake { ..flake, cell: way_out(snow, flake.cell, bed, edit dice) })
-    return
+    dig_out(edit flake, snow.terrain, bed)
+    return snow.move(id, flake)
   }
 
   swim(edit flake, water, pull, seconds, edit dice)
-  below = flake.cell.next(bed)
-  if snow.is_solid(below) {
+  if snow.is_solid(flake.cell.next(bed)) {
     if is_current_strong(flake, bed, water) {
       // A current that scours the snow makes it hop, up into the faster water.
       flake.velocity -= bed.vector() * dice.amount(20.0, 110.0)
     } else if way_down(snow, flake, bed, pull.down) is some(side) {
-      flake.velocity += side.vector()
-        * max(sliding_speed - flake.velocity.along(side.vector()), 0.0)
-    } else if not is_overhang(snow, below, bed) {
-      snow.settle(id, Rest { bed, down: pull.down })
+      way = side.vector()
+      flake.velocity += way * max(sliding_speed - flake.velocity.along(way), 0.0)
+    } else if not is_under_ledge(snow, flake.cell, bed)
+        and not is_by_falling_drift(snow, flake.cell, bed) {
+      return snow.settle(id, Rest { bed, down: pull.down })
     }
   }
 
@@ -42,11 +43,24 @@ pub fn drift(edit snow: Snow, id: Size, water: Water, pull: Pull, seconds: F64, 
   snow.move(id, flake)
 }
 
-// When another has settled in its cell, a flake climbs on top, or squeezes out from under a ledge.
-fn way_out(snow: Snow, cell: Cell, bed: Side, edit dice: Dice) -> Cell {
-  above = cell.next(bed.opposite())
-  if snow.terrain.is_water(above) { return above }
-  cell.next(dice.pick([bed.clockwise(), bed.clockwise().opposite()]))
+// When another has settled in its cell, a flake climbs on top. If there's a wall above, it squeezes
+// along that, ducks under whatever is in the way, and turns back if it can't.
+fn dig_out(edit flake: Flake, terrain: Terrain, bed: Side) {
+  onward = way_along(bed, flake.velocity)
+  way = if terrain.is_water(flake.cell.next(bed.opposite())) { bed.opposite() } else { onward }
+  var cell = flake.cell
+  while terrain.is_water(cell) and not terrain.is_water(cell.next(way)) { cell = cell.next(bed) }
+  if terrain.is_water(cell) {
+    flake.cell = cell.next(way)
+  } else {
+    flake.velocity = onward.opposite().vector()
+  }
+}
+
+// Of the two ways along a bed, this is the one that a flake is already going.
+fn way_along(bed: Side, velocity: Vector) -> Side {
+  side = bed.clockwise()
+  if velocity.along(side.vector()) > 0.0 { side } else { side.opposite() }
 }
 
 // A flake's lean wanders, and the rougher the water is, the faster it skims.
@@ -78,15 +92,23 @@ fn travel(edit flake: Flake, snow: Snow, seconds: F64) {
 }
 
 // The side that a flake slides off to, or none if it can lie where it is.
-fn way_down(snow: Snow, flake: Flake, bed: Side, down: Vector) -> Side? {
-  // On a peak, it goes on the way that it was going.
-  across = bed.clockwise()
-  onward = if flake.velocity.along(across.vector()) > 0.0 { across } else { across.opposite() }
+fn way_down(snow: Snow, flake: Flake, bed: Side, gravity: Vector) -> Side? {
+  // Under a ledge it makes for the edge, even if that's a little uphill.
+  down = if is_under_ledge(snow, flake.cell, bed) { bed.vector() } else { gravity }
+
+  onward = way_along(bed, flake.velocity)
   back = onward.opposite()
   onward_slope = slope(snow, flake.cell, onward, bed, down)
   back_slope = slope(snow, flake.cell, back, bed, down)
-  if max(onward_slope, back_slope) <= grip(snow, flake, bed) { return none }
-  if onward_slope >= back_slope { onward } else { back }
+  steepest_held = grip(snow, flake, bed)
+  if max(onward_slope, back_slope) > steepest_held {
+    return if onward_slope >= back_slope { onward } else { back }
+  }
+
+  // With no drop near, the bed itself may be tilted enough.
+  [onward, back].first_where(side => {
+    side.vector().along(down) > steepest_held and not snow.is_solid(flake.cell.next(side))
+  })
 }
 
 // The sine of the slope from a cell to the nearest drop on one side, or 0 if there's no drop.
@@ -112,11 +134,16 @@ fn grip(snow: Snow, flake: Flake, bed: Side) -> F64 {
     :water => if bed == :south { 0.2 + 0.32 * flake.weight } else { 0.08 }
     :firm if bed == :south => 0.75
     :rough if bed == :south => 1.0
-    else => 0.0
+    else => 0.01
   }
 }
 
 // Nothing settles on the underside of a ledge, so a city that's turned over keeps none of its snow.
-fn is_overhang(snow: Snow, below: Cell, bed: Side) -> Bool {
-  bed == :north and below.is_in_glass() and not snow.terrain.is_water(below)
+fn is_under_ledge(snow: Snow, cell: Cell, bed: Side) -> Bool {
+  bed == :north and cell.next(bed).is_in_glass() and not snow.terrain.is_water(cell.next(bed))
+}
+
+// A drift that lies another way is about to fall. A flake that settled against it could pin it.
+fn is_by_falling_drift(snow: Snow, cell: Cell, bed: Side) -> Bool {
+  Side.all.any(side => (snow.bed_at(cell.next(side)) else bed) != bed)
 }

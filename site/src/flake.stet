@@ -36,7 +36,10 @@ pub data Pull { down: Vector = Vector { y: 1.0 }, jolt: Vector = Vector {} }
 pub fn Flake.is_settled(self) -> Bool { @rest is not none }
 pub fn Flake.position(self) -> Vector { @cell.position() + @offset }
 
-pub fn is_tilt_strong(rest: Rest, down: Vector) -> Bool { rest.down.along(down) < least_level }
+// A bed that has tipped past 45 degrees is too steep as well, however lately the flake settled.
+pub fn is_tilt_strong(rest: Rest, down: Vector) -> Bool {
+  rest.down.along(down) < least_level or Side.nearest(down) != rest.bed
+}
 
 pub fn is_current_strong(flake: Flake, bed: Side, water: Water) -> Bool {
   current = water.current_at(flake.cell.position() - bed.vector() * feeling_height)

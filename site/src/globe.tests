@@ -60,6 +60,16 @@ test "a shake or a twist lifts the old drifts and fills the sky, and then new dr
   expect Census.of(globe.snow).count(:adrift) == 0
 }
 
+// Flakes once jammed against drifts that lay another way, and were trapped under a fir's boughs.
+test "all the snow comes to rest in a globe that's left leaning" {
+  set_time_limit(300s)
+  var globe = Globe("Snowhaven"), hand = Hand()
+  handle(edit globe, edit hand, 20)
+  hand.turn(each(60.0, 75.0, 165.0).to_radians())
+  handle(edit globe, edit hand, 40)
+  expect Census.of(globe.snow).count(:adrift) == 0
+}
+
 test "righting the globe makes a blizzard across the whole sky, and not a clump" {
   set_time_limit(180s)
   var globe = Globe("Oslo"), hand = Hand()

@@ -41,6 +41,16 @@ test "a flake holds on at a tilt of 24 degrees, and lets go at 26" {
   expect settled(snow) == [false]
 }
 
+test "a flake that settled on a slope lets go when that passes 45 degrees" {
+  var snow = Snow(Terrain([]))
+  snow.add(Cell { column: 240, row: 365 }, 0.5)
+  snow.settle(0, Rest { bed: :south, down: upright.turned(30.0.to_radians()) })
+  snow.lift(water_flowing_at(0.0), upright.turned(44.0.to_radians()))
+  expect settled(snow) == [true]
+  snow.lift(water_flowing_at(0.0), upright.turned(46.0.to_radians()))
+  expect settled(snow) == [false]
+}
+
 test "a heavier flake needs a faster current" {
   (weight, too_slow, fast_enough) = each((0.0, 17.0, 21.0), (1.0, 37.0, 41.0))
   var snow = stack_of([weight])
