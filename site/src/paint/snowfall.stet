@@ -42,7 +42,9 @@ fn paint_drifting_flakes(pen: CanvasRenderingContext2D, snow: Snow, size: Int) {
     add_line(path, flake.position(), smear)
   }
 
-  stroke(pen, path, 1.1 + 0.45 * F64(size), "rgb(255 255 255 / {0.6 + 0.12 * F64(size)})")
+  // Round ends are slow to paint, and can't be seen on the small flakes.
+  pen.line_cap = if size < 2 { :square } else { :round }
+  stroke(pen, path, 0.95 + 0.5 * F64(size), "rgb(255 255 255 / {0.6 + 0.12 * F64(size)})")
 }
 
 fn add_line(path: Path2D, from: Vector, by: Vector) {
