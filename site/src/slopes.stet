@@ -1,0 +1,75 @@
+// Whether a flake that has landed stays or slides. This is what gives the drifts their shapes.
+import ./flake { Flake }
+import ./grid { Cell, Side }
+import ./snow { Snow }
+import ./vector { Vector }
+
+// A flake that has landed looks this many cells to each side for a way down.
+const furthest_slide = 24
+
+// Of the two ways along a bed, this is the one that a flake is already going.
+pub fn way_along(bed: Side, velocity: Vector) -> Side {
+  side = bed.clockwise()
+  if velocity.along(side.vector()) > 0.0 { side } else { side.opposite() }
+}
+
+// The side that a flake slides off to, or none if it can lie where it is.
+pub fn way_down(snow: Snow, flake: Flake, bed: Side, gravity: Vector) -> Side? {
+  // Under a ledge it makes for the edge, even if that's a little uphill.
+  down = if is_under_ledge(snow, flake.cell, bed) { bed.vector() } else { gravity }
+
+  onward = way_along(bed, flake.velocity)
+  back = onward.opposite()
+  onward_slope = slope(snow, flake.cell, onward, bed, down)
+  back_slope = slope(snow, flake.cell, back, bed, down)
+  steepest_held = grip(snow, flake, bed)
+  if max(onward_slope, back_slope) > steepest_held {
+    return if onward_slope >= back_slope { onward } else { back }
+  }
+
+  // With no drop near, the bed itself may be tilted enough.
+  [onward, back].first_where(side => {
+    side.vector().along(down) > steepest_held and not snow.is_solid(flake.cell.next(side))
+  })
+}
+
+// The sine of the slope from a cell to the nearest drop on one side, or 0 if there's no drop.
+fn slope(snow: Snow, from: Cell, side: Side, bed: Side, down: Vector) -> F64 {
+  var cell = from
+  for distance in 1..=furthest_slide {
+    cell = cell.next(side)
+    if snow.is_solid(cell) { break }
+    if not snow.is_solid(cell.next(bed)) {
+      path = side.vector() * F64(distance) + bed.vector()
+      return path.along(down) / path.length()
+    }
+  }
+
+  0.0
+}
+
+// The sine of the steepest slope that a flake stays on. Snow that's been tipped onto the glass lies
+// flatter than a drift does, so that it pools in the crown.
+fn grip(snow: Snow, flake: Flake, bed: Side) -> F64 {
+  match snow.terrain.surface(flake.cell.next(bed)) {
+    // The flake has landed on other snow.
+    :water => if bed == :south { 0.2 + 0.32 * flake.weight } else { 0.08 }
+    :firm if bed == :south => 0.75
+    :rough if bed == :south => 1.0
+    else => 0.01
+  }
+}
+
+pub fn is_safe_to_settle(snow: Snow, cell: Cell, bed: Side) -> Bool {
+  not is_under_ledge(snow, cell, bed) and not is_by_falling_drift(snow, cell, bed)
+}
+
+// Nothing settles on the underside of a ledge, so a city that's turned over keeps none of its snow.
+fn is_under_ledge(snow: Snow, cell: Cell, bed: Side) -> Bool {
+  bed == :north and cell.next(bed).is_in_glass() and not snow.terrain.is_water(cell.next(bed))
+}
+
+// A drift that lies another way is about to fall. A flake that settled against it could pin it.
+fn is_by_falling_drift(snow: Snow, cell: Cell, bed: Side) -> Bool {
+  Side.all.any(side => (snow.bed_at(cell.next(side)) else bed) != bed)
+}
