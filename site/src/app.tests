@@ -53,3 +53,10 @@ test "a surprise is a different city each time" {
     expect tab.title() == "{tab.value(name_field)} in a Snow Globe"
   }
 }
+
+test "pressing things at random breaks nothing" {
+  set_time_limit(300s)
+  tab = open_page()
+  tab.set_frame_rate(2)
+  tab.run_random_steps(30)
+}

@@ -5,7 +5,7 @@ import ./drift { drift }
 import ./flake { Flake, Pull, is_current_strong, is_tilt_strong }
 import ./grid { Cell }
 import ./snow { Snow, keeps_settled_flakes }
-import ./terrain { Terrain }
+import ./terrain { Terrain, is_clear }
 import ./vector { Vector }
 import ./water { Water }
 
@@ -38,6 +38,16 @@ pub proof fn snow_stays_in_the_water(globe: Globe) {
 
   claim every flake in globe.snow.flakes {
     every part in globe.city.parts { not part.covers(flake.cell) }
+  }
+}
+
+pub proof fn no_drift_hangs_in_the_water(globe: Globe) {
+  claim every flake in globe.snow.flakes {
+    if flake.rest is some(rest) {
+      below = flake.cell.next(rest.bed)
+      not is_clear(below, globe.city.parts)
+        or any other in globe.snow.flakes { other.is_settled() and other.cell == below }
+    }
   }
 }
 

@@ -117,3 +117,9 @@ test "however it's handled, nothing blows up, and no flake strays from its cell"
   expect globe.snow.flakes.all(flake => flake.velocity.length() < 10_000.0)
   expect globe.snow.flakes.all(flake => flake.offset.x.abs() <= 0.5 and flake.offset.y.abs() <= 0.5)
 }
+
+test "a globe that's turned clockwise onto its side tips its snow to the east" {
+  var globe = Globe("Oslo")
+  hold(edit globe, pi / 2.0, 5)
+  expect globe.snow.flakes.sum(flake => Int(flake.cell.column)) / flake_count > 270
+}
