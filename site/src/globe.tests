@@ -123,3 +123,7 @@ test "a globe that's turned clockwise onto its side tips its snow to the east" {
   hold(edit globe, pi / 2.0, 5)
   expect globe.snow.flakes.sum(flake => Int(flake.cell.column)) / flake_count > 270
 }
+
+test "to a city that's been turned clockwise onto its side, a jolt to the right is northward" {
+  expect Motion { angle: pi / 2.0, jolt: Vector { x: 100.0 } }.pull().jolt.y == -100.0
+}

@@ -83,3 +83,11 @@ test "after a twist, the currents are drawn in the color for clockwise" {
   wait(200ms)
   expect List.filled_by(10, y => color(tab, -80, y - 210)).all(pixel => pixel.a == 255)
 }
+
+test "falling flakes show against the sky" {
+  set_time_limit(120s)
+  tab = open_page()
+  wait(1s)
+  sky = List.filled_by(150, x => color(tab, x - 75, -125))
+  expect sky.count(pixel => pixel.g > 140) is 2..=30
+}

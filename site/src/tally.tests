@@ -62,3 +62,13 @@ test "a tap on the glass, a drag to and fro, and the S key each stir up the snow
   wait(1s)
   expect flakes(tab, "Adrift") > 3600
 }
+
+test "another name starts a fresh snowfall" {
+  set_time_limit(180s)
+  tab = open_page()
+  shrink(tab)
+  expect becomes_true(15s, () => flakes(tab, "Adrift") < 1500)
+  type_name(tab, "Prague")
+  wait(400ms)
+  expect flakes(tab, "Adrift") > 2200
+}
