@@ -24,7 +24,7 @@ It's written in Stet, whose pages are experimental. It has only been tried in Ch
 These are proved, for every name and any handling. A proof says nothing about a call that panics or never ends.
 
 - **There are always 4,000 flakes.**
-- **No flake is ever in a building, under the ground or outside the glass.** That's about the cell that a flake is in after each step, and a cell is about a pixel. That a fast flake can't jump a thin wall within a step is only tested.
+- **No flake is ever in a building, under the ground or outside the glass.** Every move is checked, and refused if it would break this. It's about the cell that a flake is in after each step, and a cell is about a pixel. That a fast flake can't jump a thin wall within a step is only tested.
 - **A settled flake stays exactly as it is, unless it's uncovered and the current or the tilt is strong enough.** It's covered if another settled flake is directly on top of it. Measuring the current and the tilt, and their limits below, are only tested.
 - **No drift floats.** Each settled flake lies on a building, the ground, the glass or another settled flake, and no two settle in one cell.
 - **The same name gives the same city.** Which names count as the same is only tested. A test also pins one city, to catch a change to the code that would give people different ones.
