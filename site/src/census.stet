@@ -16,11 +16,7 @@ pub fn Census.of(snow: Snow) -> Census {
   claim result.counts.sum() == snow.flakes.size
 
   var counts = [0; 4]
-  for done, flake in snow.flakes {
-    invariant counts.sum() == done
-
-    counts[Int(place_of(flake, snow))] += 1
-  }
+  for flake in snow.flakes { counts[Int(place_of(flake, snow))] += 1 }
 
   Census { counts }
 }

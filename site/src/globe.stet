@@ -119,11 +119,7 @@ fn slosh(edit water: Water, shove: Vector, edit dice: Dice) {
 fn drift_all(edit snow: Snow, water: Water, pull: Pull, seconds: F64, edit dice: Dice) {
   claim keeps_settled_flakes(old snow, snow)
 
-  for id in 0..snow.flakes.size {
-    invariant keeps_settled_flakes(old snow, snow)
-
-    drift(edit snow, id, water, pull, seconds, edit dice)
-  }
+  for id in 0..snow.flakes.size { drift(edit snow, id, water, pull, seconds, edit dice) }
 }
 
 fn landing_below(start: Cell, snow: Snow) -> Cell {

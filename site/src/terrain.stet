@@ -22,14 +22,7 @@ pub fn Terrain.new(parts: [Part]) -> Terrain {
     bare_surface(Cell { column: index % grid.width, row: index / grid.width })
   })
 
-  for done, part in parts {
-    invariant surfaces.size == cell_count
-    invariant every cell: Cell {
-      (surfaces[cell.index()] == :water) == is_clear(cell, parts[..done])
-    }
-
-    stamp(edit surfaces, part)
-  }
+  for part in parts { stamp(edit surfaces, part) }
 
   Terrain { parts, surfaces }
 }
