@@ -1,5 +1,7 @@
 import fnv
+import ./buildings { Kind }
 import ./grid { Cell }
+import ./part { Facade, Material, Outline, Part }
 
 test "capitals, spacing and the way an accent is typed don't change a city" {
   expect City("  são   PAULO ") == City("São Paulo")
@@ -36,4 +38,43 @@ test "Atlantis is the city that it has always been" {
     part => "{part.outline.name} {part.column} {part.top} {part.half_width} {part.height}"
   )
   expect fnv.hash_32(shapes.join(",")) == 3345113901
+}
+
+// Taking the part apart means that a new field doesn't compile until it's been thought about here.
+fn spelled_out(take part: Part) -> Text {
+  Part { outline, column, top, half_width, height, material, facade, tint } = take part
+  "{outline.name} {column} {top} {half_width} {height} {material.name} {facade.name} {tint}"
+}
+
+test "a thousand names give the cities that they always have, with every kind of building" {
+  cities = List.filled_by(1000, n => City("Town {n}"))
+  (kinds, parts) = (cities.flat_map(city => city.kinds), cities.flat_map(city => city.parts))
+  expect Kind.all.all(kind => kinds.has(kind))
+  expect Outline.all.all(outline => parts.any(part => part.outline == outline))
+  expect Material.all.all(material => parts.any(part => part.material == material))
+  expect Facade.all.all(facade => parts.any(part => part.facade == facade))
+
+  expect fnv.hash_32(kinds.map(kind => kind.name).join(",")) == 3247702407
+  expect fnv.hash_32(parts.map(part => spelled_out(part)).join(",")) == 1630685468
+}
+
+// A name's key comes from Unicode's tables, so a new version of Stet could change one of these.
+test name_key {
+  "Grandma's House" => "grandma's house"
+  " New\tYork "     => "new york"
+  "TROMSØ"          => "tromsø"
+  "Que\u{301}bec"   => "qu\u{e9}bec"
+  "Straße"          => "strasse"
+  "İstanbul"        => "i\u{307}stanbul"
+  "Ρόδος"           => "ρόδοσ"
+  "МОСКВА"          => "москва"
+  "서울"            => "서울"
+  "東京\u{3000}☃"   => "東京\u{3000}☃"
+  "New\u{a0}York"   => "new\u{a0}york"
+}
+
+// These are FNV-1a hashes, worked out apart from this code.
+test "a city's seed comes from every byte of its name's key" {
+  expect City("Québec").seed == 1907184115
+  expect City("Llanfairpwllgwyngyllgogerychwyrndrobwllllantysiliogogogoch").seed == 2639234573
 }
