@@ -1,5 +1,5 @@
 // What the page tests share.
-import test_tabs { BrowserTab, TestColor, css, open_blank_tab, wait }
+import test_tabs { BrowserTab, TestColor, becomes_true, css, open_blank_tab, wait }
 
 // Every frame is painted in software, so these tests go at the slowest rate that loses no time.
 pub fn open_page(address: Str = "/") -> BrowserTab {
@@ -57,3 +57,11 @@ pub fn flakes(tab: BrowserTab, place: Str) -> Int {
 
 // A small window is much quicker to paint, which suits a test that has to wait for the snow.
 pub fn shrink(tab: BrowserTab) { tab.resize(800, 200) }
+
+pub fn let_snow_settle(tab: BrowserTab) {
+  shrink(tab)
+  wait(2s)
+  expect becomes_true(60s, () => flakes(tab, "Adrift") == 0)
+  tab.resize(1100, 640)
+  wait(200ms)
+}

@@ -1,0 +1,74 @@
+import test_tabs { BrowserTab, TestColor, wait }
+import ../helpers { color, let_snow_settle, open_page, type_name }
+import ../snapshot { Snapshot, difference, save_postcard }
+
+with test_tabs
+
+// The color on a postcard of what `color` reads from the screen.
+fn printed(card: Snapshot, x: Int, y: Int) -> TestColor {
+  card.pixel(1230 + (7 * x).floor_div(4), 600 + (14 * y + 7).floor_div(8))
+}
+
+// The card has finer pixels than the screen, so they can be compared only away from edges.
+fn is_plain(card: Snapshot, x: Int, y: Int) -> Bool {
+  List
+    .filled_by(9, n => printed(card, x + n % 3 - 1, y + n / 3 - 1))
+    .all(near => difference(near, printed(card, x, y)) <= 4)
+}
+
+test "a postcard shows the globe as it is on the screen, with its tilt and its drifts" {
+  set_time_limit(180s)
+  tab = open_page()
+  type_name(tab, "Prague")
+  for _ in 0..8 { tab.press_in("Twist", "right") }
+  let_snow_settle(tab)
+  card = save_postcard(tab)
+
+  places = List.filled_by(3600, n => (n % 60 * 9 - 270, n / 60 * 9 - 270))
+  var compared = 0, snowy = 0
+  for (x, y) in places.filter(((x, y)) => is_plain(card, x, y)) {
+    shown = color(tab, x, y)
+    if shown.a < 255 { continue }
+    expect difference(printed(card, x, y), shown) <= 8
+    compared += 1
+    if shown.b > 240 { snowy += 1 }
+  }
+
+  expect compared > 1200 and snowy > 10
+}
+
+fn plaque(card: Snapshot) -> List<TestColor> { card.patch(1130, 940, 200, 50) }
+fn greeting(card: Snapshot) -> List<TestColor> { card.patch(110, 545, 620, 160) }
+
+// Fonts differ between machines, so this compares cards with each other and doesn't read them.
+test "the greeting and the plaque have the latest name, whatever was on show before" {
+  set_time_limit(180s)
+  fresh = open_page(address: "/?name=Prague")
+  wait(1s)
+  expected = save_postcard(fresh)
+  fresh.close()
+  expect greeting(expected).count(pixel => pixel.r > 200) > 2000
+  expect plaque(expected).count(pixel => pixel.r < 100) > 300
+
+  tab = open_page()
+  type_name(tab, each("Vienna", "PRAGUE"))
+  earlier = save_postcard(tab)
+  expect greeting(earlier) != greeting(expected) and plaque(earlier) != plaque(expected)
+  type_name(tab, "Prague")
+  card = save_postcard(tab)
+  expect greeting(card) == greeting(expected) and plaque(card) == plaque(expected)
+}
+
+test "a postcard is opaque, and the longest name stays clear of its border and the globe" {
+  set_time_limit(120s)
+  card = save_postcard(open_page(address: "/?name={"W".repeat(40)}"))
+  expect card.patch(0, 0, 1800, 1200).all(pixel => pixel.a == 255)
+  for (x, y) in [(10, 600), (1790, 600), (900, 10), (900, 1190)] {
+    expect card.pixel(x, y) == TestColor { r: 0xf6, g: 0xef, b: 0xdf, a: 255 }
+  }
+
+  expect greeting(card).any(pixel => pixel.r > 150)
+  for left in [40, 740] {
+    expect card.patch(left, 440, 60, 280).all(pixel => pixel.r < 60)
+  }
+}
