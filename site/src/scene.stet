@@ -1,10 +1,11 @@
 // The globe that's on show, and its picture. Once all is still, it isn't moved or painted again.
 import browser
-import ./city { City }
+import ./city { City, name_key }
 import ./framing { Framing }
 import ./globe { Globe }
 import ./hand { Hand }
 import ./paint/picture { Look, Picture }
+import ./paint/postcard
 
 const longest_step = 0.02
 const growing_seconds = 0.7
@@ -16,13 +17,20 @@ pub type Scene {
   // How the canvas was last painted, or none if something has changed since.
   painted: Look? = none,
 }
+  // The snow falls on the city of the name that's on the plaque.
+  claim @globe.city == City(@picture.name)
 
 pub fn Scene.new(name: Str, framing: Framing) -> Scene {
+  claim result.picture.name == name
+
   Scene { globe: Globe(name), picture: Picture(name, framing) }
 }
 
 // A change of size or of capitals leaves the snow where it is.
 pub fn Scene.show(edit self, name: Str, framing: Framing) {
+  claim @picture.name == name
+  claim if name_key(name) == name_key((old @picture).name) { identical(@globe, old @globe) }
+
   if name == @picture.name and framing == @picture.framing { return }
   if City(name) != @globe.city { (@globe, @age) = (Globe(name), 0.0) }
   @picture = Picture(name, framing)
@@ -45,4 +53,8 @@ pub fn Scene.paint(edit self, pen: CanvasRenderingContext2D, hand: Hand, wanted:
   if @painted == look { return }
   @picture.paint(pen, @globe, hand, look)
   @painted = look
+}
+
+pub fn Scene.paint_postcard(self, hand: Hand) -> HTMLCanvasElement {
+  postcard.paint(@globe, @picture.name, hand)
 }

@@ -7,7 +7,6 @@ import ./city { City }
 import ./framing { Framing }
 import ./hand { Grip, Hand }
 import ./paint/picture { Look }
-import ./paint/postcard
 import ./scene { Scene }
 import ./vector { Vector }
 
@@ -56,9 +55,7 @@ pub view Stage(name: Str, shows_currents: Bool) {
         @snow_count = Census.of(scene.globe.snow)
       }
 
-      if @wants_postcard {
-        save_postcard(postcard.paint(scene.globe, name, @hand), name)
-      }
+      if @wants_postcard { save_postcard(scene.paint_postcard(@hand), name) }
 
       @wants_postcard = false
       last_frame = now

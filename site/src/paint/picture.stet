@@ -29,6 +29,15 @@ pub type Picture {
 }
 
 pub fn Picture.new(name: Str, framing: Framing) -> Picture {
+  // Every layer is of this name's city, and the plaque has the name itself.
+  claim result.name == name
+  claim before backdrop.paint(_, painted) { painted == City(name) }
+  claim before skyline.paint(_, painted) { painted == City(name) }
+  claim before river.paint(_, painted) { painted == City(name) }
+  claim before casing.paint_base(_, painted, engraved) {
+    painted == City(name) and engraved == name
+  }
+
   city = City(name)
   (sky, town) = (layer_in_glass(framing.scale), layer_in_glass(framing.scale))
   (glass, base) = (new_layer(framing.scale), new_layer(framing.scale))
@@ -41,6 +50,9 @@ pub fn Picture.new(name: Str, framing: Framing) -> Picture {
 }
 
 pub fn Picture.paint(self, pen: CanvasRenderingContext2D, globe: Globe, hand: Hand, look: Look) {
+  // One city's snow is never painted among another's buildings.
+  proved require globe.city == City(@name)
+
   pen.reset_transform()
   pen.clear_rect(0, 0, pen.canvas.width, pen.canvas.height)
   angle = hand.motion.angle

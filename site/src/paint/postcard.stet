@@ -1,5 +1,6 @@
 // Paints a postcard of the globe, just as it is.
 import browser
+import ../city { City }
 import ../framing { Framing }
 import ../globe { Globe }
 import ../hand { Hand }
@@ -11,6 +12,9 @@ const width = 1800
 const height = 1200
 
 pub fn paint(globe: Globe, name: Str, hand: Hand) -> HTMLCanvasElement {
+  proved require globe.city == City(name)
+  claim before paint_greeting(_, greeted) { greeted == name }
+
   card = document.create_element("canvas")
   card.width = width
   card.height = height
