@@ -14,6 +14,13 @@ const sliding_speed = 26.0
 pub fn drift(edit snow: Snow, id: Size, water: Water, pull: Pull, seconds: F64, edit dice: Dice) {
   require id < snow.flakes.size
   claim keeps_settled_flakes(old snow, snow)
+  claim every other in 0..snow.flakes.size {
+    other == id or identical(snow.flakes[other], (old snow).flakes[other])
+  }
+
+  claim if (old snow).flakes[id].rest is none and snow.flakes[id].rest is some(rest) {
+    identical(rest.down, pull.down)
+  }
 
   if snow.flakes[id].is_settled() { return }
   var flake = copy snow.flakes[id]

@@ -2,8 +2,9 @@
 import ./city { City }
 import ./dice { Dice }
 import ./drift { drift }
-import ./flake { Flake, Pull, is_current_strong, is_tilt_strong }
+import ./flake { Pull }
 import ./grid { Cell }
+import ./rules { may_lift }
 import ./snow { Snow, keeps_settled_flakes }
 import ./terrain { Terrain, is_clear }
 import ./vector { Vector }
@@ -76,8 +77,17 @@ pub fn Globe.advance(edit self, motion: Motion, seconds: F64) {
   // A settled flake is left exactly as it was, unless it may lift.
   claim every id in 0..flake_count {
     flake = (old @snow).flakes[id]
-    if flake.is_settled() and not may_lift(flake, old @snow, @water, motion.pull().down) {
+    if flake.rest is not none
+        and not may_lift(flake, (old @snow).flakes, @water, motion.pull().down) {
       identical(@snow.flakes[id], flake)
+    }
+  }
+
+  // Any other that's settled afterward has just landed, and its tilt will be measured from now.
+  claim every id in 0..flake_count {
+    flake = (old @snow).flakes[id]
+    if flake.rest is none or may_lift(flake, (old @snow).flakes, @water, motion.pull().down) {
+      if @snow.flakes[id].rest is some(rest) { identical(rest.down, motion.pull().down) }
     }
   }
 
@@ -89,13 +99,6 @@ pub fn Globe.advance(edit self, motion: Motion, seconds: F64) {
   @water.advance(seconds)
   @snow.lift(@water, pull.down)
   drift_all(edit @snow, @water, pull, seconds, edit @dice)
-}
-
-spec fn may_lift(flake: Flake, snow: Snow, water: Water, down: Vector) -> Bool {
-  rest = flake.rest else return false
-  above = flake.cell.next(rest.bed.opposite())
-  is_covered = any other in snow.flakes { other.is_settled() and other.cell == above }
-  not is_covered and (is_current_strong(flake, rest.bed, water) or is_tilt_strong(rest, down))
 }
 
 fn Motion.pull(self) -> Pull {
@@ -118,6 +121,11 @@ fn slosh(edit water: Water, shove: Vector, edit dice: Dice) {
 
 fn drift_all(edit snow: Snow, water: Water, pull: Pull, seconds: F64, edit dice: Dice) {
   claim keeps_settled_flakes(old snow, snow)
+  claim every id in 0..snow.flakes.size {
+    if (old snow).flakes[id].rest is none and snow.flakes[id].rest is some(rest) {
+      identical(rest.down, pull.down)
+    }
+  }
 
   for id in 0..snow.flakes.size { drift(edit snow, id, water, pull, seconds, edit dice) }
 }

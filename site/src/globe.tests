@@ -127,3 +127,9 @@ test "a globe that's turned clockwise onto its side tips its snow to the east" {
 test "to a city that's been turned clockwise onto its side, a jolt to the right is northward" {
   expect Motion { angle: pi / 2.0, jolt: Vector { x: 100.0 } }.pull().jolt.y == -100.0
 }
+
+test "to the city, gravity turns just as far as the globe does" (degrees: i16) {
+  angle = F64(degrees).to_radians()
+  down = Motion { angle }.pull().down
+  expect down.x.is_near(angle.sin(), 1e-9) and down.y.is_near(angle.cos(), 1e-9)
+}

@@ -2,6 +2,7 @@
 // hold whatever the physics in the other files asks for.
 import ./flake { Flake, Rest, is_current_strong, is_tilt_strong }
 import ./grid { Cell, Side, cell_count }
+import ./rules { may_lift }
 import ./terrain { Terrain, is_clear }
 import ./vector { Vector }
 import ./water { Water }
@@ -106,7 +107,7 @@ pub fn Snow.lift(edit self, water: Water, down: Vector) {
   }
 }
 
-pub fn Snow.is_loose(self, flake: Flake, water: Water, down: Vector) -> Bool {
+fn Snow.is_loose(self, flake: Flake, water: Water, down: Vector) -> Bool {
   rest = flake.rest else return false
   not @is_covered(flake.cell, rest.bed)
     and (is_tilt_strong(rest, down) or is_current_strong(flake, rest.bed, water))
@@ -123,7 +124,7 @@ spec fn after_lift(snow: Snow, id: Int, water: Water, down: Vector) -> Flake {
   require 0 <= id < snow.flakes.size
 
   flake = snow.flakes[id]
-  if snow.is_loose(flake, water, down) { Flake { ..flake, rest: none } } else { flake }
+  if may_lift(flake, snow.flakes, water, down) { Flake { ..flake, rest: none } } else { flake }
 }
 
 // The city and the number of flakes are the same, and so is each flake that was settled.

@@ -1,5 +1,5 @@
 import ./flake { Flake, Rest }
-import ./grid { Cell }
+import ./grid { Cell, Side }
 import ./part { Part }
 import ./terrain { Terrain }
 import ./vector { Vector }
@@ -58,6 +58,49 @@ test "a heavier flake needs a faster current" {
   expect settled(snow) == [true]
   snow.lift(water_flowing_at(fast_enough), upright)
   expect settled(snow) == [false]
+}
+
+table Perch | column: Int | row: Int | bed: Side {
+  street    | 150         | 365      | :south
+  roof      | 240         | 249      | :south
+  west_wall | 219         | 280      | :east
+  east_wall | 261         | 280      | :west
+  crown     | 240         | 5        | :north
+}
+
+// One flake has settled by a tower, in a globe that's turned so that its perch is level.
+fn perched(perch: Perch, weight: F64) -> Snow {
+  var snow =
+    Snow(Terrain([Part { outline: :block, column: 240, top: 250, half_width: 20, height: 116 }]))
+  snow.add(Cell { column: perch.column, row: perch.row }, weight)
+  snow.settle(0, Rest { bed: perch.bed, down: perch.bed.vector() })
+  snow
+}
+
+test "on any perch, a flake holds on at a tilt of 24.99 degrees, and lets go at 25.01" {
+  (perch, sign) = (Perch.all[each(0..Perch.all.size)], each(-1.0, 1.0))
+  var snow = perched(perch, each(0.0, 1.0))
+  still = Water(snow.terrain)
+  snow.lift(still, perch.bed.vector().turned(sign * 24.99.to_radians()))
+  expect settled(snow) == [true]
+  snow.lift(still, perch.bed.vector().turned(sign * 25.01.to_radians()))
+  expect settled(snow) == [false]
+}
+
+test "on any perch, a quickening current lifts a flake just as it passes the limit" {
+  set_time_limit(120s)
+  perch = Perch.all[each(0..Perch.all.size)]
+  (weight, limit, twist) = each((0.0, 20.0, 0.002), (0.5, 30.0, -0.002), (1.0, 40.0, 0.002))
+  var snow = perched(perch, weight)
+  var water = Water(snow.terrain)
+  above = snow.flakes[0].cell.position() - perch.bed.vector() * 7.0
+  expect settled(snow) == [true]
+  while snow.flakes[0].is_settled() {
+    water.twist(twist)
+    water.advance(0.0)
+    snow.lift(water, perch.bed.vector())
+    expect snow.flakes[0].is_settled() == (water.current_at(above).length() <= limit)
+  }
 }
 
 test "even upside down in a torrent, a drift lifts one layer at a time" {

@@ -28,6 +28,38 @@ test "turning glass drags the water up to speed, and it swirls on when the glass
   expect water.current_at(crown).x > 80.0
 }
 
+// This ties the current to real speeds, and so gives the limits for lifting their meaning.
+test "just after a twist, the water turns back at as many radians a second, all over the globe" {
+  var water = Water(Terrain([]))
+  water.twist(2.0)
+  for _ in 0..20 { water.advance(0.0) }
+  place = Vector { x: each(111.3, 240.0, 352.9), y: each(92.6, 200.0, 318.1) }
+
+  // That's 24 cells a second, around a ring of radius 12.
+  expect (circling(water, place).sum() / 8.0).is_near(-24.0, 0.1)
+}
+
+test "the current is read at the very place that's asked for, so it's the same on both sides" (
+  x: u8,
+  y: u8,
+) {
+  var water = Water(Terrain([]))
+  water.twist(2.0)
+  for _ in 0..20 { water.advance(0.0) }
+  east = water.current_at(Vector { x: 240.0 + 0.9 * F64(x), y: 1.43 * F64(y) })
+  west = water.current_at(Vector { x: 240.0 - 0.9 * F64(x), y: 1.43 * F64(y) })
+  expect east.x.is_near(west.x, 0.01) and east.y.is_near(-west.y, 0.01)
+}
+
+test "churned water wells up from the street, less and less toward the crown, and dies away" {
+  var water = Water(Terrain([]))
+  water.churn_up(5.0)
+  rising = [366.0, 203.0, 40.0].map(y => -water.current_at(Vector { x: 240.0, y }).y)
+  expect rising == [190.0, 95.0, 0.0]
+  run(edit water, 7)
+  expect water.is_calm() and water.current_at(Vector { x: 240.0, y: 360.0 }).length() < 0.1
+}
+
 test "a push makes a jet, with the water coming back on each side" {
   var water = Water(Terrain([]))
   water.push(Vector { x: 240.0, y: 180.0 }, 80.0, Vector { x: 100.0 })
