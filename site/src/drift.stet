@@ -1,7 +1,8 @@
 // How a drifting flake moves through the water, slides down slopes and comes to rest.
 import ./dice { Dice }
 import ./flake { Flake, Pull, Rest, is_current_strong }
-import ./grid { Side }
+import ./grid { Cell, Side }
+import ./rules { has_direct_way, may_become }
 import ./slopes { is_safe_to_settle, way_along, way_down }
 import ./snow { Snow, keeps_settled_flakes }
 import ./terrain { Terrain }
@@ -14,6 +15,7 @@ const sliding_speed = 26.0
 pub fn drift(edit snow: Snow, id: Size, water: Water, pull: Pull, seconds: F64, edit dice: Dice) {
   require id < snow.flakes.size
   claim keeps_settled_flakes(old snow, snow)
+  claim may_become((old snow).flakes[id], snow.flakes[id], snow.terrain.parts)
   claim every other in 0..snow.flakes.size {
     other == id or identical(snow.flakes[other], (old snow).flakes[other])
   }
@@ -50,10 +52,20 @@ pub fn drift(edit snow: Snow, id: Size, water: Water, pull: Pull, seconds: F64, 
 // When another has settled in its cell, a flake climbs on top. If there's a wall above, it squeezes
 // along that, ducks under whatever is in the way, and turns back if it can't.
 fn dig_out(edit flake: Flake, terrain: Terrain, bed: Side) {
+  proved require terrain.is_water(flake.cell)
+  claim may_become(old flake, flake, terrain.parts)
+
   onward = way_along(bed, flake.velocity)
   way = if terrain.is_water(flake.cell.next(bed.opposite())) { bed.opposite() } else { onward }
   var cell = flake.cell
-  while terrain.is_water(cell) and not terrain.is_water(cell.next(way)) { cell = cell.next(bed) }
+  while terrain.is_water(cell) and not terrain.is_water(cell.next(way)) {
+    invariant if terrain.is_water(cell) { has_direct_way(flake.cell, cell, terrain.parts) }
+    invariant headway(flake.cell, cell, bed) >= 0 and headway(flake.cell, cell, way) == 0
+    invariant if way == bed.opposite() { cell == flake.cell }
+
+    cell = cell.next(bed)
+  }
+
   if terrain.is_water(cell) {
     flake.cell = cell.next(way)
   } else {
@@ -72,9 +84,19 @@ fn swim(edit flake: Flake, water: Water, pull: Pull, seconds: F64, edit dice: Di
 
 // Goes a cell at a time, so that even the fastest flake can't jump a wall.
 fn travel(edit flake: Flake, snow: Snow, seconds: F64) {
+  proved require snow.terrain.is_water(flake.cell)
+  claim may_become(old flake, flake, snow.terrain.parts)
+
+  spec start = flake.cell
   flake.offset += flake.velocity * seconds
+  horizontal = if flake.offset.x > 0.0 { Side.east } else { Side.west }
+  vertical = if flake.offset.y < 0.0 { Side.north } else { Side.south }
   while flake.offset.x.abs() > 0.5 or flake.offset.y.abs() > 0.5 {
-    side = Side.nearest(flake.offset)
+    invariant has_direct_way(start, flake.cell, snow.terrain.parts)
+    invariant headway(start, flake.cell, horizontal) >= 0
+      and headway(start, flake.cell, vertical) >= 0
+
+    side = if flake.offset.x.abs() > flake.offset.y.abs() { horizontal } else { vertical }
     (step, next) = (side.vector(), flake.cell.next(side))
     if snow.is_solid(next) {
       flake.offset -= step * (flake.offset.along(step) - 0.45)
@@ -87,4 +109,8 @@ fn travel(edit flake: Flake, snow: Snow, seconds: F64) {
       flake.cell = next
     }
   }
+}
+
+spec fn headway(from: Cell, to: Cell, toward: Side) -> Int {
+  (to.column - from.column) * toward.across + (to.row - from.row) * toward.down
 }

@@ -1,5 +1,5 @@
 import ./dice { Dice }
-import ./flake { Pull }
+import ./flake { Flake, Pull }
 import ./grid { Cell }
 import ./part { Part }
 import ./snow { Snow }
@@ -49,4 +49,51 @@ test "the hardest jolt can't throw a flake through the thinnest wall" {
   snow.add(Cell { column: 200, row: 250 }, 1.0)
   run(edit snow, Pull { jolt: Vector { x: -1_000_000.0 } }, 3)
   expect snow.flakes[0].cell.column == 239
+}
+
+// A diamond of single cells, which touch only at their corners.
+fn fence() -> List<Part> {
+  List.filled_by(82, n => {
+    (across, side) = (n / 2 - 20, if n % 2 == 0 { 1 } else { -1 })
+    Part {
+      outline: :block,
+      column: 240 + across,
+      top: 200 + side * (20 - across.abs()),
+      half_width: 0,
+      height: 1,
+    }
+  })
+}
+
+fn is_fenced_in(flake: Flake) -> Bool {
+  (flake.cell.column - 240).abs() + (flake.cell.row - 200).abs() < 20
+}
+
+test "a crowd of flakes that's thrown or piled against a fence, any way, stays on its own side" {
+  way = Vector { y: 1.0 }.turned(F64(15 * each(0..24)).to_radians())
+  var snow = Snow(Terrain(fence()))
+  for n in 0..900 {
+    snow.add(Cell { column: 211 + n % 30 * 2, row: 171 + n / 30 * 2 }, F64(n % 7) / 6.0)
+  }
+
+  sides = snow.flakes.map(is_fenced_in)
+  expect sides.count(is_inside => is_inside) is 100..=300
+
+  for (jolt, ticks) in [(-1_000_000.0, 3), (0.0, 200), (1_000_000.0, 3)] {
+    run(edit snow, Pull { down: way, jolt: way * jolt }, ticks)
+    expect snow.flakes.map(is_fenced_in) == sides
+  }
+}
+
+// The claims say where a flake may go, and not how far.
+test "in open water, a flake goes just as far as its velocity takes it" (x: i16, y: i16) {
+  var snow = Snow(Terrain([])), dice = Dice(1)
+  snow.add(Cell { column: 240, row: 200 }, 1.0)
+  water = Water(snow.terrain)
+  for _ in 0..4 {
+    before = snow.flakes[0].position()
+    drift(edit snow, 0, water, Pull { jolt: Vector { x: F64(x), y: F64(y) } }, 0.02, edit dice)
+    flake = snow.flakes[0]
+    expect (flake.position() - before - flake.velocity * 0.02).length() < 1e-9
+  }
 }

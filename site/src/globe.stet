@@ -4,7 +4,7 @@ import ./dice { Dice }
 import ./drift { drift }
 import ./flake { Pull }
 import ./grid { Cell }
-import ./rules { may_lift }
+import ./rules { may_become, may_lift }
 import ./snow { Snow, keeps_settled_flakes }
 import ./terrain { Terrain, is_clear }
 import ./vector { Vector }
@@ -29,12 +29,20 @@ pub type Globe {
   dice: Dice,
 }
   claim @snow.flakes.size == flake_count
+  claim every flake in @snow.flakes { 0.0 <= flake.weight <= 1.0 }
   claim @snow.terrain.parts == @city.parts
+  // Whatever is done to a globe, it keeps its city, and no flake is swapped or goes through a wall.
+  claim every method {
+    identical(@city, old @city) and every id in 0..flake_count {
+      may_become((old @snow).flakes[id], @snow.flakes[id], @city.parts)
+    }
+  }
 
 pub proof fn snow_stays_in_the_water(globe: Globe) {
   claim globe.snow.flakes.size == 4000
   claim every flake in globe.snow.flakes {
-    flake.cell.is_in_glass() and flake.cell.row < grid.ground_row
+    (across, down) = (flake.cell.column - 240, flake.cell.row - 240)
+    across * across + down * down < 236 * 236 and flake.cell.row < 366
   }
 
   claim every flake in globe.snow.flakes {
@@ -58,6 +66,9 @@ pub fn Globe.new(name: Str) -> Globe {
   city = City(name)
   var dice = Dice(city.seed), snow = Snow(Terrain(city.parts))
   while snow.flakes.size < flake_count {
+    invariant snow.flakes.size <= flake_count and snow.terrain.parts == city.parts
+    invariant every flake in snow.flakes { 0.0 <= flake.weight <= 1.0 }
+
     cell = Cell { column: dice.between(0, grid.width - 1), row: dice.between(0, grid.ground_row) }
     start = if snow.flakes.size < landed_at_first { landing_below(cell, snow) } else { cell }
     snow.add(start, dice.amount(0.0, 1.0))
@@ -72,8 +83,6 @@ pub fn Globe.is_calm(self) -> Bool {
 
 // Moves everything on by a moment, which should be no more than about a fiftieth of a second.
 pub fn Globe.advance(edit self, motion: Motion, seconds: F64) {
-  claim identical(@city, old @city)
-
   // A settled flake is left exactly as it was, unless it may lift.
   claim every id in 0..flake_count {
     flake = (old @snow).flakes[id]
@@ -122,12 +131,28 @@ fn slosh(edit water: Water, shove: Vector, edit dice: Dice) {
 fn drift_all(edit snow: Snow, water: Water, pull: Pull, seconds: F64, edit dice: Dice) {
   claim keeps_settled_flakes(old snow, snow)
   claim every id in 0..snow.flakes.size {
+    may_become((old snow).flakes[id], snow.flakes[id], snow.terrain.parts)
+  }
+
+  claim every id in 0..snow.flakes.size {
     if (old snow).flakes[id].rest is none and snow.flakes[id].rest is some(rest) {
       identical(rest.down, pull.down)
     }
   }
 
-  for id in 0..snow.flakes.size { drift(edit snow, id, water, pull, seconds, edit dice) }
+  spec before = snow
+  for id in 0..snow.flakes.size {
+    invariant keeps_settled_flakes(before, snow)
+    invariant every waiting in id..snow.flakes.size {
+      identical(snow.flakes[waiting], before.flakes[waiting])
+    }
+
+    invariant every moved in 0..id {
+      may_become(before.flakes[moved], snow.flakes[moved], before.terrain.parts)
+    }
+
+    drift(edit snow, id, water, pull, seconds, edit dice)
+  }
 }
 
 fn landing_below(start: Cell, snow: Snow) -> Cell {

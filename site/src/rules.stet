@@ -1,7 +1,9 @@
-// What the claims mean by "may lift". This is written from README.md, and on purpose it has its own
-// copy of each limit. All that it asks of the code it judges is the current at a place.
+// When a flake may lift, and where it may go. The claims are stated in these terms. They're written
+// from README.md, and on purpose they have their own copy of each limit.
 import ./flake { Flake, Rest }
-import ./grid { Side }
+import ./grid { Cell, Coordinate, Side }
+import ./part { Part }
+import ./terrain { is_clear }
 import ./vector { Vector }
 import ./water { Water }
 
@@ -45,5 +47,51 @@ spec fn has_tipped_45_degrees(bed: Side, down: Vector) -> Bool {
     :north => is_sideways or not (down.y < 0.0)
     :east => not is_sideways or not (down.x > 0.0)
     :west => not is_sideways or down.x > 0.0
+  }
+}
+
+// It's the same flake, and it hasn't gone through a wall.
+pub spec fn may_become(before: Flake, after: Flake, parts: [Part]) -> Bool {
+  identical(after.weight, before.weight) and has_direct_way(before.cell, after.cell, parts)
+}
+
+// Open water leads from one cell to the other, side by side, with each cell nearer than the last.
+// Just any way wouldn't do, since there's one around every wall.
+pub spec fn has_direct_way(from: Cell, to: Cell, parts: [Part]) -> Bool {
+  decreases (to.column - from.column).abs() + (to.row - from.row).abs()
+
+  if not is_clear(to, parts) { return false }
+  from == to
+    or (to.column > from.column
+      and has_direct_way(from, Cell { ..to, column: to.column - 1 }, parts))
+    or (to.column < from.column
+      and has_direct_way(from, Cell { ..to, column: to.column + 1 }, parts))
+    or (to.row > from.row and has_direct_way(from, Cell { ..to, row: to.row - 1 }, parts))
+    or (to.row < from.row and has_direct_way(from, Cell { ..to, row: to.row + 1 }, parts))
+}
+
+pub proof fn no_way_crosses_a_wall(from: Cell, to: Cell, parts: [Part], wall: Coordinate) {
+  require min(from.column, to.column) <= wall <= max(from.column, to.column)
+  require every row in min(from.row, to.row)..=max(from.row, to.row) {
+    not is_clear(Cell { column: wall, row }, parts)
+  }
+
+  claim not has_direct_way(from, to, parts)
+  decreases (to.column - from.column).abs() + (to.row - from.row).abs()
+
+  if to.column == wall { return }
+  no_way_crosses_a_wall(
+    from,
+    Cell { ..to, column: to.column - (to.column - from.column).sign() },
+    parts,
+    wall,
+  )
+  if to.row != from.row {
+    no_way_crosses_a_wall(
+      from,
+      Cell { ..to, row: to.row - (to.row - from.row).sign() },
+      parts,
+      wall,
+    )
   }
 }
