@@ -40,7 +40,7 @@ pub fn drift(edit snow: Snow, id: Size, water: Water, pull: Pull, seconds: F64, 
     } else if way_down(snow, flake, bed, pull.down) is some(side) {
       way = side.vector()
       flake.velocity += way * max(sliding_speed - flake.velocity.along(way), 0.0)
-    } else if is_safe_to_settle(snow, flake.cell, bed) {
+    } else if is_safe_to_settle(snow, flake.cell, bed, pull) {
       return snow.settle(id, Rest { bed, down: pull.down })
     }
   }

@@ -31,7 +31,11 @@ pub data Flake {
 
 // What the flakes feel of the hand that holds the globe. `down` has a length of 1, and `jolt` is
 // the globe's acceleration.
-pub data Pull { down: Vector = Vector { y: 1.0 }, jolt: Vector = Vector {} }
+pub data Pull {
+  down: Vector = Vector { y: 1.0 },
+  jolt: Vector = Vector {},
+  is_turning: Bool = false,
+}
 
 pub fn Flake.is_settled(self) -> Bool { @rest is not none }
 pub fn Flake.position(self) -> Vector { @cell.position() + @offset }

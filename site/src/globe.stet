@@ -17,6 +17,9 @@ pub const flake_count = 4000
 const landed_at_first = 1700
 const first_swirl = 0.7
 
+// Below this many radians a second, a turn is as good as over.
+const slowest_turn = 0.01
+
 // How the globe is being held, as seen from the room. `spin` is in radians a second, and `jolt` is
 // its acceleration.
 pub data Motion { angle: F64 = 0.0, spin: F64 = 0.0, jolt: Vector = Vector {} }
@@ -111,7 +114,11 @@ pub fn Globe.advance(edit self, motion: Motion, seconds: F64) {
 }
 
 fn Motion.pull(self) -> Pull {
-  Pull { down: Vector { y: 1.0 }.turned(-@angle), jolt: @jolt.turned(-@angle) }
+  Pull {
+    down: Vector { y: 1.0 }.turned(-@angle),
+    jolt: @jolt.turned(-@angle),
+    is_turning: @spin.abs() > slowest_turn,
+  }
 }
 
 // A slow turn or a gentle sway counts for almost nothing.

@@ -1,5 +1,5 @@
 // Whether a flake that has landed stays or slides. This is what gives the drifts their shapes.
-import ./flake { Flake }
+import ./flake { Flake, Pull }
 import ./grid { Cell, Side }
 import ./snow { Snow }
 import ./vector { Vector }
@@ -60,7 +60,9 @@ fn grip(snow: Snow, flake: Flake, bed: Side) -> F64 {
   }
 }
 
-pub fn is_safe_to_settle(snow: Snow, cell: Cell, bed: Side) -> Bool {
+pub fn is_safe_to_settle(snow: Snow, cell: Cell, bed: Side, pull: Pull) -> Bool {
+  // A pool that's on its way to the crown would leave the flake stuck on the side of the glass.
+  if bed == :north and pull.is_turning { return false }
   not is_under_ledge(snow, cell, bed) and not is_by_falling_drift(snow, cell, bed)
 }
 
