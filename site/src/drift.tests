@@ -1,5 +1,5 @@
 import ./dice { Dice }
-import ./flake { Flake, Pull }
+import ./flake { Flake, Pull, Rest }
 import ./grid { Cell }
 import ./part { Part }
 import ./snow { Snow }
@@ -96,4 +96,20 @@ test "in open water, a flake goes just as far as its velocity takes it" (x: i16,
     flake = snow.flakes[0]
     expect (flake.position() - before - flake.velocity * 0.02).length() < 1e-9
   }
+}
+
+test "at any tilt, a flake comes to rest where the glass is level with the top of a drift" {
+  down = Vector { y: 1.0 }.turned(F64(5 * each(0..9)).to_radians())
+  var snow = Snow(Terrain([]))
+
+  // The glass takes up the bottom two rows as far as column 39.
+  for id in 0..2 * each(1..7) {
+    snow.add(Cell { column: 40 + id / 2, row: 365 - id % 2 }, 0.0)
+    snow.settle(id, Rest { bed: :south, down })
+  }
+
+  snow.add(Cell { column: 39, row: 363 }, each(0.0, 0.1, 0.5, 1.0))
+  expect snow.flakes.count(flake => not flake.is_settled()) == 1
+  run(edit snow, Pull { down }, 300)
+  expect snow.flakes.all(flake => flake.is_settled())
 }

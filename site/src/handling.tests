@@ -35,3 +35,12 @@ test "every flake gathers in the crown, even from a globe that was left nearly u
   expect session.comes_to_rest()
   expect session.in_crown() == 4000
 }
+
+// A flake once slid uphill off the glass onto a drift, and back down, for ever.
+test "the snow comes to rest where a drift meets the glass, in a globe that's shaken at a tilt" {
+  set_time_limit(180s)
+  var session = Session { globe: Globe("Town 32") }
+  session.hand.turn((-15.0).to_radians())
+  session.hand.shake()
+  expect session.comes_to_rest()
+}

@@ -7,6 +7,9 @@ import ./vector { Vector }
 // A flake that has landed looks this many cells to each side for a way down.
 const furthest_slide = 24
 
+// This is the grip of the glass and the domes.
+const least_grip = 0.01
+
 // Of the two ways along a bed, this is the one that a flake is already going.
 pub fn way_along(bed: Side, velocity: Vector) -> Side {
   side = bed.clockwise()
@@ -20,9 +23,9 @@ pub fn way_down(snow: Snow, flake: Flake, bed: Side, gravity: Vector) -> Side? {
 
   onward = way_along(bed, flake.velocity)
   back = onward.opposite()
-  onward_slope = slope(snow, flake.cell, onward, bed, down)
-  back_slope = slope(snow, flake.cell, back, bed, down)
-  steepest_held = grip(snow, flake, bed)
+  onward_slope = slope(snow, flake, onward, bed, down)
+  back_slope = slope(snow, flake, back, bed, down)
+  steepest_held = grip(snow, flake.cell, bed, flake.weight)
   if max(onward_slope, back_slope) > steepest_held {
     return if onward_slope >= back_slope { onward } else { back }
   }
@@ -33,16 +36,21 @@ pub fn way_down(snow: Snow, flake: Flake, bed: Side, gravity: Vector) -> Side? {
   })
 }
 
-// The sine of the slope from a cell to the nearest drop on one side, or 0 if there's no drop.
-fn slope(snow: Snow, from: Cell, side: Side, bed: Side, down: Vector) -> F64 {
-  var cell = from
+// The sine of the slope from a flake to the nearest drop on one side, or 0 if there's no drop.
+// One that's uphill doesn't count if the flake would stop short of it, and so slide back for ever.
+fn slope(snow: Snow, flake: Flake, side: Side, bed: Side, down: Vector) -> F64 {
+  is_uphill = side.vector().along(down) < -least_grip
+  var cell = flake.cell, firmest = 0.0
   for distance in 1..=furthest_slide {
     cell = cell.next(side)
     if snow.is_solid(cell) { break }
     if not snow.is_solid(cell.next(bed)) {
       path = side.vector() * F64(distance) + bed.vector()
-      return path.along(down) / path.length()
+      sine = path.along(down) / path.length()
+      return if sine > firmest { sine } else { 0.0 }
     }
+
+    if is_uphill { firmest = max(firmest, grip(snow, cell, bed, flake.weight)) }
   }
 
   0.0
@@ -50,13 +58,13 @@ fn slope(snow: Snow, from: Cell, side: Side, bed: Side, down: Vector) -> F64 {
 
 // The sine of the steepest slope that a flake stays on. Snow that's been tipped onto the glass lies
 // flatter than a drift does, so that it pools in the crown.
-fn grip(snow: Snow, flake: Flake, bed: Side) -> F64 {
-  match snow.terrain.surface(flake.cell.next(bed)) {
+fn grip(snow: Snow, cell: Cell, bed: Side, weight: F64) -> F64 {
+  match snow.terrain.surface(cell.next(bed)) {
     // The flake has landed on other snow.
-    :water => if bed == :south { 0.2 + 0.32 * flake.weight } else { 0.08 }
+    :water => if bed == :south { 0.2 + 0.32 * weight } else { 0.08 }
     :firm if bed == :south => 0.75
     :rough if bed == :south => 1.0
-    else => 0.01
+    else => least_grip
   }
 }
 
