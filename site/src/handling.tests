@@ -1,6 +1,10 @@
 // Whole sessions with a globe, at the longest step that the page takes.
+import math { tau }
+import ./dice { Dice }
 import ./globe { Globe }
 import ./hand { Hand }
+import ./names
+import ./vector { Vector }
 
 const step = 0.02
 
@@ -24,6 +28,66 @@ fn Session.comes_to_rest(edit self) -> Bool {
 }
 
 fn Session.in_crown(self) -> Int { @globe.snow.flakes.count(flake => flake.cell.row < 70) }
+
+// Anything that a button, a key or a pointer can do.
+type Move = shake | twist | turn_over | tilt | grab | drag | let_go
+
+// Makes twelve moves, some in a flurry and some a few seconds apart.
+fn Session.play(edit self, seed: u32) {
+  var dice = Dice(seed)
+  for _ in 0..12 {
+    place = Vector { x: dice.amount(-300.0, 300.0), y: dice.amount(-300.0, 300.0) }
+    match dice.pick(Move.all) {
+      :shake => @hand.shake()
+      :twist => @hand.turn(tau)
+      :turn_over => @hand.turn_over()
+      :tilt => @hand.turn(F64(15 * dice.between(-12, 12)).to_radians())
+      :grab => @hand.grab(place)
+      :drag => @hand.drag(place)
+      :let_go => @hand.let_go()
+    }
+
+    @wait(dice.pick([1, 5, 25, 200]))
+    for flake in @globe.snow.flakes {
+      expect flake.velocity.length() < 10_000.0
+      expect flake.offset.x.abs() <= 0.5 and flake.offset.y.abs() <= 0.5
+    }
+  }
+
+  @hand.let_go()
+}
+
+// A run takes seconds, so this has 24 seeds and not the 200 that a parameter would get.
+test "after random handling the snow comes to rest, and can be gathered and let fall again" {
+  set_time_limit(300s)
+  seed = u32(each(0..24))
+  var session = Session { globe: Globe("Town {seed}") }
+  session.play(seed)
+  expect session.comes_to_rest()
+
+  if session.hand.is_overturned() {
+    session.hand.turn_over()
+    session.wait(150)
+  }
+
+  session.hand.turn_over()
+  expect session.comes_to_rest()
+  expect session.in_crown() == 4000
+
+  session.hand.turn_over()
+  session.wait(75)
+  expect not session.globe.snow.flakes.any(flake => flake.rest?.bed == :north)
+}
+
+test "every flake gathers in the crown of each city that the page suggests" {
+  set_time_limit(180s)
+  suggested = names.other_than("") + [names.first_name, names.engraved("")]
+  var session = Session { globe: Globe(suggested[each(0..suggested.size)]) }
+  session.wait(400)
+  session.hand.turn_over()
+  expect session.comes_to_rest()
+  expect session.in_crown() == 4000
+}
 
 // A few flakes once settled during the turn, and stayed on the side of the glass.
 test "every flake gathers in the crown, even from a globe that was left nearly upside down" {

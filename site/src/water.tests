@@ -1,3 +1,4 @@
+import ./city { City }
 import ./part { Part }
 import ./terrain { Terrain }
 import ./vector { Vector }
@@ -107,4 +108,26 @@ test "an eddy forms behind a tower, and not in front of it" {
   run(edit water, 1)
   expect has_counterclockwise_eddy(water, 130, 225)
   expect not has_counterclockwise_eddy(water, 255, 350)
+}
+
+// `way` is 1 for a clockwise swirl, which has its lee to the west, and -1 for the other.
+fn has_eddy_in_lee(water: Water, tip: Part, way: Int) -> Bool {
+  for away in 8..110 by 3 {
+    for y in tip.top..350 by 3 {
+      ring = circling(water, Vector { x: F64(tip.column - way * away), y: F64(y) })
+      if ring.all(speed => speed * F64(way) < -15.0) { return true }
+    }
+  }
+
+  false
+}
+
+test "in forty real cities, a swirl either way leaves an eddy behind the tallest tower" {
+  parts = City("Town {each(0..40)}").parts
+  tip = parts.min_by(part => part.top) else panic("every city has a tower")
+  way = each(1, -1)
+  var water = Water(Terrain(parts))
+  water.twist(-2.0 * F64(way))
+  run(edit water, 1)
+  expect has_eddy_in_lee(water, tip, way)
 }
