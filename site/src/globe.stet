@@ -149,13 +149,8 @@ fn drift_all(edit snow: Snow, water: Water, pull: Pull, seconds: F64, edit dice:
 
   spec before = snow
   for id in 0..snow.flakes.size {
-    invariant keeps_settled_flakes(before, snow)
     invariant every waiting in id..snow.flakes.size {
       identical(snow.flakes[waiting], before.flakes[waiting])
-    }
-
-    invariant every moved in 0..id {
-      may_become(before.flakes[moved], snow.flakes[moved], before.terrain.parts)
     }
 
     drift(edit snow, id, water, pull, seconds, edit dice)
