@@ -23,29 +23,36 @@ It's written in Stet, whose pages are experimental. It has only been tried in Ch
 
 These are proved, for every name and any handling. A proof says nothing about a call that panics or never ends.
 
-- **There are always 4,000 flakes.**
-- **No flake is ever in a building, under the ground or outside the glass.** Every move is checked, and refused if it would break this. It's about the cell that a flake is in after each step, and a cell is about a pixel. That a fast flake can't jump a thin wall within a step is only tested.
-- **A settled flake stays exactly as it is, unless it's uncovered and the current or the tilt is strong enough.** It's covered if another settled flake is directly on top of it. Measuring the current and the tilt, and their limits below, are only tested.
+- **There are always 4,000 flakes,** and each keeps its weight.
+- **No flake is ever in a building, under the ground or outside the glass.** This is about the cell that a flake is in, and a cell is about a pixel. Which cells a building's outline takes up, and that it's painted there, are only tested.
+- **No flake goes through a wall.** Open water joins its cells before and after each step, by a way that never doubles back or cuts a corner. That it goes only as far as its speed takes it is only tested.
+- **A settled flake stays exactly as it is, unless it's uncovered and the current or the tilt is strong enough.** It's covered if another settled flake is directly on top of it. The claim has its own copy of the limits below, so changing one in the code breaks the proof. Working out the current, and which way is down, are only tested.
 - **No drift floats.** Each settled flake lies on a building, the ground, the glass or another settled flake, and no two settle in one cell.
-- **The same name gives the same city.** Which names count as the same is only tested. A test also pins one city, to catch a change to the code that would give people different ones.
+- **The same name gives the same city,** in any one version of the page. Which names count as the same is only tested, and so is that the next version gives the same cities.
+- **The snow on show, or on a postcard, falls on the city of the name on the plaque.** The code that paints the sky, the buildings and the base is given that city, and the plaque and the greeting are given that name. Retyping the name as one that counts as the same leaves the snow alone. What's then painted, and that the name is the one that was typed, are only tested.
 
-The claims are in globe.stet, snow.stet, terrain.stet and city.stet.
+The main claims are in globe.stet, snow.stet, city.stet, scene.stet and paint/picture.stet, and rules.stet defines their terms. They don't say that a drifting flake ever moves or settles, which is left to the tests. Each move is also checked as it's made, and refused if it would end outside the water.
 
 These are only tested.
 
-- A twist drags the water around, it swirls on afterward, and an eddy forms behind a tower.
+- A twist drags the water around, and it swirls on afterward. An eddy forms behind the tallest tower in 40 cities, whichever way it swirls.
 - A shake throws the heavy flakes against the flow, while the light ones go with it.
-- Snow settles on ledges, slides off domes and lies in the streets, and it all comes to rest.
-- Upside down, every flake gathers in the crown, and righting the globe spreads them across the sky.
-- The gestures, keys, counts, shelf and link work, and the canvas shows the right city at the right angle. The tests check a postcard's name and size, but not its picture.
+- A flake lifts as soon as a limit is passed, from a street, a roof, either wall or the crown.
+- Snow settles on ledges, slides off domes and lies in the streets. It all comes to rest after each of 24 random sessions, of twelve moves each.
+- Turning the globe over gathers every flake in the crown, after those sessions and in each city that the page suggests. Righting it spreads them across the sky.
+- Cities stay as they were. A thousand are pinned, with every kind of building and all their shapes, materials, tints and colors. The windows, moon, hills and river are pinned by coarse pictures of five, which leave out the top of the sky. **If a pin fails, people's kept globes would change, so don't just record it again.**
+- Buildings are painted where the snow is kept out, to within half a cell, or one cell on a slope. That's tried on a seventh of the edge cells in two cities, which have every kind between them.
+- A postcard matches the screen, with its tilt and drifts, and its greeting and plaque follow the name. No test reads their letters.
+- The gestures, keys, counts, shelf and link work, and the canvas shows the right city at the right angle.
 
 ## What was decided
 
 The brief leaves these open.
 
-- Names are the same if they differ only in capitals, in extra spaces, or in how an accent was typed. A blank name is Nowhere. A city is made up from the letters, so Paris doesn't look like Paris.
-- A current is strong enough above 20 cells a second for the lightest flake, and 40 for the heaviest. The glass is 472 cells across.
-- A tilt is strong enough when the globe has turned 25 degrees since the flake settled, or what it lies on has tipped past 45.
+- Names are the same if they differ only in capitals, in extra spaces, or in how an accent was typed. A no-break or full-width space between words counts as a letter, and changing that now would change those names' cities. A blank name is Nowhere. A city is made up from the letters, so Paris doesn't look like Paris.
+- A current is strong enough above 20 cells a second for the lightest flake, and 40 for the heaviest. It's measured seven cells above the flake. The glass is 472 cells across.
+- A tilt is strong enough when the globe has turned 25 degrees since the flake settled, or what it lies on has tipped past 45. A slope counts as a flight of level steps. So snow that has settled within 25 degrees of upside down stays a little to one side of the crown if the globe is gently turned the rest of the way.
+- Nothing settles in or near the crown while the globe is still turning.
 - The hills and the far houses are painted on the back of the glass, so snow passes in front of them.
 - The water is flat, and too coarse to scour a narrow street. So rough handling also makes it well up from the ground, and scatters the flakes. Show the currents draws only the flat flow.
 - A shelf holds names, so a globe that's taken down starts with a fresh snowfall.
@@ -59,6 +66,7 @@ It's all in site/src.
 | city, buildings, part, terrain | Grow a skyline, and map where the water is |
 | water, streamlines | Move the water, and trace its paths |
 | snow, flake, drift, slopes | Hold the flakes, and move, settle and lift them |
+| rules | Say when a flake may lift and where it may go, for the claims alone |
 | globe, hand, census | Put those together, turn gestures into motion, and count the snow |
 | paint/, scene, framing | Draw it |
 | app, stage, moves, tally, shelf, sharing | The page, and the only files with vars or views |
