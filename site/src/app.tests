@@ -60,3 +60,11 @@ test "pressing things at random breaks nothing" {
   tab.set_frame_rate(2)
   tab.run_random_steps(30)
 }
+
+test "a long name is taken whole" {
+  set_time_limit(120s)
+  village = "Llanfairpwllgwyngyllgogerychwyrndrobwllllantysiliogogogoch"
+  tab = open_page()
+  type_name(tab, village)
+  expect tab.title() == "{village} in a Snow Globe"
+}
