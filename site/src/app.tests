@@ -1,5 +1,6 @@
-import test_tabs { BrowserTab, TestColor, wait }
+import test_tabs { BrowserTab, TestColor, css, wait }
 import ./city { City }
+import ./dice { Dice }
 import ./helpers { color, globe, name_field, open_page, type_name }
 import ./part { Part }
 
@@ -67,4 +68,34 @@ test "a long name is taken whole" {
   tab = open_page()
   type_name(tab, village)
   expect tab.title() == "{village} in a Snow Globe"
+}
+
+// A name of this many signs, from several scripts and from what has a meaning in an address.
+fn made_up_name(length: Int) -> Text {
+  signs: List<Text> = [
+    "a", "W", "é", "ß", "Ж", "東", "ع", "🎄", "7", "e d", "&", "+", "%", "#", "/",
+  ]
+  var dice = Dice(u32(length)), name = ""
+  for _ in 0..length { name.add(dice.pick(signs)) }
+  name
+}
+
+test "a name of any length or script gives its own city, and so do its link and the shelf" {
+  set_time_limit(180s)
+  name = made_up_name(each(1, 4, 16, 64, 256))
+  label = "A snow globe of {name}, with {City(name).description()}"
+  tab = open_page()
+  type_name(tab, name)
+  expect tab.name_of(globe()) == label
+
+  tab.click("Keep this globe")
+  tab.click("Copy a link")
+  type_name(tab, "Oslo")
+  tab.click(css(".shelf a"))
+  wait(400ms)
+  expect tab.name_of(globe()) == label
+
+  link = tab.copied() else panic("no link was copied")
+  tab.visit("/{link.cut_last('/').1 else ""}")
+  expect tab.name_of(globe()) == label
 }
