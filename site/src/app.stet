@@ -46,13 +46,7 @@ view NameField(edit name: Text) {
   <div class="naming">
     <label>
       "Type any name, and a city grows from it"
-      <input
-        value={edit @name}
-        maxlength="40"
-        placeholder="Nowhere"
-        autocomplete="off"
-        spellcheck="false"
-      />
+      <input value={edit @name} placeholder="Nowhere" autocomplete="off" spellcheck="false"/>
     </label>
     <button aria-label="Surprise me" data-tip="Surprise me" on.click={surprise()}>
       <Icon name={icons.dices}/>

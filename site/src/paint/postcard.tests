@@ -59,9 +59,9 @@ test "the greeting and the plaque have the latest name, whatever was on show bef
   expect greeting(card) == greeting(expected) and plaque(card) == plaque(expected)
 }
 
-test "a postcard is opaque, and the longest name stays clear of its border and the globe" {
+test "a postcard is opaque, and a long name stays clear of its border and the globe" {
   set_time_limit(120s)
-  card = save_postcard(open_page(address: "/?name={"W".repeat(40)}"))
+  card = save_postcard(open_page(address: "/?name={"W".repeat(each(40, 300))}"))
   expect card.patch(0, 0, 1800, 1200).all(pixel => pixel.a == 255)
   for (x, y) in [(10, 600), (1790, 600), (900, 10), (900, 1190)] {
     expect card.pixel(x, y) == TestColor { r: 0xf6, g: 0xef, b: 0xdf, a: 255 }
