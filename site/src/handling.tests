@@ -108,3 +108,22 @@ test "the snow comes to rest where a drift meets the glass, in a globe that's sh
   session.hand.shake()
   expect session.comes_to_rest()
 }
+
+test "the snow soon comes to rest when a globe that lay on its side is partly righted" {
+  set_time_limit(180s)
+  var session = Session { globe: Globe("Oslo") }
+  session.hand.turn(120.0.to_radians())
+  expect session.comes_to_rest()
+  session.hand.turn((-79.0).to_radians())
+  expect session.comes_to_rest()
+}
+
+test "every flake gathers in the crown from a globe that was left three quarters over" {
+  set_time_limit(180s)
+  var session = Session { globe: Globe("Oslo") }
+  session.hand.turn(136.0.to_radians())
+  expect session.comes_to_rest()
+  session.hand.turn(44.0.to_radians())
+  expect session.comes_to_rest()
+  expect session.in_crown() == 4000
+}
