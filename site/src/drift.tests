@@ -1,6 +1,6 @@
 import ./dice { Dice }
 import ./flake { Flake, Pull, Rest }
-import ./grid { Cell }
+import ./grid { Cell, Side }
 import ./part { Part }
 import ./snow { Snow }
 import ./terrain { Terrain }
@@ -112,4 +112,37 @@ test "at any tilt, a flake comes to rest where the glass is level with the top o
   expect snow.flakes.count(flake => not flake.is_settled()) == 1
   run(edit snow, Pull { down }, 300)
   expect snow.flakes.all(flake => flake.is_settled())
+}
+
+// How much lower a flake would end up, as seen from the room, if it were nudged off to one side.
+fn fall_beside(snow: Snow, from: Cell, side: Side, rest: Rest) -> F64 {
+  var landing = from.next(side)
+  if snow.is_solid(landing) { return 0.0 }
+  while not snow.is_solid(landing.next(rest.bed)) { landing = landing.next(rest.bed) }
+  (landing.position() - from.position()).along(rest.down)
+}
+
+test "at any lean, snow that's poured onto the glass or a tower settles in slopes, with no cliff" {
+  set_time_limit(120s)
+  down = Vector { y: 1.0 }.turned(F64(10 * each(0..36)).to_radians())
+  var snow =
+    Snow(Terrain([Part { outline: :block, column: 240, top: 150, half_width: 20, height: 216 }]))
+  var dice = Dice(1)
+  for column in [45, 195, 285, 435] {
+    for _ in 0..300 {
+      cell = Cell { column: column + dice.between(-20, 20), row: dice.between(220, 260) }
+      snow.add(cell, dice.amount(0.0, 1.0))
+    }
+  }
+
+  run(edit snow, Pull { down }, 3000)
+  for flake in snow.flakes {
+    rest = flake.rest else panic("a flake is still adrift")
+
+    // One that lies on the tower itself may be at its edge.
+    if not snow.has_settled_flake(flake.cell.next(rest.bed)) { continue }
+    for side in [rest.bed.clockwise(), rest.bed.clockwise().opposite()] {
+      expect fall_beside(snow, flake.cell, side, rest) < 3.0
+    }
+  }
 }
