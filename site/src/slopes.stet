@@ -7,6 +7,9 @@ import ./vector { Vector }
 // A flake that has landed looks this many cells to each side for a way down.
 const furthest_slide = 24
 
+// At any lean, a drop of this many cells is too steep for a drift.
+const deepest_drop = 8
+
 // This is the grip of the glass and the domes.
 const least_grip = 0.01
 
@@ -45,7 +48,9 @@ fn slope(snow: Snow, flake: Flake, side: Side, bed: Side, down: Vector) -> F64 {
     cell = cell.next(side)
     if snow.is_solid(cell) { break }
     if not snow.is_solid(cell.next(bed)) {
-      path = side.vector() * F64(distance) + bed.vector()
+      // On the uphill side one step down is nearly level, so it could hide a cliff.
+      depth = if is_uphill and distance == 1 { depth_of_drop(snow, cell, bed) } else { 1 }
+      path = side.vector() * F64(distance) + bed.vector() * F64(depth)
       sine = path.along(down) / path.length()
       return if sine > firmest { sine } else { 0.0 }
     }
@@ -54,6 +59,16 @@ fn slope(snow: Snow, flake: Flake, side: Side, bed: Side, down: Vector) -> F64 {
   }
 
   0.0
+}
+
+fn depth_of_drop(snow: Snow, brink: Cell, bed: Side) -> Int {
+  var cell = brink
+  for depth in 0..deepest_drop {
+    cell = cell.next(bed)
+    if snow.is_solid(cell) { return depth }
+  }
+
+  deepest_drop
 }
 
 // The sine of the steepest slope that a flake stays on. Snow that's been tipped onto the glass lies
