@@ -29,6 +29,14 @@ fn Session.comes_to_rest(edit self) -> Bool {
 
 fn Session.in_crown(self) -> Int { @globe.snow.flakes.count(flake => flake.cell.row < 70) }
 
+// Ten degrees a second leaves the water almost still.
+fn Session.turn_gently(edit self, degrees: Int) {
+  for _ in 0..5 * degrees.abs() {
+    @hand.turn((0.2 * F64(degrees.sign())).to_radians())
+    @wait(1)
+  }
+}
+
 // Anything that a button, a key or a pointer can do.
 type Move = shake | twist | turn_over | tilt | grab | drag | let_go
 
@@ -124,6 +132,16 @@ test "every flake gathers in the crown from a globe that was left three quarters
   session.hand.turn(136.0.to_radians())
   expect session.comes_to_rest()
   session.hand.turn(44.0.to_radians())
+  expect session.comes_to_rest()
+  expect session.in_crown() == 4000
+}
+
+test "every flake gathers in the crown when the last 22 degrees are turned gently" {
+  set_time_limit(180s)
+  var session = Session { globe: Globe("Oslo") }
+  session.hand.turn(158.0.to_radians())
+  expect session.comes_to_rest()
+  session.turn_gently(22)
   expect session.comes_to_rest()
   expect session.in_crown() == 4000
 }
