@@ -145,3 +145,27 @@ test "every flake gathers in the crown when the last 22 degrees are turned gentl
   expect session.comes_to_rest()
   expect session.in_crown() == 4000
 }
+
+test "every flake gathers in the crown from any lean, in stages of any size and speed" {
+  set_time_limit(300s)
+  seed = each(0..16)
+  var session = Session { globe: Globe("Town {seed}") }, dice = Dice(u32(seed))
+  way = dice.pick([-1, 1])
+  var degrees_left = 3 + 3 * seed
+  session.hand.turn(F64(way * (180 - degrees_left)).to_radians())
+  session.wait(dice.between(400, 1200))
+  while degrees_left > 0 {
+    stage = min(dice.pick([4, 15, 45]), degrees_left)
+    if dice.chance(50) {
+      session.turn_gently(way * stage)
+    } else {
+      session.hand.turn(F64(way * stage).to_radians())
+    }
+
+    degrees_left -= stage
+    session.wait(dice.between(1, 200))
+  }
+
+  expect session.comes_to_rest()
+  expect session.in_crown() == 4000
+}
