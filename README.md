@@ -51,7 +51,7 @@ The brief leaves these open.
 
 - Names are the same if they differ only in capitals, in extra spaces, or in how an accent was typed. A no-break or full-width space between words counts as a letter, and changing that now would change those names' cities. A blank name is Nowhere. A city is made up from the letters, so Paris doesn't look like Paris.
 - A current is strong enough above 20 cells a second for the lightest flake, and 40 for the heaviest. It's measured seven cells above the flake. The glass is 472 cells across.
-- A tilt is strong enough when the globe has turned 25 degrees since the flake settled, or what it lies on has tipped past 45. A slope counts as a flight of level steps. So snow that has settled within 25 degrees of upside down stays a little to one side of the crown if the globe is gently turned the rest of the way.
+- A tilt is strong enough when the globe has turned 25 degrees since the flake settled, or what it lies on has tipped past 45. A slope counts as a flight of level steps. Snow that settled within 45 degrees of upside down needs a turn of only 5, so that it follows the glass to the crown.
 - Nothing settles in or near the crown while the globe is still turning.
 - The hills and the far houses are painted on the back of the glass, so snow passes in front of them.
 - The water is flat, and too coarse to scour a narrow street. So rough handling also makes it well up from the ground, and scatters the flakes. Show the currents draws only the flat flow.

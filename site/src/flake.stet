@@ -7,6 +7,10 @@ import ./water { Water }
 // cosine.
 const least_level = 0.9063
 
+// In an overturned globe it holds on for only 5 degrees, so the snow follows the lowest part of the
+// glass all the way to the crown.
+const least_level_overturned = 0.9962
+
 // The lightest flake holds on until the current is this fast, and the heaviest until it's twice
 // that.
 pub const lifting_current = 20.0
@@ -42,7 +46,8 @@ pub fn Flake.position(self) -> Vector { @cell.position() + @offset }
 
 // A bed that has tipped past 45 degrees is too steep as well, however lately the flake settled.
 pub fn is_tilt_strong(rest: Rest, down: Vector) -> Bool {
-  rest.down.along(down) < least_level or Side.nearest(down) != rest.bed
+  least = if rest.bed == :north { least_level_overturned } else { least_level }
+  rest.down.along(down) < least or Side.nearest(down) != rest.bed
 }
 
 pub fn is_current_strong(flake: Flake, bed: Side, water: Water) -> Bool {

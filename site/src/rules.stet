@@ -12,7 +12,7 @@ pub spec fn may_lift(flake: Flake, flakes: [Flake], water: Water, down: Vector) 
   rest = flake.rest else return false
   not lies_under_another(flake, rest.bed, flakes)
     and (speed_over(flake, rest.bed, water) > 20.0 * (1.0 + flake.weight)
-      or has_turned_25_degrees(rest, down)
+      or has_turned_enough(rest, down)
       or has_tipped_45_degrees(rest.bed, down))
 }
 
@@ -34,9 +34,9 @@ spec fn speed_over(flake: Flake, bed: Side, water: Water) -> F64 {
   (current.x * current.x + current.y * current.y).sqrt()
 }
 
-// The cosine of 25 degrees is 0.9063.
-spec fn has_turned_25_degrees(rest: Rest, down: Vector) -> Bool {
-  rest.down.x * down.x + rest.down.y * down.y < 0.9063
+// These are the cosines of 5 degrees, for a flake that lies toward the crown, and of 25.
+spec fn has_turned_enough(rest: Rest, down: Vector) -> Bool {
+  rest.down.x * down.x + rest.down.y * down.y < if rest.bed == :north { 0.9962 } else { 0.9063 }
 }
 
 // At exactly 45 degrees, a floor or a ceiling holds its snow and a wall doesn't.

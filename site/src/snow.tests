@@ -60,12 +60,12 @@ test "a heavier flake needs a faster current" {
   expect settled(snow) == [false]
 }
 
-table Perch | column: Int | row: Int | bed: Side {
-  street    | 150         | 365      | :south
-  roof      | 240         | 249      | :south
-  west_wall | 219         | 280      | :east
-  east_wall | 261         | 280      | :west
-  crown     | 240         | 5        | :north
+table Perch | column: Int | row: Int | bed: Side | degrees_held: F64 {
+  street    | 150         | 365      | :south    | 25.0
+  roof      | 240         | 249      | :south    | 25.0
+  west_wall | 219         | 280      | :east     | 25.0
+  east_wall | 261         | 280      | :west     | 25.0
+  crown     | 240         | 5        | :north    | 5.0
 }
 
 // One flake has settled by a tower, in a globe that's turned so that its perch is level.
@@ -77,13 +77,13 @@ fn perched(perch: Perch, weight: F64) -> Snow {
   snow
 }
 
-test "on any perch, a flake holds on at a tilt of 24.99 degrees, and lets go at 25.01" {
+test "on any perch, a flake holds on until just the tilt that's its limit" {
   (perch, sign) = (Perch.all[each(0..Perch.all.size)], each(-1.0, 1.0))
   var snow = perched(perch, each(0.0, 1.0))
   still = Water(snow.terrain)
-  snow.lift(still, perch.bed.vector().turned(sign * 24.99.to_radians()))
+  snow.lift(still, perch.bed.vector().turned(sign * (perch.degrees_held - 0.01).to_radians()))
   expect settled(snow) == [true]
-  snow.lift(still, perch.bed.vector().turned(sign * 25.01.to_radians()))
+  snow.lift(still, perch.bed.vector().turned(sign * (perch.degrees_held + 0.01).to_radians()))
   expect settled(snow) == [false]
 }
 
