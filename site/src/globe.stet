@@ -53,12 +53,22 @@ pub proof fn snow_stays_in_the_water(globe: Globe) {
   }
 }
 
+// The flake below has to lie the same way, or two could hold each other up.
 pub proof fn no_drift_hangs_in_the_water(globe: Globe) {
   claim every flake in globe.snow.flakes {
     if flake.rest is some(rest) {
       below = flake.cell.next(rest.bed)
       not is_clear(below, globe.city.parts)
-        or any other in globe.snow.flakes { other.is_settled() and other.cell == below }
+        or any other in globe.snow.flakes { other.rest?.bed == rest.bed and other.cell == below }
+    }
+  }
+}
+
+pub proof fn no_two_flakes_settle_in_one_cell(globe: Globe) {
+  claim every later in 0..flake_count {
+    every earlier in 0..later {
+      (first, second) = (globe.snow.flakes[earlier], globe.snow.flakes[later])
+      first.rest is none or second.rest is none or first.cell != second.cell
     }
   }
 }
