@@ -19,6 +19,12 @@ It's written in Stet, whose pages are experimental. It has only been tried in Ch
     stet prove
     stet release        # writes the site to site/dist
 
+## Questions for the owner
+
+- **Should more spellings count as one name?** "New York" with a no-break or full-width space is another city, though its plaque looks much the same. So is a name with a curly apostrophe or an invisible character, and so are "İzmir" and "izmir". Merging them would change globes that people have kept or shared under those spellings, so they're left apart.
+- **Should domes shed old snow sooner?** A small drift can lodge on a dome while the globe leans, and some of it stays if the globe is gently righted. A shake clears it. A lower limit for the tilt would too, at the price of looser snow.
+- **Should the shelf outlast a crash?** It's in the browser's ordinary storage, where a killed browser can lose the last minute's changes. Stet has a safer area, but the shelves that people have would need moving to it.
+
 ## The rules
 
 These are proved, for every name and any handling. A proof says nothing about a call that panics or never ends.
@@ -31,7 +37,7 @@ These are proved, for every name and any handling. A proof says nothing about a 
 - **The same name gives the same city,** in any one version of the page. Which names count as the same is only tested, and so is that the next version gives the same cities.
 - **The snow on show, or on a postcard, falls on the city of the name on the plaque.** The code that paints the sky, the buildings and the base is given that city, and the plaque and the greeting are given that name. Retyping the name as one that counts as the same leaves the snow alone. What's then painted, and that the name is the one that was typed, are only tested.
 
-The main claims are in globe.stet, snow.stet, city.stet, scene.stet and paint/picture.stet, and rules.stet defines their terms. They don't say that a drifting flake ever moves or settles, which is left to the tests. Each move is also checked as it's made, and refused if it would end outside the water.
+The main claims are in globe.stet, snow.stet, city.stet, scene.stet and paint/picture.stet, and rules.stet defines their terms. They're about a globe and each step that it takes. They don't say that a drifting flake ever moves or settles, what shape a drift has, or that the page steps its globe and keeps it from frame to frame. Those are left to the tests. Each move is also checked as it's made, and refused if it would end outside the water.
 
 These are only tested.
 
@@ -39,17 +45,19 @@ These are only tested.
 - A shake throws the heavy flakes against the flow, while the light ones go with it.
 - A flake lifts as soon as a limit is passed, from a street, a roof, either wall or the crown.
 - Snow settles on ledges, slides off domes and lies in the streets. It all comes to rest after each of 24 random sessions, of twelve moves each.
-- Turning the globe over gathers every flake in the crown, after those sessions and in each city that the page suggests. Righting it spreads them across the sky.
+- Snow that falls in still water builds slopes and no cliffs, at 36 leans. A current or a later turn can still cut a drift and leave a steep face.
+- Turning the globe over gathers every flake in the crown: after those sessions, in each city that the page suggests, and in quick or gentle stages from 16 leans. Righting it spreads them across the sky.
 - Cities stay as they were. A thousand are pinned, with every kind of building and all their shapes, materials, tints and colors. The windows, moon, hills and river are pinned by coarse pictures of five, which leave out the top of the sky. **If a pin fails, people's kept globes would change, so don't just record it again.**
 - Buildings are painted where the snow is kept out, to within half a cell, or one cell on a slope. That's tried on a seventh of the edge cells in two cities, which have every kind between them.
 - A postcard matches the screen, with its tilt and drifts, and its greeting and plaque follow the name. No test reads their letters.
+- A name of up to 256 signs, in several scripts, gives its own city from the field, the shelf and a link.
 - The gestures, keys, counts, shelf and link work, and the canvas shows the right city at the right angle.
 
 ## What was decided
 
 The brief leaves these open.
 
-- Names are the same if they differ only in capitals, in extra spaces, or in how an accent was typed. A no-break or full-width space between words counts as a letter, and changing that now would change those names' cities. A blank name is Nowhere. A city is made up from the letters, so Paris doesn't look like Paris.
+- Names are the same if they differ only in capitals, in extra spaces, or in how an accent was typed. A name may be of any length, and is squeezed to fit the plaque. A blank name is Nowhere. A city is made up from the letters, so Paris doesn't look like Paris.
 - A current is strong enough above 20 cells a second for the lightest flake, and 40 for the heaviest. It's measured seven cells above the flake. The glass is 472 cells across.
 - A tilt is strong enough when the globe has turned 25 degrees since the flake settled, or what it lies on has tipped past 45. A slope counts as a flight of level steps. Snow that settled within 45 degrees of upside down needs a turn of only 5, so that it follows the glass to the crown.
 - Nothing settles in or near the crown while the globe is still turning.
