@@ -1,7 +1,7 @@
 import test_tabs { BrowserTab, TestColor, css, wait }
 import ./city { City }
 import ./dice { Dice }
-import ./helpers { color, globe, name_field, open_page, type_name }
+import ./helpers { color, globe, name_field, open_page, shrink, type_name }
 import ./part { Part }
 
 with test_tabs
@@ -41,6 +41,28 @@ test "a blank name is Nowhere, even after a reload, and any other text will do" 
   type_name(tab, "<b>東京 & ☃?#%")
   tab.reload()
   expect tab.title() == "<b>東京 & ☃?#% in a Snow Globe"
+}
+
+test "New York is one city with any kind of space, from the field and from a link" {
+  set_time_limit(120s)
+  label = "A snow globe of New York, with a domed hall, a skyscraper, a cottage, a clock tower, "
+    + "a cottage, offices, a canal house and a fir"
+  tab = open_page()
+  shrink(tab)
+  for space in ["\u{a0}", "\u{202f}", "\u{3000}", " \u{200b} "] {
+    tab.visit("/?name=New{space.percent_encode()}York")
+    expect tab.name_of(globe()) == label
+    type_name(tab, "Oslo")
+    type_name(tab, "New{space}York")
+    expect tab.name_of(globe()) == label
+  }
+}
+
+test "a name that can't be seen is Nowhere" {
+  set_time_limit(120s)
+  tab = open_page()
+  type_name(tab, "\u{200b}")
+  expect tab.name_of(globe()) == "A snow globe of Nowhere, with {City("Nowhere").description()}"
 }
 
 test "a surprise is a different city each time" {

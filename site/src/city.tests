@@ -9,6 +9,30 @@ test "capitals, spacing and the way an accent is typed don't change a city" {
   expect City("Sao Paulo") != City("São Paulo")
 }
 
+test "a curly apostrophe gives the straight one's city, and no apostrophe gives another" {
+  expect City("Grandma\u{2019}s House").description()
+    == "a cottage, apartments, a canal house, a skyscraper, apartments, a cottage and a domed hall"
+  expect City("Grandmas House").kinds != City("Grandma's House").kinds
+}
+
+test "a Turkish name gives one city, in capitals or not" {
+  for name in ["İzmir", "İZMİR", "I\u{307}zmir", "izmir"] {
+    expect City(name).kinds
+      == [:apartments, :fir, :apartments, :cathedral, :cottage, :domed_hall, :fir, :apartments]
+  }
+
+  for name in ["Diyarbakır", "DIYARBAKIR"] {
+    expect City(name).kinds
+      == [:fir, :pagoda, :apartments, :offices, :clock_tower, :skyscraper, :domed_hall]
+  }
+}
+
+test "invisible characters don't change a city, even between a letter and its accent" {
+  expect City("\u{200e}Os\u{ad}lo").seed == 1175763530
+  expect City("Que\u{200b}\u{301}bec").seed == 1907184115
+  expect City("\u{200b}").seed == 1556353089 and City("Nowhere").seed == 1556353089
+}
+
 test "three hundred names give three hundred skylines" {
   expect Set.of(List.filled_by(300, n => City("Town {n}").parts)).size == 300
 }

@@ -42,3 +42,26 @@ test "two tabs share one shelf, even if what was saved is damaged" {
   second.click("Keep this globe")
   expect on_shelf(first) == ["Lima", "Oslo"] and on_shelf(second) == ["Lima", "Oslo"]
 }
+
+test "an old shelf shows a name once, as its newest spelling, and removing it removes them all" {
+  set_time_limit(120s)
+  tab = open_page()
+  tab.store(:local, "shelf", `{"names":["Grandma’s House","Oslo","Grandma's House","Lima"]}`)
+  tab.reload()
+  expect on_shelf(tab) == ["Grandma\u{2019}s House", "Oslo", "Lima"]
+  tab.click(role(:link, "Grandma\u{2019}s House"))
+  wait(400ms)
+  tab.click("Remove this globe")
+  tab.reload()
+  expect on_shelf(tab) == ["Oslo", "Lima"]
+}
+
+test "an old shelf's invisible name is Nowhere, and isn't shown beside it" {
+  set_time_limit(120s)
+  tab = open_page(address: "/?name=Nowhere")
+  tab.store(:local, "shelf", `{"names":["\u200b","Oslo","nowhere"]}`)
+  tab.reload()
+  expect on_shelf(tab) == ["Nowhere", "Oslo"]
+  tab.click("Remove this globe")
+  expect on_shelf(tab) == ["Oslo"]
+}

@@ -28,6 +28,19 @@ test "the snow settles, stays put when only capitals are changed, and is lifted 
   expect flakes(tab, "Adrift") > 3800
 }
 
+test "retyping a curly apostrophe as a straight one leaves the snow where it lies" {
+  set_time_limit(180s)
+  tab = open_page(address: "/?name=Grandma%E2%80%99s House")
+  shrink(tab)
+  expect tab.title() == "Grandma\u{2019}s House in a Snow Globe"
+  expect becomes_true(35s, () => flakes(tab, "Adrift") == 0)
+  counts = tab.texts(css(".tally dd"))
+  type_name(tab, "Grandma's House")
+  wait(400ms)
+  expect tab.title() == "Grandma's House in a Snow Globe"
+  expect tab.texts(css(".tally dd")) == counts
+}
+
 test "turning the globe over gathers every flake, and righting it lets them all go" {
   set_time_limit(180s)
   tab = open_page()
