@@ -21,9 +21,21 @@ It's written in Stet, whose pages are experimental. It has only been tried in Ch
 
 ## Questions for the owner
 
-- **Should more spellings count as one name?** "New York" with a no-break or full-width space is another city, though its plaque looks much the same. So is a name with a curly apostrophe or an invisible character, and so are "İzmir" and "izmir". Merging them would change globes that people have kept or shared under those spellings, so they're left apart.
 - **Should domes shed old snow sooner?** A small drift can lodge on a dome while the globe leans, and some of it stays if the globe is gently righted. A shake clears it. A lower limit for the tilt would too, at the price of looser snow.
 - **Should the shelf outlast a crash?** It's in the browser's ordinary storage, where a killed browser can lose the last minute's changes. Stet has a safer area, but the shelves that people have would need moving to it.
+
+## Which names are the same
+
+Names are the same if they differ only in capitals, in extra spaces, in how an accent was typed, or in these ways. The list is closed, so other accents, punctuation and letters count.
+
+- Every Unicode white space is an ordinary space.
+- U+2018, U+2019, U+02BB and U+02BC are the straight apostrophe. U+201C and U+201D are the straight double quote.
+- İ, I, ı and i are one letter. So is I or i followed by a combining dot above, even if a mark below it was typed between them.
+- These invisible characters count for nothing, wherever they stand: U+00AD, U+200B to U+200F, U+202A to U+202E, U+2060, U+2066 to U+2069, U+FE0E, U+FE0F and U+FEFF. A name of only these and spaces is blank, and so is Nowhere.
+
+Each gets the city of its plain spelling, which has ordinary spaces, straight marks, i and nothing invisible. The single letter ŉ (U+0149) isn't listed, so it has a city of its own, though its capitals, ʼN, count as 'n.
+
+The plaque, shelf and postcard show the collector's own spelling, with one ordinary space between words. Invisible characters stay in a word, and go if they stand alone between spaces. A shelf that holds several spellings of one name shows it once, with the place and spelling of the newest, and removing it removes them all.
 
 ## The rules
 
@@ -36,8 +48,9 @@ These are proved, for every name and any handling. A proof says nothing about a 
 - **No drift floats.** Each settled flake lies on a building, the ground, the glass or another settled flake, and no two settle in one cell.
 - **The same name gives the same city,** in any one version of the page. Which names count as the same is only tested, and so is that the next version gives the same cities.
 - **The snow on show, or on a postcard, falls on the city of the name on the plaque.** The code that paints the sky, the buildings and the base is given that city, and the plaque and the greeting are given that name. Retyping the name as one that counts as the same leaves the snow alone. What's then painted, and that the name is the one that was typed, are only tested.
+- **The shelf's list has every kept name, and none twice.** That each has its newest spelling and place, and that the page draws that list, are only tested.
 
-The main claims are in globe.stet, snow.stet, city.stet, scene.stet and paint/picture.stet, and rules.stet defines their terms. They're about a globe and each step that it takes. They don't say that a drifting flake ever moves or settles, what shape a drift has, or that the page steps its globe and keeps it from frame to frame. Those are left to the tests. Each move is also checked as it's made, and refused if it would end outside the water.
+The main claims are in globe.stet, snow.stet, city.stet, collection.stet, scene.stet and paint/picture.stet, and rules.stet defines their terms. They're about a globe and each step that it takes. They don't say that a drifting flake ever moves or settles, what shape a drift has, or that the page steps its globe and keeps it from frame to frame. Those are left to the tests. Each move is also checked as it's made, and refused if it would end outside the water.
 
 These are only tested.
 
@@ -50,6 +63,7 @@ These are only tested.
 - Cities stay as they were. A thousand are pinned, with every kind of building and all their shapes, materials, tints and colors. The windows, moon, hills and river are pinned by coarse pictures of five, which leave out the top of the sky. **If a pin fails, people's kept globes would change, so don't just record it again.**
 - Buildings are painted where the snow is kept out, to within half a cell, or one cell on a slope. That's tried on a seventh of the edge cells in two cities, which have every kind between them.
 - A postcard matches the screen, with its tilt and drifts, and its greeting and plaque follow the name. No test reads their letters.
+- Each listed spelling, and random mixes of them, give the plain spelling's city. Every other character in Unicode counts as it always has, which is tried for each one, beside a letter and beside a space.
 - A name of up to 256 signs, in several scripts, gives its own city from the field, the shelf and a link.
 - The gestures, keys, counts, shelf and link work, and the canvas shows the right city at the right angle.
 
@@ -57,7 +71,7 @@ These are only tested.
 
 The brief leaves these open.
 
-- Names are the same if they differ only in capitals, in extra spaces, or in how an accent was typed. A name may be of any length, and is squeezed to fit the plaque. A blank name is Nowhere. A city is made up from the letters, so Paris doesn't look like Paris.
+- A name may be of any length, and is squeezed to fit the plaque. A city is made up from the letters, so Paris doesn't look like Paris.
 - A current is strong enough above 20 cells a second for the lightest flake, and 40 for the heaviest. It's measured seven cells above the flake. The glass is 472 cells across.
 - A tilt is strong enough when the globe has turned 25 degrees since the flake settled, or what it lies on has tipped past 45. A slope counts as a flight of level steps. Snow that settled within 45 degrees of upside down needs a turn of only 5, so that it follows the glass to the crown.
 - Nothing settles in or near the crown while the globe is still turning.
@@ -71,6 +85,7 @@ It's all in site/src.
 
 | Files | What they do |
 |-|-|
+| names, collection | Say which names are the same, and keep a shelf of them |
 | city, buildings, part, terrain | Grow a skyline, and map where the water is |
 | water, streamlines | Move the water, and trace its paths |
 | snow, flake, drift, slopes | Hold the flakes, and move, settle and lift them |

@@ -1,9 +1,9 @@
 // Grows a city from its name.
 import fnv
-import unicode
 import ./buildings { Kind, Lot }
 import ./dice { Dice }
 import ./grid { middle }
+import ./names { name_key }
 import ./part { Part }
 
 // No building stands further than this from the middle, which leaves a gap beside the glass.
@@ -26,9 +26,6 @@ const low_kinds = [Kind.apartments, Kind.canal_house, Kind.cottage, Kind.fir]
 pub data City { seed: u32, kinds: List<Kind>, parts: List<Part> }
 
 data Site { kind: Kind, lot: Lot }
-
-// Names that differ only in capitals or in spacing count as the same name.
-pub fn name_key(name: Str) -> Text { unicode.name_key(name).words().list().join(" ") }
 
 pub fn City.new(name: Str) -> City { grow(fnv.hash_32(name_key(name))) }
 

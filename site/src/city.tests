@@ -89,12 +89,13 @@ test name_key {
   "TROMSØ"          => "tromsø"
   "Que\u{301}bec"   => "qu\u{e9}bec"
   "Straße"          => "strasse"
-  "İstanbul"        => "i\u{307}stanbul"
+  "İstanbul"        => "istanbul"
+  "\u{149} Dorp"    => "\u{2bc}n dorp"
   "Ρόδος"           => "ρόδοσ"
   "МОСКВА"          => "москва"
   "서울"            => "서울"
-  "東京\u{3000}☃"   => "東京\u{3000}☃"
-  "New\u{a0}York"   => "new\u{a0}york"
+  "東京\u{3000}☃"   => "東京 ☃"
+  "New\u{a0}York"   => "new york"
 }
 
 // These are FNV-1a hashes, worked out apart from this code.

@@ -1,7 +1,7 @@
 import fnv
 import sim
 import unicode
-import ./city { City, name_key }
+import ./city { City }
 
 // The characters that README.md lists, spelled out apart from the code.
 const spaces = "\t\n\u{b}\u{c}\r \u{85}\u{a0}\u{1680}\u{2000}\u{2001}\u{2002}\u{2003}\u{2004}"
@@ -95,6 +95,21 @@ test "every other character counts as it always has" {
   }
 }
 
+test "any other accent counts as it always has, on any Latin, Greek or Cyrillic letter" {
+  set_time_limit(120s)
+  for code in 0x41..0x2000 {
+    letter = Char.of(u32(code)) else continue
+    if letter is 'İ' | 'ı' or not (unicode.is_upper(letter) or unicode.is_lower(letter)) {
+      continue
+    }
+
+    for accent in 0x300..0x370 {
+      name = "{letter}{Char(u32(accent))}"
+      if accent != 0x307 { expect name_key(name) == lasting_key(name) }
+    }
+  }
+}
+
 test "a dot above still counts unless it's directly on an i" {
   for name in [
     "z\u{307}",
@@ -107,4 +122,14 @@ test "a dot above still counts unless it's directly on an i" {
   ] {
     expect name_key(name) == lasting_key(name)
   }
+}
+
+test engraved {
+  "Grandma\u{2019}s \u{201c}İzmir\u{201d}" => "Grandma\u{2019}s \u{201c}İzmir\u{201d}"
+  "\u{3000}New\u{a0}\u{202f}York\u{85}"    => "New York"
+  "New \u{200b} York \u{200e}"             => "New York"
+  "Os\u{feff}lo"                           => "Os\u{feff}lo"
+  "👩\u{200d}🚀 ❤\u{fe0f}"                 => "👩\u{200d}🚀 ❤\u{fe0f}"
+  "خرم\u{200c}آباد"                        => "خرم\u{200c}آباد"
+  "\u{200b} \u{ad}\u{feff}"                => "Nowhere"
 }

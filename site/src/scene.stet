@@ -1,9 +1,10 @@
 // The globe that's on show, and its picture. Once all is still, it isn't moved or painted again.
 import browser
-import ./city { City, name_key }
+import ./city { City }
 import ./framing { Framing }
 import ./globe { Globe }
 import ./hand { Hand }
+import ./names { name_key }
 import ./paint/picture { Look, Picture }
 import ./paint/postcard
 
@@ -26,7 +27,7 @@ pub fn Scene.new(name: Str, framing: Framing) -> Scene {
   Scene { globe: Globe(name), picture: Picture(name, framing) }
 }
 
-// A change of size or of capitals leaves the snow where it is.
+// A change of size, or another spelling of the same name, leaves the snow where it is.
 pub fn Scene.show(edit self, name: Str, framing: Framing) {
   claim @picture.name == name
   claim if name_key(name) == name_key((old @picture).name) { identical(@globe, old @globe) }

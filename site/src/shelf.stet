@@ -4,6 +4,7 @@ import icons { Icon }
 import storage
 import ./collection { Collection, is_same_city }
 import ./framing { Framing }
+import ./names { engraved }
 import ./paint/picture { Picture }
 import ./vector { Vector }
 
@@ -12,6 +13,7 @@ const miniature = Framing { pivot: Vector { x: 70.0, y: 80.0 }, scale: 0.25 }
 live saved = storage.slot("shelf", Collection {})
 
 pub view Shelf(name: Str) {
+  live souvenirs = @saved.value.on_show().map(kept => engraved(kept))
   live is_kept = @saved.value.has(name)
 
   fn keep_or_remove() {
@@ -30,11 +32,11 @@ pub view Shelf(name: Str) {
         }
       </button>
     </div>
-    if @saved.value.names.is_empty() {
+    if @souvenirs.is_empty() {
       <p class="hint plank">"The globes that you keep will stand here."</p>
     } else {
       <ul class="plank">
-        for position, kept in @saved.value.names key kept {
+        for position, kept in @souvenirs key kept {
           <Souvenir name={kept} position={position} is_shown={is_same_city(kept, name)}/>
         }
       </ul>
