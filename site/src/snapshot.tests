@@ -69,3 +69,46 @@ fn guess(filter: u8, left: Int, above: Int, corner: Int) -> Int {
 fn nearer(target: Int, first: Int, second: Int) -> Int {
   if (first - target).abs() <= (second - target).abs() { first } else { second }
 }
+
+// The box around a patch of ink, such as a letter or a dot. Its edges are inked pixels.
+pub data Mark { left: Int, top: Int, right: Int, bottom: Int }
+
+pub fn Mark.width(self) -> Int { @right - @left + 1 }
+pub fn Mark.height(self) -> Int { @bottom - @top + 1 }
+
+// The separate patches of ink that lie wholly inside a box, from left to right.
+pub fn Snapshot.marks(self, box: Mark, is_ink: fn(TestColor) -> Bool) -> List<Mark> {
+  width = box.width()
+  var unvisited = @patch(box.left, box.top, width, box.height()).map(pixel => is_ink(pixel))
+  var marks = List<Mark>()
+  for start in 0..unvisited.size {
+    if not unvisited[start] { continue }
+    var mark = Mark { left: box.right, top: box.bottom, right: box.left, bottom: box.top }
+    var waiting: List<(Int, Int)> = [(box.left + start % width, box.top + start / width)]
+    while waiting.pop() is some((x, y)) {
+      if not (box.left <= x <= box.right and box.top <= y <= box.bottom) { continue }
+      if not replace(edit unvisited[(y - box.top) * width + x - box.left], false) { continue }
+      (mark.left, mark.right) = (min(mark.left, x), max(mark.right, x))
+      (mark.top, mark.bottom) = (min(mark.top, y), max(mark.bottom, y))
+      for n in 0..9 { waiting.push((x + n % 3 - 1, y + n / 3 - 1)) }
+    }
+
+    is_inside = box.left < mark.left and mark.right < box.right
+      and box.top < mark.top and mark.bottom < box.bottom
+    if is_inside { marks.push(mark) }
+  }
+
+  marks.sorted_by(mark => mark.left)
+}
+
+// Sorts marks into lines, from the top. A line ends where there's a row with no ink.
+pub fn in_lines(marks: [Mark]) -> List<List<Mark>> {
+  var lines = List<List<Mark>>(), bottom = -1
+  for mark in marks.sorted_by(mark => mark.top) {
+    if mark.top > bottom { lines.push([]) }
+    lines[lines.size - 1].push(mark)
+    bottom = max(bottom, mark.bottom)
+  }
+
+  lines.map(line => line.sorted_by(mark => mark.left))
+}

@@ -1,6 +1,6 @@
 import test_tabs { BrowserTab, TestColor, wait }
 import ../helpers { color, let_snow_settle, open_page, type_name }
-import ../snapshot { Snapshot, difference, save_postcard }
+import ../snapshot { Mark, Snapshot, difference, in_lines, save_postcard }
 
 with test_tabs
 
@@ -71,4 +71,41 @@ test "a postcard is opaque, and a long name stays clear of its border and the gl
   for left in [40, 740] {
     expect card.patch(left, 440, 60, 280).all(pixel => pixel.r < 60)
   }
+}
+
+fn card_for(name: Str) -> Snapshot {
+  save_postcard(open_page(address: "/?name={name.percent_encode()}"))
+}
+
+// What's engraved within an upright plaque's border, between its two screws.
+fn plaque_lines(card: Snapshot) -> List<List<Mark>> {
+  marks =
+    card.marks(Mark { left: 1000, top: 936, right: 1460, bottom: 993 }, pixel => pixel.r < 145)
+  in_lines(marks[1..marks.size - 1])
+}
+
+fn greeting_lines(card: Snapshot) -> List<List<Mark>> {
+  in_lines(card.marks(Mark { left: 95, top: 530, right: 745, bottom: 900 }, pixel => pixel.r > 130))
+}
+
+fn ends_in_dots(lines: [List<Mark>]) -> Bool {
+  line = lines[lines.size - 1]
+  tallest = lines[0].map(mark => mark.height()).max() else panic("a line has a mark")
+  line.size >= 3 and line[line.size - 3..].all(mark => 2 * mark.height() < tallest)
+}
+
+test "Llanfairpwll's full name takes two lines on the plaque, and isn't cut short" {
+  set_time_limit(120s)
+  card = card_for("Llanfairpwllgwyngyllgogerychwyrndrobwllllantysiliogogogoch")
+  (engraved, greeted) = (plaque_lines(card), greeting_lines(card))
+  expect engraved.size == 2 and not ends_in_dots(engraved)
+  expect 2 <= greeted.size <= 4 and not ends_in_dots(greeted)
+}
+
+test "a name of 256 letters has two lines on the plaque and four in the greeting, ending in dots" {
+  set_time_limit(120s)
+  card = card_for("w".repeat(256))
+  (engraved, greeted) = (plaque_lines(card), greeting_lines(card))
+  expect engraved.size == 2 and ends_in_dots(engraved)
+  expect greeted.size == 4 and ends_in_dots(greeted)
 }
