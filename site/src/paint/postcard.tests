@@ -1,4 +1,5 @@
 import test_tabs { BrowserTab, TestColor, wait }
+import ../dice { Dice }
 import ../helpers { color, let_snow_settle, open_page, type_name }
 import ../snapshot { Mark, Snapshot, difference, in_lines, save_postcard }
 
@@ -77,10 +78,12 @@ fn card_for(name: Str) -> Snapshot {
   save_postcard(open_page(address: "/?name={name.percent_encode()}"))
 }
 
-// What's engraved within an upright plaque's border, between its two screws.
+// What's engraved within an upright plaque's border, between its two screws. The border's corners
+// leave specks that are one pixel wide.
 fn plaque_lines(card: Snapshot) -> List<List<Mark>> {
-  marks =
-    card.marks(Mark { left: 1000, top: 936, right: 1460, bottom: 993 }, pixel => pixel.r < 145)
+  marks = card
+    .marks(Mark { left: 1000, top: 936, right: 1460, bottom: 993 }, pixel => pixel.r < 145)
+    .filter(mark => mark.width() > 1)
   in_lines(marks[1..marks.size - 1])
 }
 
@@ -108,4 +111,36 @@ test "a name of 256 letters has two lines on the plaque and four in the greeting
   (engraved, greeted) = (plaque_lines(card), greeting_lines(card))
   expect engraved.size == 2 and ends_in_dots(engraved)
   expect greeted.size == 4 and ends_in_dots(greeted)
+}
+
+// An o is about as wide as it's tall in any font, and over two fifths as tall as the font's size.
+fn expect_whole_letters(lines: [List<Mark>], count: Int, most_lines: Int, smallest_size: Int) {
+  marks = lines.flat_map(line => line)
+  is_cut_short = ends_in_dots(lines)
+  letters = marks[..if is_cut_short { marks.size - 3 } else { marks.size }]
+  for letter in letters {
+    expect 5 * letter.width() >= 4 * letter.height() and 9 * letter.height() >= 4 * smallest_size
+  }
+
+  if is_cut_short {
+    expect letters.size < count and lines.size == most_lines
+  } else {
+    expect letters.size == count and lines.size <= most_lines
+  }
+}
+
+test "at any length, every letter is there at its full shape and size, or dots say that it isn't" {
+  set_time_limit(180s)
+  count = each(3, 20, 30, 40, 55, 75, 100, 256)
+  var dice = Dice(u32(count)), name = "o"
+  has_spaces = each(false, true)
+  for _ in 1..count {
+    name.add(if has_spaces and dice.chance(20) { " o" } else { "o" })
+  }
+
+  card = card_for(name)
+
+  // The plaque's 12 cells are 21 of the card's pixels.
+  expect_whole_letters(plaque_lines(card), count, 2, 21)
+  expect_whole_letters(greeting_lines(card), count, 4, 48)
 }
