@@ -62,7 +62,8 @@ These are only tested.
 - Turning the globe over gathers every flake in the crown: after those sessions, in each city that the page suggests, and in quick or gentle stages from 16 leans. Righting it spreads them across the sky.
 - Cities stay as they were. A thousand are pinned, with every kind of building and all their shapes, materials, tints and colors. The windows, moon, hills and river are pinned by coarse pictures of five, which leave out the top of the sky. **If a pin fails, people's kept globes would change, so don't just record it again.**
 - Buildings are painted where the snow is kept out, to within half a cell, or one cell on a slope. That's tried on a seventh of the edge cells in two cities, which have every kind between them.
-- A postcard matches the screen, with its tilt and drifts, and its greeting and plaque follow the name. No test reads their letters.
+- A postcard matches the screen, with its tilt and drifts, and its greeting and plaque follow the name. A long greeting is clear of the globe at four tilts, whether or not it's pulled that way.
+- A long name breaks only where it may, which is tried on random names with a made-up font. On real postcards, tests count the lines, the closing dots and the letters of names made of o's, and check those letters' shape and size. No test tells one letter from another.
 - Each listed spelling, and random mixes of them, give the plain spelling's city. Every other character in Unicode counts as it always has, which is tried for each one, beside a letter and beside a space.
 - A name of up to 256 signs, in several scripts, gives its own city from the field, the shelf and a link.
 - The gestures, keys, counts, shelf and link work, and the canvas shows the right city at the right angle.
@@ -71,7 +72,9 @@ These are only tested.
 
 The brief leaves these open.
 
-- A name may be of any length, and is squeezed to fit the plaque. A city is made up from the letters, so Paris doesn't look like Paris.
+- A name may be of any length, and all of it decides the city. A city is made up from the letters, so Paris doesn't look like Paris.
+- Letters are never squeezed. They shrink to keep a name on one line, down to 12 cells on the plaque and 48 pixels in the postcard's greeting. A longer name stays at that size, on two lines of the plaque and up to four of the greeting. It breaks at a space, or within a word that's too long for a line, but never inside an accented letter or an emoji. What still doesn't fit ends in "…".
+- A long greeting's lines get shorter when a tilt or a shake brings the globe near them. One that fits on a single line doesn't, so the base's corner can pass behind its end.
 - A current is strong enough above 20 cells a second for the lightest flake, and 40 for the heaviest. It's measured seven cells above the flake. The glass is 472 cells across.
 - A tilt is strong enough when the globe has turned 25 degrees since the flake settled, or what it lies on has tipped past 45. A slope counts as a flight of level steps. Snow that settled within 45 degrees of upside down needs a turn of only 5, so that it follows the glass to the crown.
 - Nothing settles in or near the crown while the globe is still turning.

@@ -92,6 +92,22 @@ test "a long name is taken whole" {
   expect tab.title() == "{village} in a Snow Globe"
 }
 
+test "a name that's cut short on the plaque is whole in its city, its link and the shelf" {
+  set_time_limit(120s)
+  (name, other) = ("w".repeat(256), "w".repeat(255) + "x")
+  expect City(name).kinds != City(other).kinds
+  tab = open_page()
+  for typed in [name, other] {
+    type_name(tab, typed)
+    expect tab.name_of(globe()) == "A snow globe of {typed}, with {City(typed).description()}"
+    tab.click("Keep this globe")
+    tab.click("Copy a link")
+    expect tab.copied()?.ends_with("/?name={typed}") == true
+  }
+
+  expect tab.texts(css(".shelf li")) == [other, name]
+}
+
 // A name of this many signs, from several scripts and from what has a meaning in an address.
 fn made_up_name(length: Int) -> Text {
   signs: List<Text> = [

@@ -5,9 +5,10 @@ import test_tabs { BrowserTab, TestColor, becomes_true }
 // `bytes` has the red, green, blue and alpha of each pixel, row by row.
 pub data Snapshot { width: Int, bytes: List<u8> }
 
+// This uses the keyboard, since the pointer may have hold of the globe.
 pub fn save_postcard(tab: BrowserTab) -> Snapshot {
   earlier = tab.downloads().size
-  tab.click("Save a postcard")
+  tab.press_in("Save a postcard", "enter")
   expect becomes_true(5s, () => tab.downloads().size > earlier)
   decode(tab.downloads()[earlier].body)
 }
@@ -93,8 +94,10 @@ pub fn Snapshot.marks(self, box: Mark, is_ink: fn(TestColor) -> Bool) -> List<Ma
       for n in 0..9 { waiting.push((x + n % 3 - 1, y + n / 3 - 1)) }
     }
 
-    is_inside = box.left < mark.left and mark.right < box.right
-      and box.top < mark.top and mark.bottom < box.bottom
+    is_inside = box.left < mark.left
+      and mark.right < box.right
+      and box.top < mark.top
+      and mark.bottom < box.bottom
     if is_inside { marks.push(mark) }
   }
 

@@ -5,10 +5,15 @@ import ../grid { glass_radius, middle }
 import ./brush {
   Brush, fade_across, fade_down, fill_circle, glow, trace_circle, trace_glass, with_colors,
 }
+import ./lines { wrap }
 import ./theme { Theme }
 
 const center = F64(middle)
 const rim = F64(glass_radius)
+
+const foot_half_width = 172.0
+const foot_top = 513.0
+const foot_height = 18.0
 
 const brass: List<Text> = [
   "#5e4117", "#c99c48", "#f7e2a0", "#cfa04a", "#a67a2e", "#7d591f", "#4a3211",
@@ -56,7 +61,7 @@ pub fn paint_base(brush: Brush, city: City, name: Str) {
   brush.line_to(center + 163.0, 514)
   brush.bezier_curve_to(center + 160.0, 480, center + 138.0, 470, center + 138.0, 440)
   fill_lacquer(brush, city)
-  trace_band(brush, 172.0, 513.0, 18.0)
+  trace_band(brush, foot_half_width, foot_top, foot_height)
   fill_lacquer(brush, city)
 
   brush.fill_style = fade_across(brush, center - 168.0, center + 168.0, brass)
@@ -65,6 +70,12 @@ pub fn paint_base(brush: Brush, city: City, name: Str) {
   trace_band(brush, 167.0, 509.0, 5.0)
   brush.fill()
   paint_plaque(brush, name)
+}
+
+// How many cells the globe reaches to the left of the glass's center, when it's turned by `angle`.
+pub fn reach_to_left(angle: F64) -> F64 {
+  foot = foot_half_width * angle.cos().abs() + (foot_top + foot_height - center) * angle.sin()
+  max(rim + 3.0, foot)
 }
 
 fn fill_lacquer(brush: Brush, city: City) {
@@ -79,7 +90,8 @@ fn trace_band(brush: Brush, half_width: F64, top: F64, height: F64) {
   brush.round_rect(center - half_width, top, 2.0 * half_width, height, [5.0])
 }
 
-// The plaque grows to fit the name, and once it can grow no more, the letters shrink.
+// The plaque grows to fit the name, and once it can grow no more, the letters shrink. When they're
+// at their smallest, it takes a second line.
 fn paint_plaque(brush: Brush, name: Str) {
   widest = 216.0
   for size in reverse 12..=26 {
@@ -87,7 +99,10 @@ fn paint_plaque(brush: Brush, name: Str) {
     if brush.measure_text(name).width <= widest { break }
   }
 
-  half_width = brush.measure_text(name).width.clamp(80.0, widest) / 2.0 + 22.0
+  lines = wrap(name, 2, line => brush.measure_text(line).width <= widest)
+  var width = 80.0
+  for line in lines { width = max(width, brush.measure_text(line).width) }
+  half_width = width / 2.0 + 22.0
   trace_band(brush, half_width, 456.0, 41.0)
   brush.fill_style = fade_down(brush, 456.0, 497.0, ["#f7e3a4", "#dcb25c", "#b58836"])
   brush.fill()
@@ -102,5 +117,6 @@ fn paint_plaque(brush: Brush, name: Str) {
   brush.fill_style = "#38230a"
   brush.text_align = :center
   brush.text_baseline = :middle
-  brush.fill_text(name, center, 477.5, max_width: widest)
+  top = if lines.size == 1 { 477.5 } else { 469.5 }
+  for row, line in lines { brush.fill_text(line, center, top + 15.0 * F64(row)) }
 }

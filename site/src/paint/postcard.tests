@@ -1,6 +1,6 @@
 import test_tabs { BrowserTab, TestColor, wait }
 import ../dice { Dice }
-import ../helpers { color, let_snow_settle, open_page, type_name }
+import ../helpers { color, let_snow_settle, open_page, point, type_name }
 import ../snapshot { Mark, Snapshot, difference, in_lines, save_postcard }
 
 with test_tabs
@@ -143,4 +143,33 @@ test "at any length, every letter is there at its full shape and size, or dots s
   // The plaque's 12 cells are 21 of the card's pixels.
   expect_whole_letters(plaque_lines(card), count, 2, 21)
   expect_whole_letters(greeting_lines(card), count, 4, 48)
+}
+
+test "a long greeting stays clear of the globe at any tilt, even one that's pulled toward it" {
+  set_time_limit(180s)
+  tab = open_page(address: "/?name={"o".repeat(256)}")
+  tab.resize(1400, 640)
+  for _ in 0..each(0, 4, 6, 8) { tab.press_in("Twist", "right") }
+  wait(2s)
+  if each(false, true) {
+    point(tab, 0, 0)
+    tab.pointer_down()
+    point(tab, -150, 0)
+    wait(1s)
+  }
+
+  // Where each row of the greeting ends, and a little beyond, the screen has nothing of the globe.
+  card = save_postcard(tab)
+  gold = TestColor { r: 0xe9, g: 0xc2, b: 0x73, a: 255 }
+  var rows = 0
+  for y in 545..790 by 4 {
+    end = card.patch(0, y, 760, 1).find_last_where(pixel => pixel == gold) else continue
+    for x in [end, end + 8] {
+      expect color(tab, (x - 1230) * 4 / 7, (y - 600) * 4 / 7).a < 128
+    }
+
+    rows += 1
+  }
+
+  expect rows >= 16
 }
