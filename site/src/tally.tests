@@ -85,3 +85,17 @@ test "another name starts a fresh snowfall" {
   wait(400ms)
   expect flakes(tab, "Adrift") > 2200
 }
+
+test "snow on the walls of a globe that's on its side is counted as on the buildings" {
+  set_time_limit(180s)
+  tab = open_page(address: "/?name=Atlantis")
+  shrink(tab)
+  for _ in 0..6 { tab.press_in("Twist", "right") }
+  tab.click("Shake")
+  wait(2s)
+  expect becomes_true(60s, () => flakes(tab, "Adrift") == 0)
+  labels = tab.texts(css(".tally dt"))
+  expect labels == ["Adrift", "On the buildings", "In the streets", "On the glass"]
+  expect flakes(tab, "On the buildings") >= 200
+  expect labels.sum(label => flakes(tab, label)) == 4000
+}
