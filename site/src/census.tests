@@ -22,3 +22,14 @@ test "each flake is counted by what its drift lies on" {
   expect census.count(:adrift) == 1 and census.count(:roofs) == 2
   expect census.count(:streets) == 3 and census.count(:glass) == 4
 }
+
+test "a flake on any face of a building is in the row for buildings" {
+  var snow =
+    Snow(Terrain([Part { outline: :block, column: 200, top: 300, half_width: 9, height: 20 }]))
+  bed = Side.all[each(0..4)]
+  start = Cell { column: 200 - 40 * bed.across, row: 310 - 40 * bed.down }
+  cell = snow.terrain.first_wall(start, bed).next(bed.opposite())
+  lay(edit snow, cell.column, [cell.row], bed)
+  counted = Place.all.filter(place => Census.of(snow).count(place) == 1)
+  expect counted.map(place => Text(place.label)) == ["On the buildings"]
+}
