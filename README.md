@@ -80,6 +80,7 @@ The brief leaves these open.
 - Nothing settles in or near the crown while the globe is still turning.
 - The hills and the far houses are painted on the back of the glass, so snow passes in front of them.
 - The water is flat, and too coarse to scour a narrow street. So rough handling also makes it well up from the ground, and scatters the flakes. Show the currents draws only the flat flow.
+- The tally counts a settled flake by what its drift lies on. "On the buildings" takes in their walls as well as their roofs.
 - A shelf holds names, so a globe that's taken down starts with a fresh snowfall.
 
 ## The code

@@ -5,7 +5,7 @@ import ./snow { Snow }
 
 pub table Place | label: Str {
   adrift        | "Adrift"
-  roofs         | "On the roofs"
+  buildings     | "On the buildings"
   streets       | "In the streets"
   glass         | "On the glass"
 }
@@ -32,6 +32,6 @@ fn place_of(flake: Flake, snow: Snow) -> Place {
   } else if floor.row >= grid.ground_row {
     :streets
   } else {
-    :roofs
+    :buildings
   }
 }

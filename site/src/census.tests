@@ -19,7 +19,7 @@ test "each flake is counted by what its drift lies on" {
   lay(edit snow, 240, [365, 364, 363], :south)
   lay(edit snow, 240, [5, 6, 7, 8], :north)
   census = Census.of(snow)
-  expect census.count(:adrift) == 1 and census.count(:roofs) == 2
+  expect census.count(:adrift) == 1 and census.count(:buildings) == 2
   expect census.count(:streets) == 3 and census.count(:glass) == 4
 }
 

@@ -17,7 +17,7 @@ test "left alone, all the snow settles on the roofs and in the streets, and stay
   expect globe.is_calm()
   census = Census.of(globe.snow)
   expect census.count(:adrift) == 0
-  expect census.count(:roofs) > 300 and census.count(:streets) > 2000
+  expect census.count(:buildings) > 300 and census.count(:streets) > 2000
 
   before = globe.snow.flakes
   hold(edit globe, 20.0.to_radians(), 1)

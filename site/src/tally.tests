@@ -8,9 +8,9 @@ test "the snow settles, stays put when only capitals are changed, and is lifted 
   tab = open_page()
   shrink(tab)
   expect becomes_true(35s, () => flakes(tab, "Adrift") == 0)
-  (roofs, streets) = (flakes(tab, "On the roofs"), flakes(tab, "In the streets"))
-  expect streets > roofs > 200
-  expect roofs + streets + flakes(tab, "On the glass") == 4000
+  (buildings, streets) = (flakes(tab, "On the buildings"), flakes(tab, "In the streets"))
+  expect streets > buildings > 200
+  expect buildings + streets + flakes(tab, "On the glass") == 4000
 
   // By now the page has stopped painting, but a new size wipes the canvas.
   wait(10s)
@@ -22,7 +22,7 @@ test "the snow settles, stays put when only capitals are changed, and is lifted 
   expect color(tab, -194, 93).g > 200 and color(tab, -194, 30).g < 200
 
   type_name(tab, "WINTERHAVEN")
-  expect flakes(tab, "Adrift") == 0 and flakes(tab, "On the roofs") == roofs
+  expect flakes(tab, "Adrift") == 0 and flakes(tab, "On the buildings") == buildings
   tab.click("Shake")
   wait(1500ms)
   expect flakes(tab, "Adrift") > 3800
@@ -98,4 +98,22 @@ test "snow on the walls of a globe that's on its side is counted as on the build
   expect labels == ["Adrift", "On the buildings", "In the streets", "On the glass"]
   expect flakes(tab, "On the buildings") >= 200
   expect labels.sum(label => flakes(tab, label)) == 4000
+}
+
+test "each label has one line, and room beside it for a count in the thousands" {
+  set_time_limit(120s)
+  tab = open_page()
+  tab.resize(each(390, 1100), 640)
+  wait(200ms)
+  expect flakes(tab, "Adrift") >= 1000
+  count = tab.bounding_boxes(css(".tally dd"))[0]
+  rows = tab.bounding_boxes(css(".tally dl div"))
+  for at, label in tab.bounding_boxes(css(".tally dt")) {
+    expect label.height == count.height
+
+    // A row's parts are 7.2 pixels apart.
+    expect label.x + label.width + 7.2 + count.width <= rows[at].x + rows[at].width
+  }
+
+  expect not tab.overflows_horizontally(css("html"))
 }
