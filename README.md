@@ -19,11 +19,6 @@ It's written in Stet, whose pages are experimental. It has only been tried in Ch
     stet prove
     stet release        # writes the site to site/dist
 
-## Questions for the owner
-
-- **Should domes shed old snow sooner?** A small drift can lodge on a dome while the globe leans, and some of it stays if the globe is gently righted. A shake clears it. A lower limit for the tilt would too, at the price of looser snow.
-- **Should the shelf outlast a crash?** It's in the browser's ordinary storage, where a killed browser can lose the last minute's changes. Stet has a safer area, but the shelves that people have would need moving to it.
-
 ## Which names are the same
 
 Names are the same if they differ only in capitals, in extra spaces, in how an accent was typed, or in these ways. The list is closed, so other accents, punctuation and letters count.
@@ -76,12 +71,14 @@ The brief leaves these open.
 - Letters are never squeezed. They shrink to keep a name on one line, down to 12 cells on the plaque and 48 pixels in the postcard's greeting. A longer name stays at that size, on two lines of the plaque and up to four of the greeting. It breaks at a space, or within a word that's too long for a line, but never inside an accented letter or an emoji. What still doesn't fit ends in "…".
 - A long greeting's lines get shorter when a tilt or a shake brings the globe near them. One that fits on a single line doesn't, so the base's corner can pass behind its end.
 - A current is strong enough above 20 cells a second for the lightest flake, and 40 for the heaviest. It's measured seven cells above the flake. The glass is 472 cells across.
-- A tilt is strong enough when the globe has turned 25 degrees since the flake settled, or what it lies on has tipped past 45. A slope counts as a flight of level steps. Snow that settled within 45 degrees of upside down needs a turn of only 5, so that it follows the glass to the crown.
+- A tilt is strong enough when the globe has turned 25 degrees since the flake settled, or what it lies on has tipped past 45. A slope counts as a flight of level steps. Snow that settled within 45 degrees of upside down needs a turn of only 5, since the brief has everything gather in the crown. All other snow keeps 25, and no limit for lifting is to be loosened further.
+- Domes needn't shed old snow sooner. A small drift that lodges on one during a lean can stay after a gentle righting. The rule for lifting wins, and a shake clears it.
 - Nothing settles in or near the crown while the globe is still turning.
 - The hills and the far houses are painted on the back of the glass, so snow passes in front of them.
 - The water is flat, and too coarse to scour a narrow street. So rough handling also makes it well up from the ground, and scatters the flakes. Show the currents draws only the flat flow.
 - The tally counts a settled flake by what its drift lies on. "On the buildings" takes in their walls as well as their roofs.
 - A shelf holds names, so a globe that's taken down starts with a fresh snowfall.
+- The shelf needn't outlast a crash. A killed browser can lose the last minute's changes.
 
 ## The code
 
