@@ -95,4 +95,4 @@ It's all in site/src.
 | paint/, scene, framing | Draw it |
 | app, stage, moves, tally, shelf, sharing | The page, and the only files with vars or views |
 
-The page uses Stet's look, icons, tooltips, toasts and shortcuts. It leaves out extra/gestures, which pans and zooms but has no turning, and turning is half of what a drag does here.
+The page uses Stet's look, icons, tooltips, toasts and shortcuts. It leaves out extra/gestures, which pans and zooms but has no turning, and turning is half of what a drag does here. It also leaves out unicode/wrapping, which can't break a long word.

@@ -97,6 +97,17 @@ fn ends_in_dots(lines: [List<Mark>]) -> Bool {
   line.size >= 3 and line[line.size - 3..].all(mark => 2 * mark.height() < tallest)
 }
 
+test "Winterhaven stays on one line, in letters as large as will fit" {
+  set_time_limit(120s)
+  card = card_for("Winterhaven")
+  [engraved] = plaque_lines(card) else panic("the plaque should have one line")
+  [greeted] = greeting_lines(card) else panic("the greeting should have one line")
+
+  // The plaque's largest letters are 45 pixels, and the greeting runs from 110 to 730.
+  expect engraved.any(mark => mark.height() >= 28)
+  expect greeted[0].left < 130 and greeted.any(mark => mark.right > 710)
+}
+
 test "Llanfairpwll's full name takes two lines on the plaque, and isn't cut short" {
   set_time_limit(120s)
   card = card_for("Llanfairpwllgwyngyllgogerychwyrndrobwllllantysiliogogogoch")
