@@ -18,6 +18,11 @@ pub fn Collection.on_show(self) -> List<Text> {
 
   var keys = Set<Text>(), newest = List<Text>()
   for kept in @names {
+    invariant every shown in newest { keys.has(name_key(shown)) }
+    invariant every later in 0..newest.size {
+      every earlier in 0..later { name_key(newest[earlier]) != name_key(newest[later]) }
+    }
+
     if keys.add(name_key(kept)) { newest.push(kept) }
   }
 
