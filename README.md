@@ -10,7 +10,7 @@ Type any name, and get a snow globe with a skyline grown from it. Its water keep
 | Make a blizzard | Turn it over, wait for the snow to gather in the crown, and set it upright | U |
 | See the eddies | Switch on Show the currents | C |
 
-You can keep globes on a shelf in your browser, save a postcard of one, or copy a link to it.
+You can keep globes with their snow in your browser, arrange them in a cabinet and take that to another browser. You can also save a postcard of one, or copy a link to it.
 
 It's written in Stet, whose pages are experimental. It has only been tried in Chromium, without a GPU. There, a full blizzard ran at about 20 to 40 frames a second, and most of that time went on painting.
 
@@ -31,6 +31,40 @@ Names are the same if they differ only in capitals, in extra spaces, in how an a
 Each gets the city of its plain spelling, which has ordinary spaces, straight marks, i and nothing invisible. The single letter ŉ (U+0149) isn't listed, so it has a city of its own, though its capitals, ʼN, count as 'n.
 
 The plaque, shelf and postcard show the collector's own spelling, with one ordinary space between words. Invisible characters stay in a word, and go if they stand alone between spaces. A shelf that holds several spellings of one name shows it once, with the place and spelling of the newest, and removing it removes them all.
+
+## The collection
+
+- **Keep this globe keeps the moment:** the tilt, each flake's cell and weight, and for a settled flake, how it lies and the tilt that it settled at. Currents aren't kept, so drifting flakes sink on through still water.
+- **A kept name has that snow and tilt at once,** with no turn or jolt, whether it comes from the shelf, the field, a link or a reload. Any other name gets a fresh snowfall. Retyping a name as one that counts as the same leaves the snow alone, and a link carries only the name.
+- **Playing never changes what's kept.** Keep this snow replaces a globe's snow and tilt, and leaves its place and spelling. Choosing the globe that's on show puts its kept snow back.
+- **An old shelf keeps its names and their order.** Those globes get a fresh snowfall until their snow is kept.
+- **The cabinet and the shelf have one order,** and show each globe's name, snow and tilt. A newly kept globe goes first. In the cabinet, a globe can be chosen, moved or removed, by mouse, touch or keyboard. Every removal offers Undo, which brings back its snow and place.
+- **It holds at least 100 globes.** If the browser has no room for a change, the page says so, and nothing changes.
+- **Tabs share one collection,** but a change in one never disturbs the snow on show in another.
+- **Save the cabinet downloads one file. Add from a file** puts that file's globes after those that are there, in the file's order. It skips a name that counts as the same as a kept one, or as an earlier one in the file, and says how many it added and skipped. A file that isn't a cabinet, or is cut short, is refused and changes nothing.
+- **Damaged snow isn't used at all,** whether it's in a file or in the browser. That globe keeps its name and place and gets a fresh snowfall, and the page says so. The others are unaffected.
+
+### The file
+
+It's JSON in UTF-8, with the globes in their order. A globe with no kept snow has no `snow`.
+
+    {"snow_globe_cabinet": 1, "globes": [
+      {"name": "Prague", "snow": {
+        "tilt": 3.141592653589793,
+        "rests": [{"bed": "north", "down": {"x": 0, "y": -1}}],
+        "flakes": [[240, 5, 0.25, 0], [118, 200, 0.75, null], …]}},
+      {"name": "Lima"}
+    ]}
+
+- `tilt` is in radians, clockwise from upright. It counts whole turns, up to a billion radians either way.
+- A flake is `[column, row, weight, rest]`. The middle of the glass is column 240 and row 240, rows count toward the streets, and the ground starts at row 366. A weight is from 0 to 1. `rest` is null for a drifting flake, and otherwise a place in `rests`, counted from 0.
+- A rest's `bed` is the side that the flake lies on: `north` (toward the crown), `east`, `south` or `west`. Its `down` is the way that gravity pointed when it settled, which is the sine and cosine of the tilt then.
+
+Snow is damaged if it doesn't have that form, or breaks one of these rules in its name's city.
+
+- There are 4,000 flakes, and each is in open water.
+- A settled flake has a cell to itself. It lies on a building, the ground, the glass or a settled flake that lies the same way.
+- It could have settled there. So its `down` has a length of 1 and is within 45 degrees of its bed, it isn't on the underside of a ledge, and it touches no flake that lies another way.
 
 ## The rules
 
@@ -77,7 +111,6 @@ The brief leaves these open.
 - The hills and the far houses are painted on the back of the glass, so snow passes in front of them.
 - The water is flat, and too coarse to scour a narrow street. So rough handling also makes it well up from the ground, and scatters the flakes. Show the currents draws only the flat flow.
 - The tally counts a settled flake by what its drift lies on. "On the buildings" takes in their walls as well as their roofs.
-- A shelf holds names, so a globe that's taken down starts with a fresh snowfall.
 - The shelf needn't outlast a crash. A killed browser can lose the last minute's changes.
 
 ## The code
