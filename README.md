@@ -51,7 +51,7 @@ It's JSON in UTF-8, with the globes in their order. A globe with no kept snow ha
     {"snow_globe_cabinet": 1, "globes": [
       {"name": "Prague", "snow": {
         "tilt": 3.141592653589793,
-        "rests": [{"bed": "north", "down": {"x": 0, "y": -1}}],
+        "rests": [{"bed": "north", "down": [0, -1]}],
         "flakes": [[240, 5, 0.25, 0], [118, 200, 0.75, null], …]}},
       {"name": "Lima"}
     ]}

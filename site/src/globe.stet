@@ -2,9 +2,10 @@
 import ./city { City }
 import ./dice { Dice }
 import ./drift { drift }
-import ./flake { Pull }
-import ./grid { Cell }
+import ./flake { Flake, Pull }
+import ./grid { Cell, Side }
 import ./rules { may_become, may_lift }
+import ./slopes { is_safe_to_settle }
 import ./snow { Snow, keeps_settled_flakes }
 import ./terrain { Terrain, is_clear }
 import ./vector { Vector }
@@ -20,6 +21,9 @@ const first_swirl = 0.7
 // Below this many radians a second, a turn is as good as over.
 const slowest_turn = 0.01
 
+// This many radians would take years of twisting. Far beyond it, a turn would be lost in rounding.
+const furthest_tilt = 1e9
+
 // How the globe is being held, as seen from the room. `spin` is in radians a second, and `jolt` is
 // its acceleration.
 pub data Motion { angle: F64 = 0.0, spin: F64 = 0.0, jolt: Vector = Vector {} }
@@ -28,6 +32,8 @@ pub type Globe {
   pub readonly city: City,
   pub readonly water: Water,
   pub readonly snow: Snow,
+  // The angle that the snow last felt.
+  pub readonly tilt: F64,
   spin: F64,
   dice: Dice,
 }
@@ -87,7 +93,31 @@ pub fn Globe.new(name: Str) -> Globe {
     snow.add(start, dice.amount(0.0, 1.0))
   }
 
-  Globe { city, water: Water(snow.terrain), snow, spin: first_swirl, dice }
+  Globe { city, water: Water(snow.terrain), snow, tilt: 0.0, spin: first_swirl, dice }
+}
+
+// A globe with just these flakes in still water, or none if no globe of that name could have them.
+pub fn Globe.of(name: Str, take flakes: List<Flake>, tilt: F64) -> Globe? {
+  claim if result is some(globe) {
+    identical(globe.city, City(name))
+      and identical(globe.snow.flakes, flakes)
+      and identical(globe.tilt, tilt)
+  }
+
+  if flakes.size != flake_count or not (tilt.abs() <= furthest_tilt) { return none }
+  if not flakes.all(flake => 0.0 <= flake.weight <= 1.0) { return none }
+  city = City(name)
+  snow = try Snow.of(Terrain(city.parts), flakes)
+  if not snow.flakes.all(flake => could_have_settled(flake, snow)) { return none }
+  Globe { city, water: Water(snow.terrain), snow, tilt, spin: 0.0, dice: Dice(city.seed) }
+}
+
+// A flake that lay any other way might never lift, however the globe was turned.
+fn could_have_settled(flake: Flake, snow: Snow) -> Bool {
+  rest = flake.rest else return true
+  rest.down.length().is_near(1.0, 1e-9)
+    and Side.nearest(rest.down) == rest.bed
+    and is_safe_to_settle(snow, flake.cell, rest.bed, Pull { down: rest.down })
 }
 
 pub fn Globe.is_calm(self) -> Bool {
@@ -115,7 +145,7 @@ pub fn Globe.advance(edit self, motion: Motion, seconds: F64) {
 
   pull = motion.pull()
   @water.twist(motion.spin - @spin)
-  @spin = motion.spin
+  (@tilt, @spin) = (motion.angle, motion.spin)
   @water.churn_up(motion.roughness() * seconds)
   slosh(edit @water, pull.jolt * seconds, edit @dice)
   @water.advance(seconds)

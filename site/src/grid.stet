@@ -1,5 +1,6 @@
 // The inside of the globe is a grid of cells, each the size of one flake. The grid is fixed to the
 // city, so when the globe turns, it's gravity that moves. All lengths are measured in cells.
+import json { Json }
 import ./vector { Vector }
 
 pub const middle = 240
@@ -22,6 +23,8 @@ pub table Side | across: Int | down: Int {
   south        | 0           | 1
   west         | -1          | 0
 }
+
+pub Side is Json
 
 pub fn Side.clockwise(self) -> Side {
   match self {

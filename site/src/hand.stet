@@ -40,7 +40,8 @@ pub type Hand {
   shake_phase: F64 = 0.0,
 }
 
-pub fn Hand.new() -> Hand { Hand {} }
+// A hand that holds the globe still, at this angle.
+pub fn Hand.new(angle: F64 = 0.0) -> Hand { Hand { motion: Motion { angle }, goal_angle: angle } }
 
 // Whether the globe is, or is about to be, nearer to upside down than to upright.
 pub fn Hand.is_overturned(self) -> Bool { @goal_angle.cos() < -0.01 }

@@ -3,6 +3,8 @@ import math { tau }
 import ./dice { Dice }
 import ./globe { Globe }
 import ./hand { Hand }
+import ./helpers { kept_parts }
+import ./keepsake
 import ./names
 import ./vector { Vector }
 
@@ -85,6 +87,32 @@ test "after random handling the snow comes to rest, and can be gathered and let 
   session.hand.turn_over()
   session.wait(75)
   expect not session.globe.snow.flakes.any(flake => flake.rest?.bed == :north)
+}
+
+// Keeps the snow, and takes it down again.
+fn Session.restored(self, name: Str) -> Session {
+  globe = keepsake.read(keepsake.write(@globe), name) else panic("real snow counted as damaged")
+  expect kept_parts(globe) == kept_parts(@globe) and globe.tilt == @globe.tilt
+  Session { globe, hand: Hand(globe.tilt) }
+}
+
+test "snow that's kept at any moment comes back the same, and comes to rest or stays there" {
+  set_time_limit(300s)
+  seed = u32(each(100..108))
+  name = "Town {seed}"
+  var session = Session { globe: Globe(name) }
+  session.play(seed)
+  session.hand.turn(F64(45 * (seed % 8)).to_radians())
+  for steps in [1, 10, 30, 100, 300] {
+    session.wait(steps)
+    _ = session.restored(name)
+  }
+
+  session = session.restored(name)
+  expect session.comes_to_rest()
+  var again = session.restored(name)
+  again.wait(50)
+  expect again.globe.snow.flakes == session.globe.snow.flakes
 }
 
 test "every flake gathers in the crown of each city that the page suggests" {

@@ -1,5 +1,8 @@
 // What the page tests share.
 import test_tabs { BrowserTab, TestColor, becomes_true, css, open_blank_tab, wait }
+import ./flake { Rest }
+import ./globe as whole { Globe, Motion }
+import ./grid { Cell }
 
 // Every frame is painted in software, so these tests go at the slowest rate that loses no time.
 pub fn open_page(address: Str = "/") -> BrowserTab {
@@ -64,4 +67,18 @@ pub fn let_snow_settle(tab: BrowserTab) {
   expect becomes_true(60s, () => flakes(tab, "Adrift") == 0)
   tab.resize(1100, 640)
   wait(200ms)
+}
+
+// A globe that's been held at this angle until all its snow has settled.
+pub fn at_rest(name: Str, degrees: F64 = 0.0) -> Globe {
+  var resting = Globe(name)
+  loop {
+    resting.advance(Motion { angle: degrees.to_radians() }, 0.02)
+    if resting.snow.flakes.all(flake => flake.is_settled()) { return resting }
+  }
+}
+
+// All that's kept of each flake.
+pub fn kept_parts(kept: Globe) -> List<(Cell, F64, Rest?)> {
+  kept.snow.flakes.map(flake => (flake.cell, flake.weight, flake.rest))
 }

@@ -36,6 +36,28 @@ pub fn Snow.new(take terrain: Terrain) -> Snow {
   Snow { terrain, flakes: [], holders: List.filled(cell_count, nobody) }
 }
 
+// Snow with just these flakes, or none if they break one of its rules.
+pub fn Snow.of(take terrain: Terrain, take flakes: List<Flake>) -> Snow? {
+  claim if result is some(snow) {
+    identical(snow.terrain, terrain) and identical(snow.flakes, flakes)
+  }
+
+  var holders = List.filled(cell_count, nobody)
+  for id, flake in flakes {
+    if not terrain.is_water(flake.cell) { return none }
+    if not flake.is_settled() { continue }
+    if holders[flake.cell.index()] != nobody { return none }
+    holders[flake.cell.index()] = i32(id)
+  }
+
+  for flake in flakes {
+    rest = flake.rest else continue
+    if not has_bed(terrain, flakes, holders, flake.cell, rest.bed) { return none }
+  }
+
+  Snow { terrain, flakes, holders }
+}
+
 pub fn Snow.has_settled_flake(self, cell: Cell) -> Bool {
   claim result == any flake in @flakes { flake.cell == cell and flake.is_settled() }
 
