@@ -2,6 +2,7 @@
 import icons { Icon }
 import widgets/toasts
 import widgets/tooltips
+import ./collection { is_same_city }
 import ./moves { Moves }
 import ./names
 import ./sharing { Sharing }
@@ -21,6 +22,12 @@ view Page(edit name: Text = names.first_name) at "/" {
     @shown = names.engraved(@name)
   }
 
+  // There's no typing to wait for when a kept globe is chosen.
+  fn choose(kept: Str) {
+    if is_same_city(kept, @shown) { stage.ask_for_kept_snow() }
+    @shown = kept
+  }
+
   <title>"{@shown} in a Snow Globe"</title>
   <main class="dark" on.keydown={moves.press(event)}>
     <header>
@@ -30,7 +37,7 @@ view Page(edit name: Text = names.first_name) at "/" {
     <Stage name={@shown} shows_currents={moves.shows_currents}/>
     <Moves/>
     <Tally census={stage.snow_count}/>
-    <Shelf name={@shown}/>
+    <Shelf name={@shown} on.choose={choose(value)}/>
     <Sharing/>
     <tooltips.Tooltips/>
     <toasts.ToastList/>

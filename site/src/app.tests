@@ -1,7 +1,7 @@
 import test_tabs { BrowserTab, TestColor, css, wait }
 import ./city { City }
 import ./dice { Dice }
-import ./helpers { color, globe, name_field, open_page, shrink, type_name }
+import ./helpers { color, globe, name_field, open_page, press, shrink, type_name }
 import ./part { Part }
 
 with test_tabs
@@ -100,7 +100,7 @@ test "a name that's cut short on the plaque is whole in its city, its link and t
   for typed in [name, other] {
     type_name(tab, typed)
     expect tab.name_of(globe()) == "A snow globe of {typed}, with {City(typed).description()}"
-    tab.click("Keep this globe")
+    press(tab, "Keep this globe")
     tab.click("Copy a link")
     expect tab.copied()?.ends_with("/?name={typed}") == true
   }
@@ -126,7 +126,7 @@ test "a name of any length or script gives its own city, and so do its link and 
   type_name(tab, name)
   expect tab.name_of(globe()) == label
 
-  tab.click("Keep this globe")
+  press(tab, "Keep this globe")
   tab.click("Copy a link")
   type_name(tab, "Oslo")
   tab.click(css(".shelf a"))

@@ -1,12 +1,17 @@
 // What the page tests share.
+import json
 import test_tabs { BrowserTab, TestColor, becomes_true, css, open_blank_tab, wait }
+import ./census { Census }
+import ./collection { Collection }
 import ./flake { Rest }
 import ./globe as whole { Globe, Motion }
 import ./grid { Cell }
+import ./keepsake
+import ./names { name_key }
 
 // Every frame is painted in software, so these tests go at the slowest rate that loses no time.
-pub fn open_page(address: Str = "/") -> BrowserTab {
-  tab = open_blank_tab()
+pub fn open_page(address: Str = "/", browser: Str = "tab") -> BrowserTab {
+  tab = open_blank_tab(browser: browser)
   tab.resize(1100, 640)
   tab.visit(address)
   tab.set_frame_rate(10)
@@ -81,4 +86,43 @@ pub fn at_rest(name: Str, degrees: F64 = 0.0) -> Globe {
 // All that's kept of each flake.
 pub fn kept_parts(kept: Globe) -> List<(Cell, F64, Rest?)> {
   kept.snow.flakes.map(flake => (flake.cell, flake.weight, flake.rest))
+}
+
+// A change to the collection waits for a frame, and then for the disk.
+pub fn press(tab: BrowserTab, target: Str) {
+  tab.click(target)
+  wait(300ms)
+}
+
+pub fn reload(tab: BrowserTab) {
+  tab.reload()
+  wait(300ms)
+}
+
+pub fn on_shelf(tab: BrowserTab) -> List<Text> { tab.texts(css(".shelf li")) }
+
+pub fn choose(tab: BrowserTab, name: Str) { press(tab, css(".shelf a", text: name)) }
+
+pub fn tally(tab: BrowserTab) -> List<Text> { tab.texts(css(".tally dd")) }
+
+pub fn tally_of(kept: Globe) -> List<Text> {
+  Census.of(kept.snow).counts.map(count => count.with_commas())
+}
+
+pub fn stored_snow(tab: BrowserTab, name: Str) -> Text? {
+  tab.stored_file("snow/{name_key(name)}")?.text()
+}
+
+// Puts these names in the browser, each with its snow if it has any, and reloads the page.
+pub fn stock(tab: BrowserTab, globes: [(Text, Text?)]) {
+  for (name, snow) in globes {
+    if snow is some(text) { tab.store_file("snow/{name_key(name)}", text.bytes) }
+  }
+
+  tab.store(:local, "shelf", json.encode(Collection { names: globes.map(((name, _)) => name) }))
+  reload(tab)
+}
+
+pub fn resting_snow(name: Str, degrees: F64 = 0.0) -> Text {
+  keepsake.write(at_rest(name, degrees: degrees))
 }

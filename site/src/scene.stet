@@ -15,6 +15,8 @@ pub type Scene {
   pub readonly globe: Globe,
   picture: Picture,
   age: F64 = 0.0,
+  // Snow that was kept may look calm, and yet lie too steeply for its tilt.
+  has_stepped: Bool = false,
   // How the canvas was last painted, or none if something has changed since.
   painted: Look? = none,
 }
@@ -25,6 +27,18 @@ pub fn Scene.new(name: Str, framing: Framing) -> Scene {
   claim result.picture.name == name
 
   Scene { globe: Globe(name), picture: Picture(name, framing) }
+}
+
+// A globe that was kept is there at once, and its city doesn't have to rise.
+pub fn Scene.of(take globe: Globe, name: Str, framing: Framing) -> Scene {
+  require globe.city == City(name)
+  claim result.picture.name == name and identical(result.globe, globe)
+
+  Scene { globe, picture: Picture(name, framing), age: growing_seconds }
+}
+
+pub fn Scene.is_of(self, name: Str) -> Bool {
+  name == @picture.name or name_key(name) == name_key(@picture.name)
 }
 
 // A change of size, or another spelling of the same name, leaves the snow where it is.
@@ -43,9 +57,9 @@ pub fn Scene.advance(edit self, edit hand: Hand, seconds: F64) {
   steps = (seconds / longest_step).ceil().to_int_clamped()
   for _ in 0..steps {
     hand.advance(seconds / F64(steps))
-    if hand.is_still() and @globe.is_calm() { continue }
+    if @has_stepped and hand.is_still() and @globe.is_calm() { continue }
     @globe.advance(hand.motion, seconds / F64(steps))
-    @painted = none
+    (@has_stepped, @painted) = (true, none)
   }
 }
 

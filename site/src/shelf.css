@@ -1,5 +1,6 @@
 .shelf { grid-area: shelf; display: grid; gap: 0.25rem }
 .heading { display: flex; align-items: center; justify-content: space-between }
+.actions { display: grid; grid-template-columns: 1fr 1fr; gap: 0.5rem; margin-top: 0.5rem }
 
 /* The plank is a band of wood along the bottom, with the names written on its edge. */
 .plank {

@@ -1,24 +1,21 @@
-// The collector's shelf, which is kept in the browser.
+// The collector's shelf, and the buttons that keep a globe on it.
 import browser
 import icons { Icon }
-import storage
-import ./collection { Collection, is_same_city }
+import ./collection { is_same_city }
 import ./framing { Framing }
-import ./names { engraved }
+import ./keeping
 import ./paint/picture { Picture }
+import ./stage
 import ./vector { Vector }
 
 const miniature = Framing { pivot: Vector { x: 70.0, y: 80.0 }, scale: 0.25 }
 
-live saved = storage.slot("shelf", Collection {})
-
-pub view Shelf(name: Str) {
-  live souvenirs = @saved.value.on_show().map(kept => engraved(kept))
-  live is_kept = @saved.value.has(name)
+// `name` is the one on show.
+pub view Shelf(name: Str, on.choose: Text) {
+  live is_kept = keeping.has(name)
 
   fn keep_or_remove() {
-    (city, was_kept) = (Text(name), @is_kept)
-    @saved.change(it => if was_kept { it.remove(city) } else { it.keep(city) })
+    if @is_kept { keeping.carry_out(:remove(name)) } else { stage.ask_to_keep(name) }
   }
 
   <section class="shelf">
@@ -32,19 +29,29 @@ pub view Shelf(name: Str) {
         }
       </button>
     </div>
-    if @souvenirs.is_empty() {
+    if keeping.spellings.is_empty() {
       <p class="hint plank">"The globes that you keep will stand here."</p>
     } else {
       <ul class="plank">
-        for position, kept in @souvenirs key kept {
-          <Souvenir name={kept} position={position} is_shown={is_same_city(kept, name)}/>
+        for position, kept in keeping.spellings key kept {
+          <Souvenir
+            name={kept}
+            position={position}
+            is_shown={is_same_city(kept, name)}
+            on.choose={on.choose(kept)}
+          />
         }
       </ul>
     }
+    <div class="actions">
+      <button class="small" disabled={not @is_kept} on.click={stage.ask_to_keep_snow(name)}>
+        <Icon name={icons.snowflake}/>"Keep this snow"
+      </button>
+    </div>
   </section>
 }
 
-view Souvenir(name: Str, position: Int, is_shown: Bool) {
+view Souvenir(name: Str, position: Int, is_shown: Bool, on.choose) {
   // They're painted one after another, so that a long shelf doesn't hold up the page.
   fn paint(canvas: HTMLCanvasElement) {
     await sleep(40ms * position)
@@ -53,9 +60,17 @@ view Souvenir(name: Str, position: Int, is_shown: Bool) {
   }
 
   <li>
-    <a href="/?name={name}" aria-current={if is_shown { "page" }}>
+    <a
+      href="/?name={name}"
+      aria-current={if is_shown { "page" }}
+      on.click={if not opens_elsewhere(event) { on.choose() }}
+    >
       <canvas width="140" height="160" aria-hidden="true" on.mount={await paint(element)}></canvas>
       <span>{name}</span>
     </a>
   </li>
+}
+
+fn opens_elsewhere(click: PointerEvent) -> Bool {
+  click.ctrl or click.meta or click.shift or click.alt
 }

@@ -1,19 +1,17 @@
-import test_tabs { BrowserTab, css, role, wait }
-import ./helpers { name_field, open_page, shrink, type_name }
+import test_tabs { css, role, wait }
+import ./helpers { name_field, on_shelf, open_page, press, shrink, type_name }
 
 with test_tabs
-
-fn on_shelf(tab: BrowserTab) -> List<Text> { tab.texts(css(".shelf li")) }
 
 test "kept globes outlast a reload, and can be taken down and removed" {
   set_time_limit(120s)
   tab = open_page()
   expect tab.is_visible("The globes that you keep will stand here.")
-  tab.click("Keep this globe")
+  press(tab, "Keep this globe")
   type_name(tab, "Tom & Jo #1")
-  tab.click("Keep this globe")
+  press(tab, "Keep this globe")
   type_name(tab, "Prague")
-  tab.click("Keep this globe")
+  press(tab, "Keep this globe")
   tab.reload()
   wait(200ms)
   expect on_shelf(tab) == ["Prague", "Tom & Jo #1", "Winterhaven"]
@@ -26,7 +24,7 @@ test "kept globes outlast a reload, and can be taken down and removed" {
   wait(400ms)
   expect tab.value(name_field) == "Tom & Jo #1"
   expect tab.texts(css(".shelf [aria-current]")) == ["Tom & Jo #1"]
-  tab.click("Remove this globe")
+  press(tab, "Remove this globe")
   expect on_shelf(tab) == ["Prague", "Winterhaven"]
   tab.back()
   wait(400ms)
@@ -38,8 +36,8 @@ test "two tabs share one shelf, even if what was saved is damaged" {
   first = open_page(address: "/?name=Oslo")
   first.store(:local, "shelf", "[oops")
   second = open_page(address: "/?name=Lima")
-  first.click("Keep this globe")
-  second.click("Keep this globe")
+  press(first, "Keep this globe")
+  press(second, "Keep this globe")
   expect on_shelf(first) == ["Lima", "Oslo"] and on_shelf(second) == ["Lima", "Oslo"]
 }
 
@@ -51,7 +49,7 @@ test "an old shelf shows a name once, as its newest spelling, and removing it re
   expect on_shelf(tab) == ["Grandma\u{2019}s House", "Oslo", "Lima"]
   tab.click(role(:link, "Grandma\u{2019}s House"))
   wait(400ms)
-  tab.click("Remove this globe")
+  press(tab, "Remove this globe")
   tab.reload()
   expect on_shelf(tab) == ["Oslo", "Lima"]
 }
@@ -62,6 +60,6 @@ test "an old shelf's invisible name is Nowhere, and isn't shown beside it" {
   tab.store(:local, "shelf", `{"names":["\u200b","Oslo","nowhere"]}`)
   tab.reload()
   expect on_shelf(tab) == ["Nowhere", "Oslo"]
-  tab.click("Remove this globe")
+  press(tab, "Remove this globe")
   expect on_shelf(tab) == ["Oslo"]
 }

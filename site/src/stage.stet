@@ -6,6 +6,8 @@ import ./census { Census }
 import ./city { City }
 import ./framing { Framing }
 import ./hand { Grip, Hand }
+import ./keeping
+import ./keepsake
 import ./paint/picture { Look }
 import ./scene { Scene }
 import ./vector { Vector }
@@ -23,8 +25,13 @@ var holder: Int? = none
 var pixels_dragged = 0.0
 var is_over_rim = false
 
-// Only the loop has the globe, so it makes the postcard at its next frame.
+// `is_new` is false if it's only the snow that's wanted, for a globe that's already kept.
+data Request { name: Text, is_new: Bool }
+
+// Only the loop has the globe, so it does these at its next frame.
 var wants_postcard = false
+var wants_kept: Request? = none
+var wants_snow_back = false
 
 pub var snow_count = Census {}
 pub live is_overturned = @hand.is_overturned()
@@ -34,16 +41,26 @@ pub fn twist() { @hand.turn(tau) }
 pub fn tilt(degrees: F64) { @hand.turn(degrees.to_radians()) }
 pub fn turn_over() { @hand.turn_over() }
 pub fn ask_for_postcard() { @wants_postcard = true }
+pub fn ask_to_keep(name: Str) { @wants_kept = Request { name, is_new: true } }
+pub fn ask_to_keep_snow(name: Str) { @wants_kept = Request { name, is_new: false } }
+pub fn ask_for_kept_snow() { @wants_snow_back = true }
 
 pub view Stage(name: Str, shows_currents: Bool) {
   live description = City(name).description()
 
   fn animate(canvas: HTMLCanvasElement) {
     pen = canvas.get_context("2d") else return
-    var scene = Scene(name, fit(canvas))
+    var scene = await bring_on(name, fit(canvas))
     var last_frame = 0.0
     loop {
       now = await Window.next_frame()
+      keep_if_asked(scene)
+
+      // The name may change again while its snow is being fetched.
+      while @wants_snow_back or not scene.is_of(name) {
+        scene = await bring_on(name, fit(canvas))
+      }
+
       scene.show(name, fit(canvas))
       scene.advance(edit @hand, min(now - last_frame, longest_frame) / 1000.0)
       scene.paint(pen, @hand, Look {
@@ -74,6 +91,30 @@ pub view Stage(name: Str, shows_currents: Bool) {
     on.pointerup={lift(event)}
     on.pointercancel={let_go(event)}
   ></canvas>
+}
+
+// A kept name has its own snow and tilt, and any other gets a fresh snowfall.
+fn bring_on(take name: Text, framing: Framing) -> Scene {
+  @wants_snow_back = false
+  match take await keeping.take_down(name) {
+    :sound(globe) => {
+      @hand = Hand(globe.tilt)
+      @snow_count = Census.of(globe.snow)
+      return Scene.of(globe, name, framing)
+    }
+    :damaged => keeping.say_damaged(name)
+    :nothing => {}
+  }
+
+  Scene(name, framing)
+}
+
+fn keep_if_asked(scene: Scene) {
+  request = @wants_kept else return
+  if not scene.is_of(request.name) { return }
+  (name, snow) = (request.name, keepsake.write(scene.globe))
+  keeping.carry_out(if request.is_new { :keep(name, snow) } else { :keep_snow(name, snow) })
+  @wants_kept = none
 }
 
 action save_postcard(card: HTMLCanvasElement, name: Text) {

@@ -1,0 +1,143 @@
+// Keeps the collection in the browser. The names are one short text, and each globe's snow is a
+// file of its own, so that damage to one can't reach the others.
+import browser
+import json
+import storage
+import widgets/toasts
+import ./collection { Collection }
+import ./globe { Globe }
+import ./keepsake
+import ./names { name_key }
+
+const shelf_key = "shelf"
+const snow_folder = "snow/"
+
+// A tab's write takes a few milliseconds to reach the others, so its turn lasts this much longer.
+const handover = 50ms
+
+// This is only read. A slot goes on showing a change that it couldn't save, and saves it later.
+live saved = storage.slot(shelf_key, Collection {})
+
+pub fn has(name: Str) -> Bool { @saved.value.has(name) }
+pub live spellings = @saved.value.on_show().map(kept => names.engraved(kept))
+
+// A globe from an old shelf has no snow.
+type Stored = missing | unreadable | found(Text)
+pub type Kept = nothing | damaged | sound(Globe)
+
+pub fn take_down(name: Str) -> Kept {
+  if not has(name) { return :nothing }
+  await until not carry_out.running
+  match await read_snow(name) {
+    :missing => :nothing
+    :unreadable => :damaged
+    :found(snow) => if keepsake.read(snow, name) is some(globe) { :sound(globe) } else { :damaged }
+  }
+}
+
+pub type Errand = keep(name: Text, snow: Text) | keep_snow(name: Text, snow: Text) | remove(Text)
+
+// Changes are made one at a time, among all the tabs. Only a secure page has locks for that.
+pub action carry_out(errand: Errand) {
+  queue if running
+
+  if not window.is_secure_context { return await make_change(errand) }
+  _ = await navigator.locks.request(shelf_key, _ => {
+    await make_change(errand)
+    await sleep(handover)
+  }) catch _ {
+    say_no_room("change your shelf")
+    none
+  }
+}
+
+fn make_change(errand: Errand) {
+  @saved.read_again()
+  match errand {
+    :keep(name, snow) => await keep(name, snow)
+    :keep_snow(name, snow) => await keep_snow(name, snow)
+    :remove(name) => await remove(name)
+  }
+}
+
+// The snow goes first, so that a name is never on the shelf without it.
+fn keep(name: Str, snow: Str) {
+  if has(name) { return }
+  if await write_snow(name, :found(snow)) and change_shelf(it => it.keep(name)) { return }
+  await discard_snow(name)
+  say_no_room("keep {name}")
+}
+
+fn keep_snow(name: Str, snow: Str) {
+  if not has(name) {
+    toasts.show("{name} is no longer on your shelf, so this snow wasn't kept.", kind: :warning)
+  } else if await write_snow(name, :found(snow)) {
+    toasts.show("Kept this snow in {name}.")
+  } else {
+    say_no_room("keep this snow")
+  }
+}
+
+fn remove(name: Str) {
+  if not change_shelf(it => it.remove(name)) { return say_no_room("remove {name}") }
+  await discard_snow(name)
+}
+
+pub fn say_damaged(name: Str) {
+  toasts.show(
+    "The snow that was kept in {name} is damaged, so it gets a fresh snowfall.",
+    kind: :warning,
+    duration: 10s,
+  )
+}
+
+fn say_no_room(deed: Str) {
+  toasts.show(
+    "Couldn't {deed}, since this browser has no room. Nothing has changed.",
+    kind: :error,
+    duration: 10s,
+  )
+}
+
+// Returns false if there's no room. A shelf that can't be read is set aside, as a slot's would be.
+fn change_shelf(change: fn(edit Collection)) -> Bool {
+  @saved.read_again()
+  if @saved.is_unreadable
+      and not Storage.set(:local, "{shelf_key}.unread", Storage.get(:local, shelf_key)) {
+    return false
+  }
+
+  var changed = copy @saved.value
+  change(edit changed)
+  is_saved = Storage.set(:local, shelf_key, json.encode(changed))
+  @saved.read_again()
+  is_saved
+}
+
+fn read_snow(name: Str) -> Stored {
+  match await Storage.get_file(snow_folder + name_key(name)) {
+    :found(file) => if await Files.read_text(file) is some(snow) {
+      :found(snow)
+    } else {
+      :unreadable
+    }
+    :missing => :missing
+    :failed(_) => :unreadable
+  }
+}
+
+// Returns false if there's no room. Snow that couldn't be read is left as it is.
+fn write_snow(name: Str, snow: Stored) -> Bool {
+  file: File? = match snow {
+    :found(text) => File([text], "snow.json")
+    :missing => none
+    :unreadable => return true
+  }
+
+  await Storage.set_file(snow_folder + name_key(name), file)
+}
+
+// If this fails, the snow only takes up room, since keeping the name again replaces it.
+fn discard_snow(name: Str) {
+  if not has(name) { _ = await write_snow(name, :missing) }
+}
