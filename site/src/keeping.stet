@@ -18,17 +18,25 @@ const handover = 50ms
 // This is only read. A slot goes on showing a change that it couldn't save, and saves it later.
 live saved = storage.slot(shelf_key, Collection {})
 
+// This goes up whenever any globe's snow may have changed.
+pub var edition = 0
+live other_tabs = storage.watch(snow_folder, on.outside_change: @edition += 1)
+
 pub fn has(name: Str) -> Bool { @saved.value.has(name) }
 pub live spellings = @saved.value.on_show().map(kept => names.engraved(kept))
 
 // A globe from an old shelf has no snow.
-type Stored = missing | unreadable | found(Text)
+pub type Stored = missing | unreadable | found(Text)
 pub type Kept = nothing | damaged | sound(Globe)
 
 pub fn take_down(name: Str) -> Kept {
   if not has(name) { return :nothing }
   await until not carry_out.running
-  match await read_snow(name) {
+  (await read_snow(name)).open(name)
+}
+
+pub fn Stored.open(self, name: Str) -> Kept {
+  match self {
     :missing => :nothing
     :unreadable => :damaged
     :found(snow) => if keepsake.read(snow, name) is some(globe) { :sound(globe) } else { :damaged }
@@ -58,6 +66,8 @@ fn make_change(errand: Errand) {
     :keep_snow(name, snow) => await keep_snow(name, snow)
     :remove(name) => await remove(name)
   }
+
+  @edition += 1
 }
 
 // The snow goes first, so that a name is never on the shelf without it.
@@ -114,7 +124,7 @@ fn change_shelf(change: fn(edit Collection)) -> Bool {
   is_saved
 }
 
-fn read_snow(name: Str) -> Stored {
+pub fn read_snow(name: Str) -> Stored {
   match await Storage.get_file(snow_folder + name_key(name)) {
     :found(file) => if await Files.read_text(file) is some(snow) {
       :found(snow)

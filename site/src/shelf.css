@@ -21,8 +21,8 @@ li { margin: 0 }
 a { display: block; width: 4.6rem; color: #ecdcc0; text-decoration: none; outline-offset: -2px }
 a[aria-current] { color: var(--brass); font-weight: 700 }
 
-canvas { display: block; width: 4.2rem; height: 4.8rem; margin: 0 auto -0.4rem; transition: translate 0.15s }
-a:hover canvas { translate: 0 -3px }
+a :global(canvas) { width: 4.4rem; margin: 0 auto; transition: translate 0.15s }
+a:hover :global(canvas) { translate: 0 -3px }
 
 span {
   display: block;

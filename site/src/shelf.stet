@@ -1,14 +1,10 @@
 // The collector's shelf, and the buttons that keep a globe on it.
-import browser
 import icons { Icon }
 import ./collection { is_same_city }
-import ./framing { Framing }
 import ./keeping
-import ./paint/picture { Picture }
+import ./miniature { Miniature }
+import ./paint/ornament
 import ./stage
-import ./vector { Vector }
-
-const miniature = Framing { pivot: Vector { x: 70.0, y: 80.0 }, scale: 0.25 }
 
 // `name` is the one on show.
 pub view Shelf(name: Str, on.choose: Text) {
@@ -33,13 +29,8 @@ pub view Shelf(name: Str, on.choose: Text) {
       <p class="hint plank">"The globes that you keep will stand here."</p>
     } else {
       <ul class="plank">
-        for position, kept in keeping.spellings key kept {
-          <Souvenir
-            name={kept}
-            position={position}
-            is_shown={is_same_city(kept, name)}
-            on.choose={on.choose(kept)}
-          />
+        for kept in keeping.spellings key kept {
+          <Souvenir name={kept} is_shown={is_same_city(kept, name)} on.choose={on.choose(kept)}/>
         }
       </ul>
     }
@@ -51,21 +42,14 @@ pub view Shelf(name: Str, on.choose: Text) {
   </section>
 }
 
-view Souvenir(name: Str, position: Int, is_shown: Bool, on.choose) {
-  // They're painted one after another, so that a long shelf doesn't hold up the page.
-  fn paint(canvas: HTMLCanvasElement) {
-    await sleep(40ms * position)
-    pen = canvas.get_context("2d") else return
-    Picture(name, miniature).paint_without_snow(pen)
-  }
-
+view Souvenir(name: Str, is_shown: Bool, on.choose) {
   <li>
     <a
       href="/?name={name}"
       aria-current={if is_shown { "page" }}
       on.click={if not opens_elsewhere(event) { on.choose() }}
     >
-      <canvas width="140" height="160" aria-hidden="true" on.mount={await paint(element)}></canvas>
+      <Miniature name={name} pixels={ornament.pixels / 2}/>
       <span>{name}</span>
     </a>
   </li>

@@ -1,0 +1,70 @@
+// A kept globe in miniature, for the shelf and the cabinet. There may be hundreds, so each is only
+// painted when it's scrolled into view, and then remembered.
+import browser
+import fnv
+import ./keeping
+import ./paint/ornament
+
+// `edition` is that of the kept snow when this was last compared with it.
+data Painting { canvas: HTMLCanvasElement, fingerprint: u32?, edition: Int, is_damaged: Bool }
+
+var paintings = Map<Text, Painting>()
+
+pub fn is_damaged(name: Str) -> Bool { @paintings.get(name)?.is_damaged == true }
+
+pub view Miniature(name: Str, pixels: Int) {
+  var target: HTMLCanvasElement? = none
+  var is_in_view = false
+
+  fn observe(canvas: HTMLCanvasElement) {
+    @target = canvas
+    IntersectionObserver(entries => {
+      for entry in entries { @is_in_view = entry.is_intersecting }
+    }).observe(canvas)
+  }
+
+  task keep_up {
+    run while @is_in_view
+    restart on keeping.edition, @paintings.get(name)?.edition
+
+    canvas = @target else return
+    if @paintings.get(name) is some(painting) { show(painting, canvas) }
+    if @paintings.get(name)?.edition != keeping.edition { bring_up_to_date(name) }
+  }
+
+  <canvas width={pixels} height={pixels} aria-hidden="true" on.mount={observe(element)}></canvas>
+}
+
+fn show(painting: Painting, canvas: HTMLCanvasElement) {
+  pen = canvas.get_context("2d") else return
+  pen.clear_rect(0, 0, canvas.width, canvas.height)
+  pen.draw_image(painting.canvas, 0, 0, canvas.width, canvas.height)
+}
+
+// They're painted one after another, so that a full cabinet doesn't hold up the page.
+action bring_up_to_date(name: Text) {
+  queue if running
+
+  edition = keeping.edition
+  if @paintings.get(name)?.edition == edition { return }
+  snow = await keeping.read_snow(name)
+  fingerprint: u32? = match snow {
+    :missing => none
+    :unreadable => 0
+    :found(text) => fnv.hash_32(text)
+  }
+
+  if edit @paintings.get(name) is some(known) and known.fingerprint == fingerprint {
+    known.edition = edition
+    return
+  }
+
+  kept = snow.open(name)
+  canvas = match kept {
+    :sound(globe) => ornament.paint(globe, name)
+    else => ornament.paint_without_snow(name)
+  }
+
+  @paintings.retain((painted, _) => keeping.spellings.has(painted))
+  @paintings[name] = Painting { canvas, fingerprint, edition, is_damaged: kept is :damaged }
+}
