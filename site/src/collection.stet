@@ -1,4 +1,4 @@
-// The globes that someone has kept, newest first. A name is all that it takes to grow one again.
+// The names of the globes that someone has kept, in their order.
 import json { Json }
 import ./names { name_key }
 
@@ -7,6 +7,11 @@ pub data Collection { names: List<Text> = [] }
 pub Collection is Json
 
 pub fn Collection.has(self, name: Str) -> Bool { @names.any(kept => is_same_city(kept, name)) }
+
+pub fn Collection.spelling_of(self, name: Str) -> Text? {
+  key = name_key(name)
+  @names.first_where(kept => name_key(kept) == key)
+}
 
 // The newest spelling of each name, in its place.
 pub fn Collection.on_show(self) -> List<Text> {
@@ -37,6 +42,27 @@ pub fn Collection.remove(edit self, name: Str) {
   @names.retain(kept => not is_same_city(kept, name))
 }
 
+// Brings a removed globe back. `order` is how the names stood then, with this one among them.
+pub fn Collection.put_back(edit self, name: Str, order: [Text]) {
+  if @has(name) { return }
+
+  // It goes behind as many globes as stood ahead of it, and behind any that were kept since.
+  ahead = order[..order.find_where(other => other == name) else 0]
+  newly_kept = @names.find_where(other => order.has(other)) else @names.size
+  @names.insert(newly_kept + @names[newly_kept..].count(other => ahead.has(other)), name)
+}
+
+// The names, with any from an earlier order that have gone since put back in their places. So
+// several removals can be undone in any order.
+pub fn Collection.with_removed(self, earlier: [Text]) -> List<Text> {
+  var whole = copy self
+  for name in earlier {
+    if not @names.has(name) { whole.put_back(name, earlier) }
+  }
+
+  whole.names
+}
+
 pub fn is_same_city(first: Str, second: Str) -> Bool { name_key(first) == name_key(second) }
 
 test "a city is kept once, and removing it leaves the others in order" {
@@ -61,4 +87,36 @@ test "any old shelf shows each name's first spelling, in order" (towns: List<Tow
   expect collection.on_show() == expected
   collection.remove("LİMA")
   expect collection.on_show() == expected.filter(name => not name.starts_with("lima"))
+}
+
+test "removals that are undone in any order leave the shelf as it was" (size: u8, steps: List<u8>) {
+  names = List.filled_by(1 + size % 7, n => "Town {n}")
+  var collection = Collection { names }, order = List<Text>()
+  var removals = Map<Text, List<Text>>()
+  for step in steps {
+    name = names[step % names.size]
+    if removals.swap_remove(name) is some(stood) {
+      collection.put_back(name, stood)
+    } else {
+      order = collection.with_removed(order)
+      removals[name] = order
+      collection.remove(name)
+    }
+
+    expect collection.names == names.filter(other => not removals.has(other))
+  }
+}
+
+test "a globe that's put back keeps its place among later changes, and isn't repeated" {
+  order: List<Text> = ["Oslo", "Lima", "Kyoto"]
+  (name, now, expected) = each(
+    ("Oslo", "Riga Lima Kyoto", "Riga Oslo Lima Kyoto"),
+    ("Kyoto", "Oslo Lima Riga", "Oslo Lima Kyoto Riga"),
+    ("Oslo", "Kyoto Lima", "Oslo Kyoto Lima"),
+    ("Lima", "Kyoto Oslo", "Kyoto Lima Oslo"),
+    ("Lima", "LIMA Oslo Kyoto", "LIMA Oslo Kyoto"),
+  )
+  var collection = Collection { names: now.words().list().map(word => Text(word)) }
+  collection.put_back(name, order)
+  expect collection.names.join(" ") == expected
 }

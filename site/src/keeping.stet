@@ -7,7 +7,7 @@ import widgets/toasts
 import ./collection { Collection }
 import ./globe { Globe }
 import ./keepsake
-import ./names { name_key }
+import ./names { engraved, name_key }
 
 const shelf_key = "shelf"
 const snow_folder = "snow/"
@@ -23,7 +23,7 @@ pub var edition = 0
 live other_tabs = storage.watch(snow_folder, on.outside_change: @edition += 1)
 
 pub fn has(name: Str) -> Bool { @saved.value.has(name) }
-pub live spellings = @saved.value.on_show().map(kept => names.engraved(kept))
+pub live spellings = @saved.value.on_show().map(kept => engraved(kept))
 
 // A globe from an old shelf has no snow.
 pub type Stored = missing | unreadable | found(Text)
@@ -43,7 +43,17 @@ pub fn Stored.open(self, name: Str) -> Kept {
   }
 }
 
-pub type Errand = keep(name: Text, snow: Text) | keep_snow(name: Text, snow: Text) | remove(Text)
+// All that Undo needs. `order` is how the names stood, with this one among them.
+pub type Removal { name: Text, snow: Stored, order: List<Text> }
+
+// How the names stood at this tab's last removal, counting those that it had removed before.
+var order_before = List<Text>()
+
+pub type Errand =
+  | keep(name: Text, snow: Text)
+  | keep_snow(name: Text, snow: Text)
+  | remove(Text)
+  | put_back(Removal)
 
 // Changes are made one at a time, among all the tabs. Only a secure page has locks for that.
 pub action carry_out(errand: Errand) {
@@ -65,6 +75,7 @@ fn make_change(errand: Errand) {
     :keep(name, snow) => await keep(name, snow)
     :keep_snow(name, snow) => await keep_snow(name, snow)
     :remove(name) => await remove(name)
+    :put_back(removal) => await put_back(removal)
   }
 
   @edition += 1
@@ -88,9 +99,33 @@ fn keep_snow(name: Str, snow: Str) {
   }
 }
 
-fn remove(name: Str) {
-  if not change_shelf(it => it.remove(name)) { return say_no_room("remove {name}") }
-  await discard_snow(name)
+fn remove(shown: Str) {
+  name = @saved.value.spelling_of(shown) else return
+  snow = await read_snow(name)
+  order = @saved.value.with_removed(@order_before)
+  if not change_shelf(it => it.remove(name)) { return say_no_room("remove {shown}") }
+  @order_before = order
+  offer_undo(Removal { name, snow, order }, "Removed {engraved(name)}.", :info, 15s)
+  if snow is :found(_) { await discard_snow(name) }
+}
+
+action offer_undo(removal: Removal, text: Text, kind: toasts.Kind, duration: Duration) {
+  overlap if running
+
+  if await toasts.show_with_button(text, "Undo", kind: kind, duration: duration) {
+    carry_out(:put_back(removal))
+  }
+}
+
+fn put_back(removal: Removal) {
+  (name, shown) = (removal.name, engraved(removal.name))
+  if has(name) { return toasts.show("{shown} has been kept again since, so it stays as it is.") }
+  if await write_snow(name, removal.snow) and change_shelf(it => it.put_back(name, removal.order)) {
+    return
+  }
+
+  // This is the only copy of its snow, so the offer stays until it's dismissed.
+  offer_undo(removal, "Couldn't bring {shown} back, since this browser has no room.", :error, 0s)
 }
 
 pub fn say_damaged(name: Str) {

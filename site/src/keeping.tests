@@ -179,6 +179,38 @@ test "a full browser says so, and loses nothing" {
   expect on_shelf(tab) == ["Oslo"] and tally(tab) == tally_of(oslo)
 }
 
+test "Undo brings a globe back with its spelling, snow and place, even after a full browser" {
+  set_time_limit(120s)
+  snow = resting_snow("Oslo")
+  tab = open_page(address: "/?name=OSLO")
+  stock(tab, [("Lima", none), ("Oslo", snow), ("Kyoto", none)])
+  press(tab, "Remove this globe")
+  expect tab.is_visible("Removed Oslo.")
+  expect on_shelf(tab) == ["Lima", "Kyoto"] and stored_snow(tab, "Oslo") is none
+
+  tab.set_storage_full(true)
+  press(tab, "Undo")
+  expect tab.is_visible("Couldn't bring Oslo back, since this browser has no room.")
+  expect on_shelf(tab) == ["Lima", "Kyoto"]
+  tab.set_storage_full(false)
+  press(tab, "Undo")
+  reload(tab)
+  expect on_shelf(tab) == ["Lima", "Oslo", "Kyoto"] and stored_snow(tab, "Oslo") == snow
+}
+
+test "Undo doesn't change a globe that's been kept again since" {
+  set_time_limit(120s)
+  tab = open_page(address: "/?name=Oslo")
+  stock(tab, [("Lima", none), ("Oslo", resting_snow("Oslo"))])
+  press(tab, "Remove this globe")
+  press(tab, "Shake")
+  press(tab, "Keep this globe")
+  newer = stored_snow(tab, "Oslo")
+  press(tab, "Undo")
+  expect tab.is_visible("Oslo has been kept again since, so it stays as it is.")
+  expect on_shelf(tab) == ["Oslo", "Lima"] and stored_snow(tab, "Oslo") == newer
+}
+
 test "two tabs share one collection, and each has its own snow on show" {
   set_time_limit(180s)
   oslo = at_rest("Oslo")
