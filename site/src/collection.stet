@@ -42,6 +42,14 @@ pub fn Collection.remove(edit self, name: Str) {
   @names.retain(kept => not is_same_city(kept, name))
 }
 
+// Moves a globe later by this many places, or earlier if that's negative, as far as there's room.
+pub fn Collection.move(edit self, name: Str, places: Int) {
+  @names = @on_show()
+  from = @names.find_where(kept => is_same_city(kept, name)) else return
+  moved = @names.remove(from)
+  @names.insert((from + places).clamp(0, @names.size), moved)
+}
+
 // Brings a removed globe back. `order` is how the names stood then, with this one among them.
 pub fn Collection.put_back(edit self, name: Str, order: [Text]) {
   if @has(name) { return }
@@ -119,4 +127,17 @@ test "a globe that's put back keeps its place among later changes, and isn't rep
   var collection = Collection { names: now.words().list().map(word => Text(word)) }
   collection.put_back(name, order)
   expect collection.names.join(" ") == expected
+}
+
+test "a move counts the places on show, and stops at each end" {
+  (name, places, expected) = each(
+    ("lima", -1, "Oslo Lima Riga"),
+    ("lima", -9, "Lima Oslo Riga"),
+    ("oslo", 1, "Riga Oslo Lima"),
+    ("oslo", 9, "Riga Lima Oslo"),
+    ("kyoto", 1, "Oslo Riga Lima"),
+  )
+  var collection = Collection { names: ["Oslo", "Riga", "OSLO", "Lima"] }
+  collection.move(name, places)
+  expect collection.on_show().join(" ") == expected
 }

@@ -52,6 +52,7 @@ var order_before = List<Text>()
 pub type Errand =
   | keep(name: Text, snow: Text)
   | keep_snow(name: Text, snow: Text)
+  | move(name: Text, places: Int)
   | remove(Text)
   | put_back(Removal)
 
@@ -74,6 +75,9 @@ fn make_change(errand: Errand) {
   match errand {
     :keep(name, snow) => await keep(name, snow)
     :keep_snow(name, snow) => await keep_snow(name, snow)
+    :move(name, places) => {
+      if not change_shelf(it => it.move(name, places)) { say_no_room("move {name}") }
+    }
     :remove(name) => await remove(name)
     :put_back(removal) => await put_back(removal)
   }
@@ -119,7 +123,10 @@ action offer_undo(removal: Removal, text: Text, kind: toasts.Kind, duration: Dur
 
 fn put_back(removal: Removal) {
   (name, shown) = (removal.name, engraved(removal.name))
-  if has(name) { return toasts.show("{shown} has been kept again since, so it stays as it is.") }
+  if has(name) {
+    return toasts.show("{shown} has been kept again since, so it stays as it is.")
+  }
+
   if await write_snow(name, removal.snow) and change_shelf(it => it.put_back(name, removal.order)) {
     return
   }

@@ -1,5 +1,6 @@
 // The collector's shelf, and the buttons that keep a globe on it.
 import icons { Icon }
+import ./cabinet { Cabinet }
 import ./collection { is_same_city }
 import ./keeping
 import ./miniature { Miniature }
@@ -8,6 +9,7 @@ import ./stage
 
 // `name` is the one on show.
 pub view Shelf(name: Str, on.choose: Text) {
+  var is_cabinet_open = false
   live is_kept = keeping.has(name)
 
   fn keep_or_remove() {
@@ -38,7 +40,13 @@ pub view Shelf(name: Str, on.choose: Text) {
       <button class="small" disabled={not @is_kept} on.click={stage.ask_to_keep_snow(name)}>
         <Icon name={icons.snowflake}/>"Keep this snow"
       </button>
+      <button class="small" on.click={@is_cabinet_open = true}>
+        <Icon name={icons.layout_grid}/>"Open the cabinet"
+      </button>
     </div>
+    if @is_cabinet_open {
+      <Cabinet name={name} on.close={@is_cabinet_open = false} on.choose={on.choose(value)}/>
+    }
   </section>
 }
 

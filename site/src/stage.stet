@@ -57,9 +57,7 @@ pub view Stage(name: Str, shows_currents: Bool) {
       keep_if_asked(scene)
 
       // The name may change again while its snow is being fetched.
-      while @wants_snow_back or not scene.is_of(name) {
-        scene = await bring_on(name, fit(canvas))
-      }
+      while @wants_snow_back or not scene.is_of(name) { scene = await bring_on(name, fit(canvas)) }
 
       scene.show(name, fit(canvas))
       scene.advance(edit @hand, min(now - last_frame, longest_frame) / 1000.0)

@@ -1,0 +1,77 @@
+// The whole collection in rows, where it can be arranged.
+import icons { Icon }
+import router
+import extra/sortable { Sortable }
+import widgets/dialog
+import ./collection { is_same_city }
+import ./keeping
+import ./miniature { Miniature }
+import ./paint/ornament
+
+// `name` is the one on show.
+pub view Cabinet(name: Str, on.close, on.choose: Text) {
+  fn choose(kept: Str) {
+    on.choose(kept)
+    router.push("/?name={kept}")
+    on.close()
+  }
+
+  <dialog.Dialog class="cabinet dark" aria-labelledby="cabinet-title" on.close={on.close()}>
+    <header>
+      <hgroup>
+        <h2 id="cabinet-title">"Your cabinet"</h2>
+        <p class="hint">{keeping.spellings.size.with_noun("globe", "globes")}</p>
+      </hgroup>
+      <button class="close" aria-label="Close the cabinet" autofocus on.click={on.close()}>
+        <Icon name={icons.x}/>
+      </button>
+    </header>
+    <div class="case" tabindex="-1">
+      if keeping.spellings.is_empty() {
+        <p class="hint bare">"The globes that you keep will stand here, each with its snow."</p>
+      } else {
+        <Sortable
+          items={keeping.spellings}
+          id={kept => kept}
+          name={kept => kept}
+          label="Your globes"
+          flow={:across}
+          on.move={keeping.carry_out(:move(value.id, value.to.index - value.from.index))}
+        >
+          view row(kept) {
+            <Exhibit name={kept} is_shown={is_same_city(kept, name)} on.choose={choose(kept)}/>
+          }
+        </Sortable>
+      }
+    </div>
+  </dialog.Dialog>
+}
+
+view Exhibit(name: Str, is_shown: Bool, on.choose) {
+  <div class="exhibit">
+    <button class="choice" aria-current={if is_shown { "true" }} on.click={on.choose()}>
+      <Miniature name={name} pixels={ornament.pixels}/>
+      <span class="label" title={name}>{name}</span>
+    </button>
+    if miniature.is_damaged(name) { <small class="damaged">"Snow damaged"</small> }
+    <div class="tools">
+      <button
+        aria-label="Move {name} earlier"
+        aria-disabled={keeping.spellings.first() == name}
+        on.click={keeping.carry_out(:move(name, -1))}
+      >
+        <Icon name={icons.chevron_left}/>
+      </button>
+      <button aria-label="Remove {name}" on.click={keeping.carry_out(:remove(name))}>
+        <Icon name={icons.trash_2}/>
+      </button>
+      <button
+        aria-label="Move {name} later"
+        aria-disabled={keeping.spellings.last() == name}
+        on.click={keeping.carry_out(:move(name, 1))}
+      >
+        <Icon name={icons.chevron_right}/>
+      </button>
+    </div>
+  </div>
+}
