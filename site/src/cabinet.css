@@ -26,6 +26,8 @@ header { display: flex; align-items: center; gap: 0.5rem; margin: 0; padding: 0.
 hgroup { display: flex; flex: 1; align-items: baseline; gap: 0.8rem; margin: 0; white-space: nowrap }
 h2 { font-size: 1.6rem }
 hgroup p.hint { color: #d9c3a0 }
+.files { display: grid; grid-template-columns: 1fr 1fr; gap: 0.5rem }
+.files button { height: 2.5rem; padding: 0 0.9rem }
 .close { width: 2.5rem; height: 2.5rem; padding: 0 }
 
 .case {
@@ -164,4 +166,9 @@ hgroup p.hint { color: #d9c3a0 }
     border: 0;
     border-radius: 0;
   }
+}
+
+@media (max-width: 40rem) {
+  header { flex-wrap: wrap }
+  .files { order: 1; width: 100% }
 }

@@ -1,6 +1,7 @@
 // The whole collection in rows, where it can be arranged.
 import icons { Icon }
 import router
+import uploads
 import extra/sortable { Sortable }
 import widgets/dialog
 import ./collection { is_same_city }
@@ -22,6 +23,23 @@ pub view Cabinet(name: Str, on.close, on.choose: Text) {
         <h2 id="cabinet-title">"Your cabinet"</h2>
         <p class="hint">{keeping.spellings.size.with_noun("globe", "globes")}</p>
       </hgroup>
+      <div class="files">
+        <button
+          class="small"
+          disabled={keeping.spellings.is_empty()}
+          on.click={keeping.carry_out(:save)}
+        >
+          <Icon name={icons.download}/>"Save the cabinet"
+        </button>
+        <uploads.FileButton
+          class="small"
+          multiple={false}
+          aria-busy={keeping.add_from.running}
+          on.files={for file in value { keeping.add_from(file) }}
+        >
+          <Icon name={icons.upload}/>"Add from a file"
+        </uploads.FileButton>
+      </div>
       <button class="close" aria-label="Close the cabinet" autofocus on.click={on.close()}>
         <Icon name={icons.x}/>
       </button>

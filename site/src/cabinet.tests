@@ -1,9 +1,12 @@
-import test_tabs { BrowserTab, css, role, wait }
+import json
+import test_tabs { BrowserTab, becomes_true, css, role, wait }
+import ./cabinet_file { Entry, as_snow }
+import ./globe { Globe }
 import ./helpers {
-  at_rest, flakes, name_field, on_shelf, open_page, press, reload, stock, stored_snow, tally,
-  tally_of,
+  at_rest, flakes, name_field, on_shelf, open_page, press, reload, resting_snow, shrink, type_name,
+  stock, stored_snow, tally, tally_of,
 }
-import ./keepsake
+import ./keepsake { Damage, Keepsake, damaged }
 
 with test_tabs
 
@@ -155,4 +158,138 @@ test "a full cabinet shows 18 globes on a desktop, and three to a row on a phone
   small = tab.bounding_boxes(css(".cabinet li"))
   expect small[2].y == small[0].y and small.all(box => 0.0 <= box.x and box.x + box.width <= 390.0)
   for part in ["html", ".cabinet", ".case"] { expect not tab.overflows_horizontally(css(part)) }
+}
+
+fn save_cabinet(tab: BrowserTab) -> Text {
+  tab.click("Save the cabinet")
+  expect becomes_true(5s, () => not tab.downloads().is_empty())
+  expect tab.downloads().map(file => file.name) == ["Snow globe cabinet.json"]
+  tab.downloads()[0].text()
+}
+
+fn add_file(tab: BrowserTab, contents: [u8]) {
+  tab.add_file("chosen", "application/octet-stream", contents)
+  tab.type(css("input[type=file]"), "chosen")
+  wait(500ms)
+}
+
+fn open_elsewhere(globes: [(Text, Text?)]) -> BrowserTab {
+  tab = open_page(browser: "elsewhere")
+  stock(tab, globes)
+  press(tab, "Open the cabinet")
+  tab
+}
+
+fn show(tab: BrowserTab, name: Str) { press(tab, exhibit(name)) }
+
+// Any moment will do where the snow is only compared.
+fn first_snow(name: Str) -> Text { keepsake.write(Globe(name)) }
+
+test "a saved cabinet is added after another browser's globes, and never replaces one" {
+  set_time_limit(180s)
+  (prague, lima) = (resting_snow("Prague", degrees: 180.0), first_snow("Lima"))
+  home = open_page()
+  stock(home, [("Prague", prague), ("OSLO", first_snow("Oslo")), ("Lima", lima)])
+  press(home, "Open the cabinet")
+  file = save_cabinet(home)
+  home.close()
+
+  oslo = resting_snow("Oslo")
+  tab = open_elsewhere([("Kyoto", none), ("Oslo", oslo)])
+  for notice in ["Added 2 globes and skipped 1.", "Added 0 globes and skipped 3."] {
+    add_file(tab, file)
+    expect tab.is_visible(notice) and in_cabinet(tab) == ["Kyoto", "Oslo", "Prague", "Lima"]
+    expect in_cabinet(tab).map(name => stored_snow(tab, name)) == [none, oslo, prague, lima]
+  }
+
+  expect not tab.has_text(css(".toasts"), "damaged")
+  show(tab, "Prague")
+  expect tally(tab) == ["0", "0", "0", "4,000"] and tab.is_visible("Set upright")
+}
+
+test "a name that a file repeats is added once, and none picks up snow that was left behind" {
+  set_time_limit(120s)
+  tab = open_elsewhere([])
+  tab.store_file("snow/lima", first_snow("Lima").bytes)
+  add_file(tab, `{"snow_globe_cabinet":1,"globes":[{"name":" Lima "},{"name":"LİMA","snow":7}]}`)
+  expect tab.is_visible("Added 1 globe and skipped 1.") and in_cabinet(tab) == ["Lima"]
+  expect stored_snow(tab, "Lima") is none and not tab.has_text(css(".toasts"), "damaged")
+}
+
+test "damaged snow in a file costs only that globe its snow" {
+  set_time_limit(300s)
+  prague = Keepsake.of(at_rest("Prague", degrees: 180.0))
+  damage: Damage = each(
+    :one_too_few, :in_a_building, :outside_the_glass, :lying_on_nothing, :two_in_a_cell, :too_heavy,
+  )
+  (oslo, lima) = (first_snow("Oslo"), first_snow("Lima"))
+  tab = open_elsewhere([])
+  add_file(tab, cabinet_file.write([
+    Entry { name: "Prague", snow: json.encode_raw(damaged(prague, damage)) },
+    Entry { name: "OSLO", snow: as_snow(oslo) },
+    Entry { name: "Lima", snow: as_snow(lima) },
+  ]))
+  expect tab.is_visible("Added 3 globes and skipped 0.")
+  expect tab.is_visible("The snow that was kept in Prague is damaged, so it gets a fresh snowfall.")
+  expect in_cabinet(tab) == ["Prague", "OSLO", "Lima"]
+  expect stored_snow(tab, "Oslo") == oslo and stored_snow(tab, "Lima") == lima
+  show(tab, "Prague")
+  expect flakes(tab, "Adrift") > 2200 and tab.is_visible("Turn over")
+}
+
+test "snow that can't be read doesn't spoil a saved cabinet" {
+  set_time_limit(120s)
+  tab = open_elsewhere([("Oslo", "[oops"), ("Lima", first_snow("Lima")), ("Riga", "")])
+  expect cabinet_file.read(save_cabinet(tab))?.map(entry => entry.snow?.json())
+    == [`"damaged"`, first_snow("Lima"), `"damaged"`]
+  expect tab.is_visible(
+    "The snow that was kept in Oslo and 1 other is damaged, so each gets a fresh snowfall."
+  )
+}
+
+test "a postcard, an empty file and half a cabinet are refused, as is a file with no room" {
+  set_time_limit(180s)
+  good = cabinet_file.write(["Prague", "OSLO", "Lima"].map(name => Entry {
+    name,
+    snow: as_snow(first_snow(name)),
+  }))
+
+  tab = open_page()
+  stock(tab, [("Kyoto", none)])
+  press(tab, "Save a postcard")
+  expect becomes_true(5s, () => not tab.downloads().is_empty())
+  press(tab, "Open the cabinet")
+  refusal = "That file isn't a cabinet of globes, or it's been cut short, so nothing was added."
+  for file in [tab.downloads()[0].body, [], concat([good[..good.size / 2]])] {
+    add_file(tab, file)
+    expect tab.is_visible(refusal)
+    tab.click("Dismiss")
+  }
+
+  tab.set_storage_full(true)
+  add_file(tab, good)
+  expect tab.has_text(
+    css(".toasts"),
+    "Couldn't add that file's globes, since this browser has no room.",
+  )
+  expect in_cabinet(tab) == ["Kyoto"] and stored_snow(tab, "Prague") is none
+  expect tab.stored(:local, "shelf") == `{"names":["Kyoto"]}`
+}
+
+test "a hundred globes outlast a reload, and a trip to another browser" {
+  set_time_limit(600s)
+  names = List.filled_by(100, n => "Town {n}")
+  globes: List<(Text, Text?)> = names.map(name => (name, some(first_snow(name))))
+  home = open_page()
+  stock(home, globes)
+  press(home, "Open the cabinet")
+  file = save_cabinet(home)
+  home.close()
+
+  tab = open_elsewhere([])
+  add_file(tab, file)
+  expect becomes_true(5s, () => tab.is_visible("Added 100 globes and skipped 0."))
+  reload(tab)
+  expect on_shelf(tab) == names
+  expect globes.all(((name, snow)) => stored_snow(tab, name) == snow)
 }

@@ -38,6 +38,20 @@ pub fn Collection.keep(edit self, name: Str) {
   if not @has(name) { @names.insert(0, name) }
 }
 
+// The places in `offered` of the names that aren't kept, and don't repeat an earlier one.
+pub fn Collection.newcomers(self, offered: [Text]) -> List<Int> {
+  var keys = Set.of(@names.map(kept => name_key(kept))), places = List<Int>()
+  for place, name in offered {
+    if keys.add(name_key(name)) { places.push(place) }
+  }
+
+  places
+}
+
+pub fn Collection.add_last(edit self, offered: [Text]) {
+  @names += @newcomers(offered).map(place => offered[place])
+}
+
 pub fn Collection.remove(edit self, name: Str) {
   @names.retain(kept => not is_same_city(kept, name))
 }
@@ -140,4 +154,10 @@ test "a move counts the places on show, and stops at each end" {
   var collection = Collection { names: ["Oslo", "Riga", "OSLO", "Lima"] }
   collection.move(name, places)
   expect collection.on_show().join(" ") == expected
+}
+
+test "added names go last, in order, unless they're kept or repeated" {
+  var collection = Collection { names: ["Kyoto", "Oslo"] }
+  collection.add_last(["Prague", "OSLO", "Lima", "prague"])
+  expect collection.names == ["Kyoto", "Oslo", "Prague", "Lima"]
 }

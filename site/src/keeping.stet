@@ -4,13 +4,15 @@ import browser
 import json
 import storage
 import widgets/toasts
+import ./cabinet_file { Entry }
 import ./collection { Collection }
 import ./globe { Globe }
-import ./keepsake
+import ./keepsake { Keepsake }
 import ./names { engraved, name_key }
 
 const shelf_key = "shelf"
 const snow_folder = "snow/"
+const file_name = "Snow globe cabinet.json"
 
 // A tab's write takes a few milliseconds to reach the others, so its turn lasts this much longer.
 const handover = 50ms
@@ -55,6 +57,8 @@ pub type Errand =
   | move(name: Text, places: Int)
   | remove(Text)
   | put_back(Removal)
+  | add(List<Entry>)
+  | save
 
 // Changes are made one at a time, among all the tabs. Only a secure page has locks for that.
 pub action carry_out(errand: Errand) {
@@ -80,6 +84,8 @@ fn make_change(errand: Errand) {
     }
     :remove(name) => await remove(name)
     :put_back(removal) => await put_back(removal)
+    :add(globes) => await add(globes)
+    :save => await save()
   }
 
   @edition += 1
@@ -135,12 +141,85 @@ fn put_back(removal: Removal) {
   offer_undo(removal, "Couldn't bring {shown} back, since this browser has no room.", :error, 0s)
 }
 
-pub fn say_damaged(name: Str) {
+fn save() {
+  var globes = List<Entry>()
+  for name in copy @spellings {
+    snow: json.RawJson? = match await read_snow(name) {
+      :missing => none
+      :unreadable => cabinet_file.lost_snow()
+      :found(text) => cabinet_file.as_snow(text)
+    }
+
+    globes.push(Entry { name, snow })
+  }
+
+  Files.download(File([cabinet_file.write(globes)], file_name, type: "application/json"))
+  say_damaged(globes.filter(it => it.snow == cabinet_file.lost_snow()).map(it => it.name))
+}
+
+// Checking the snow is the slow part, so that's done before other changes are held up.
+pub action add_from(file: File) {
+  queue if running
+
+  bytes = await Files.read_bytes(file) else return refuse("That file couldn't be read")
+  var globes = cabinet_file.read(bytes)
+    else return refuse("That file isn't a cabinet of globes, or it's been cut short")
+
+  for edit entry in globes {
+    entry.name = engraved(entry.name)
+    snow = entry.snow else continue
+    entry.snow = match keepsake.read(snow.text(), entry.name) {
+      some(globe) => json.encode_raw(Keepsake.of(globe))
+      none => cabinet_file.lost_snow()
+    }
+
+    await sleep(1ms)
+  }
+
+  carry_out(:add(globes))
+}
+
+// The names go on the shelf all at once, after their snow, so a file is added whole or not at all.
+fn add(offered: [Entry]) {
+  fresh = @saved.value.newcomers(offered.map(it => it.name)).map(place => offered[place])
+  names = fresh.map(it => it.name)
+  is_added =
+    names.is_empty() or (await write_all_snow(fresh) and change_shelf(it => it.add_last(names)))
+  if not is_added {
+    for name in names { await discard_snow(name) }
+    return say_no_room("add that file's globes")
+  }
+
   toasts.show(
-    "The snow that was kept in {name} is damaged, so it gets a fresh snowfall.",
-    kind: :warning,
-    duration: 10s,
+    "Added {fresh.size.with_noun("globe", "globes")} and skipped {offered.size - fresh.size}.",
+    duration: 15s,
   )
+  say_damaged(fresh.filter(it => it.snow == cabinet_file.lost_snow()).map(it => it.name))
+}
+
+fn write_all_snow(globes: [Entry]) -> Bool {
+  for entry in globes {
+    snow: Stored = if entry.snow is some(raw) { :found(raw.text()) } else { :missing }
+    if not await write_snow(entry.name, snow) { return false }
+  }
+
+  true
+}
+
+pub fn say_damaged(names: [Text]) {
+  text = match names {
+    [] => return
+    [name] => "The snow that was kept in {name} is damaged, so it gets a fresh snowfall."
+    [name, ..] =>
+      "The snow that was kept in {name} and {(names.size - 1).with_noun("other", "others")} "
+        + "is damaged, so each gets a fresh snowfall."
+  }
+
+  toasts.show(text, kind: :warning, duration: 15s)
+}
+
+fn refuse(reason: Str) {
+  toasts.show("{reason}, so nothing was added.", kind: :error, duration: 10s)
 }
 
 fn say_no_room(deed: Str) {

@@ -100,7 +100,7 @@ fn bring_on(take name: Text, framing: Framing) -> Scene {
       @snow_count = Census.of(globe.snow)
       return Scene.of(globe, name, framing)
     }
-    :damaged => keeping.say_damaged(name)
+    :damaged => keeping.say_damaged([name])
     :nothing => {}
   }
 
