@@ -154,6 +154,11 @@ test "a full cabinet shows 18 globes on a desktop, and three to a row on a phone
   globes = tab.bounding_boxes(css(".cabinet li"))
   expect globes.count(box => box.y + box.height <= case.y + case.height) >= 18
 
+  // The last globe isn't painted until it's scrolled to, and then needn't wait for the others.
+  tab.scroll_by(css(".case"), 0.0, 9000.0)
+  wait(300ms)
+  expect tab.color_at(css(".cabinet li:last-child canvas"), 64.0, 64.0).a == 255
+
   tab.resize(390, 800)
   small = tab.bounding_boxes(css(".cabinet li"))
   expect small[2].y == small[0].y and small.all(box => 0.0 <= box.x and box.x + box.width <= 390.0)

@@ -87,8 +87,6 @@ fn make_change(errand: Errand) {
     :add(globes) => await add(globes)
     :save => await save()
   }
-
-  @edition += 1
 }
 
 // The snow goes first, so that a name is never on the shelf without it.
@@ -177,6 +175,9 @@ pub action add_from(file: File) {
   }
 
   carry_out(:add(globes))
+
+  // Its button looks busy for as long as this is running.
+  await until not carry_out.running
 }
 
 // The names go on the shelf all at once, after their snow, so a file is added whole or not at all.
@@ -265,7 +266,9 @@ fn write_snow(name: Str, snow: Stored) -> Bool {
     :unreadable => return true
   }
 
-  await Storage.set_file(snow_folder + name_key(name), file)
+  is_saved = await Storage.set_file(snow_folder + name_key(name), file)
+  @edition += 1
+  is_saved
 }
 
 // If this fails, the snow only takes up room, since keeping the name again replaces it.

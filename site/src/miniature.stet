@@ -10,6 +10,10 @@ data Painting { canvas: HTMLCanvasElement, fingerprint: u32?, edition: Int, is_d
 
 var paintings = Map<Text, Painting>()
 
+// A name is here twice if it can be seen both on the shelf and in the cabinet.
+var in_view = List<Text>()
+live next_to_paint = @in_view.first_where(name => @paintings.get(name)?.edition != keeping.edition)
+
 pub fn is_damaged(name: Str) -> Bool { @paintings.get(name)?.is_damaged == true }
 
 pub view Miniature(name: Str, pixels: Int) {
@@ -23,13 +27,22 @@ pub view Miniature(name: Str, pixels: Int) {
     }).observe(canvas)
   }
 
-  task keep_up {
+  task ask_for_painting {
     run while @is_in_view
-    restart on keeping.edition, @paintings.get(name)?.edition
+
+    wanted = Text(name)
+    @in_view.push(wanted)
+    _listed =
+      on_exit(() => _ = @in_view.remove(@in_view.find(wanted) else panic("it was added above")))
+    await until false
+  }
+
+  task show_painting {
+    run while @is_in_view
+    restart on @paintings.get(name)?.edition
 
     canvas = @target else return
     if @paintings.get(name) is some(painting) { show(painting, canvas) }
-    if @paintings.get(name)?.edition != keeping.edition { bring_up_to_date(name) }
   }
 
   <canvas width={pixels} height={pixels} aria-hidden="true" on.mount={observe(element)}></canvas>
@@ -42,11 +55,15 @@ fn show(painting: Painting, canvas: HTMLCanvasElement) {
 }
 
 // They're painted one after another, so that a full cabinet doesn't hold up the page.
-action bring_up_to_date(name: Text) {
-  queue if running
+task paint_in_turn {
+  loop {
+    await until @next_to_paint is not none
+    if @next_to_paint is some(name) { await bring_up_to_date(name) }
+  }
+}
 
+fn bring_up_to_date(take name: Text) {
   edition = keeping.edition
-  if @paintings.get(name)?.edition == edition { return }
   snow = await keeping.read_snow(name)
   fingerprint: u32? = match snow {
     :missing => none
