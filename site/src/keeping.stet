@@ -57,6 +57,7 @@ pub type Errand =
   | move(name: Text, places: Int)
   | remove(Text)
   | put_back(Removal)
+  | forget(Text)
   | add(List<Entry>)
   | save
 
@@ -84,6 +85,7 @@ fn make_change(errand: Errand) {
     }
     :remove(name) => await remove(name)
     :put_back(removal) => await put_back(removal)
+    :forget(name) => if not has(name) { _ = await write_snow(name, :missing) }
     :add(globes) => await add(globes)
     :save => await save()
   }
@@ -92,21 +94,24 @@ fn make_change(errand: Errand) {
 // The snow goes first, so that a name is never on the shelf without it.
 fn keep(name: Str, snow: Str) {
   if has(name) { return }
-  if await write_snow(name, :found(snow)) and change_shelf(it => it.keep(name)) { return }
-  await discard_snow(name)
-  say_no_room("keep {name}")
+  is_kept = await with_room(() => {
+    await write_snow(name, :found(snow)) and change_shelf(it => it.keep(name))
+  })
+
+  if not is_kept { say_no_room("keep {name}") }
 }
 
 fn keep_snow(name: Str, snow: Str) {
   if not has(name) {
     toasts.show("{name} is no longer on your shelf, so this snow wasn't kept.", kind: :warning)
-  } else if await write_snow(name, :found(snow)) {
+  } else if await with_room(() => await write_snow(name, :found(snow))) {
     toasts.show("Kept this snow in {name}.")
   } else {
     say_no_room("keep this snow")
   }
 }
 
+// The snow stays in the browser while Undo is on offer, so that Undo needs next to no room.
 fn remove(shown: Str) {
   name = @saved.value.spelling_of(shown) else return
   snow = await read_snow(name)
@@ -114,7 +119,6 @@ fn remove(shown: Str) {
   if not change_shelf(it => it.remove(name)) { return say_no_room("remove {shown}") }
   @order_before = order
   offer_undo(Removal { name, snow, order }, "Removed {engraved(name)}.", :info, 15s)
-  if snow is :found(_) { await discard_snow(name) }
 }
 
 action offer_undo(removal: Removal, text: Text, kind: toasts.Kind, duration: Duration) {
@@ -122,6 +126,8 @@ action offer_undo(removal: Removal, text: Text, kind: toasts.Kind, duration: Dur
 
   if await toasts.show_with_button(text, "Undo", kind: kind, duration: duration) {
     carry_out(:put_back(removal))
+  } else {
+    carry_out(:forget(removal.name))
   }
 }
 
@@ -131,11 +137,14 @@ fn put_back(removal: Removal) {
     return toasts.show("{shown} has been kept again since, so it stays as it is.")
   }
 
-  if await write_snow(name, removal.snow) and change_shelf(it => it.put_back(name, removal.order)) {
-    return
-  }
+  is_back = await with_room(() => {
+    (await read_snow(name) == removal.snow or await write_snow(name, removal.snow))
+      and change_shelf(it => it.put_back(name, removal.order))
+  })
 
-  // This is the only copy of its snow, so the offer stays until it's dismissed.
+  if is_back { return }
+
+  // The offer stays until it's dismissed, which leaves time to make room.
   offer_undo(removal, "Couldn't bring {shown} back, since this browser has no room.", :error, 0s)
 }
 
@@ -184,13 +193,9 @@ pub action add_from(file: File) {
 fn add(offered: [Entry]) {
   fresh = @saved.value.newcomers(offered.map(it => it.name)).map(place => offered[place])
   names = fresh.map(it => it.name)
-  is_added =
-    names.is_empty() or (await write_all_snow(fresh) and change_shelf(it => it.add_last(names)))
-  if not is_added {
-    for name in names { await discard_snow(name) }
-    return say_no_room("add that file's globes")
-  }
-
+  is_added = names.is_empty()
+    or await with_room(() => await write_all_snow(fresh) and change_shelf(it => it.add_last(names)))
+  if not is_added { return say_no_room("add that file's globes") }
   toasts.show(
     "Added {fresh.size.with_noun("globe", "globes")} and skipped {offered.size - fresh.size}.",
     duration: 15s,
@@ -247,7 +252,7 @@ fn change_shelf(change: fn(edit Collection)) -> Bool {
 }
 
 pub fn read_snow(name: Str) -> Stored {
-  match await Storage.get_file(snow_folder + name_key(name)) {
+  match await Storage.get_file(snow_key(name)) {
     :found(file) => if await Files.read_text(file) is some(snow) {
       :found(snow)
     } else {
@@ -266,12 +271,23 @@ fn write_snow(name: Str, snow: Stored) -> Bool {
     :unreadable => return true
   }
 
-  is_saved = await Storage.set_file(snow_folder + name_key(name), file)
+  is_saved = await Storage.set_file(snow_key(name), file)
   @edition += 1
   is_saved
 }
 
-// If this fails, the snow only takes up room, since keeping the name again replaces it.
-fn discard_snow(name: Str) {
-  if not has(name) { _ = await write_snow(name, :missing) }
+// A write that fails gets one more try, without the snow that no kept globe owns. That's left by a
+// removal, whose Undo has its own copy, or by a change that was cut short.
+fn with_room(write: fn() -> Bool) -> Bool {
+  for _ in 0..2 {
+    if await write() { return true }
+    owned = Set.of(@saved.value.names.map(name => snow_key(name)))
+    for (key, _) in await Storage.files(snow_folder) else [] {
+      if not owned.has(key) { _ = await Storage.set_file(key, none) }
+    }
+  }
+
+  false
 }
+
+fn snow_key(name: Str) -> Text { snow_folder + name_key(name) }

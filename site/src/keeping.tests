@@ -186,7 +186,7 @@ test "Undo brings a globe back with its spelling, snow and place, even after a f
   stock(tab, [("Lima", none), ("Oslo", snow), ("Kyoto", none)])
   press(tab, "Remove this globe")
   expect tab.is_visible("Removed Oslo.")
-  expect on_shelf(tab) == ["Lima", "Kyoto"] and stored_snow(tab, "Oslo") is none
+  expect on_shelf(tab) == ["Lima", "Kyoto"] and stored_snow(tab, "Oslo") == snow
 
   tab.set_storage_full(true)
   press(tab, "Undo")
@@ -196,6 +196,31 @@ test "Undo brings a globe back with its spelling, snow and place, even after a f
   press(tab, "Undo")
   reload(tab)
   expect on_shelf(tab) == ["Lima", "Oslo", "Kyoto"] and stored_snow(tab, "Oslo") == snow
+}
+
+test "a removed globe's snow goes when Undo does, or sooner if the room is needed" {
+  set_time_limit(120s)
+  tab = open_page(address: "/?name=Oslo")
+  stock(tab, [("Lima", "Lima's snow"), ("Oslo", resting_snow("Oslo"))])
+  press(tab, "Remove this globe")
+  if each(true, false) {
+    press(tab, "Dismiss")
+  } else {
+    tab.set_storage_full(true)
+    press(tab, "Keep this globe")
+  }
+
+  expect stored_snow(tab, "Oslo") is none and stored_snow(tab, "Lima") == "Lima's snow"
+}
+
+test "a globe that's been kept again keeps its snow when an old Undo goes" {
+  set_time_limit(120s)
+  tab = open_page(address: "/?name=Oslo")
+  stock(tab, [("Oslo", none)])
+  press(tab, "Remove this globe")
+  press(tab, "Keep this globe")
+  press(tab, "Dismiss")
+  expect stored_snow(tab, "Oslo") is not none
 }
 
 test "Undo doesn't change a globe that's been kept again since" {
