@@ -88,6 +88,9 @@ h2 { margin: 0; color: var(--brass); font: italic 1.1rem var(--serif); letter-sp
 
 .sharing { grid-area: sharing; display: grid; grid-template-columns: 1fr 1fr; gap: 0.5rem }
 
+/* A name may be of any length, and mustn't push Undo off the screen. */
+.toast > span { max-height: 7.5em; overflow-y: auto; overflow-wrap: anywhere }
+
 @media (max-height: 46rem) {
   main { row-gap: 0.8rem }
   header { gap: 0.6rem }

@@ -108,6 +108,23 @@ test "two removals can be undone in either order" {
   expect in_cabinet(tab) == ["Oslo", "Lima", "Riga"]
 }
 
+test "Undo is in reach on a phone, for a name of any length, and after the cabinet has closed" {
+  set_time_limit(120s)
+  name = "w".repeat(1000)
+  tab = open_cabinet_of([name, "Oslo"])
+  tab.resize(390, 800)
+  tab.press_in("Remove {name}", "enter")
+  wait(300ms)
+  undo = tab.bounding_box("Undo")
+  expect undo.x + undo.width <= 390.0 and undo.y + undo.height <= 800.0
+
+  tab.press("escape")
+  tab.press("F8")
+  tab.press("enter")
+  wait(300ms)
+  expect on_shelf(tab) == [name, "Oslo"] and not tab.is_visible(role(:dialog))
+}
+
 test "a move that there's no room for is refused, and isn't made later" {
   set_time_limit(120s)
   tab = open_cabinet_of(["Oslo", "Lima", "Riga"])
