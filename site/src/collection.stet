@@ -35,37 +35,58 @@ pub fn Collection.on_show(self) -> List<Text> {
 }
 
 pub fn Collection.keep(edit self, name: Str) {
+  claim @names == if old @has(name) { old @names } else { [Text(name)] + old @names }
+
   if not @has(name) { @names.insert(0, name) }
 }
 
-// The places in `offered` of the names that aren't kept, and don't repeat an earlier one.
-pub fn Collection.newcomers(self, offered: [Text]) -> List<Int> {
-  var keys = Set.of(@names.map(kept => name_key(kept))), places = List<Int>()
-  for place, name in offered {
-    if keys.add(name_key(name)) { places.push(place) }
+// Adds the names that aren't kept, and don't repeat an earlier one.
+pub fn Collection.add_last(edit self, offered: [Text]) {
+  spec count = old @names.size
+  claim @names.size >= count and @names[..count] == old @names
+  claim every name in offered { @has(name) }
+  claim every later in count..@names.size {
+    offered.has(@names[later])
+      and every earlier in 0..later { name_key(@names[earlier]) != name_key(@names[later]) }
   }
 
-  places
-}
+  var keys = Set.of(@names.map(kept => name_key(kept)))
+  for name in offered {
+    invariant every kept in @names { keys.has(name_key(kept)) }
+    invariant every key in keys { @names.any(kept => name_key(kept) == key) }
 
-pub fn Collection.add_last(edit self, offered: [Text]) {
-  @names += @newcomers(offered).map(place => offered[place])
+    if keys.add(name_key(name)) { @names.push(name) }
+  }
 }
 
 pub fn Collection.remove(edit self, name: Str) {
+  claim @names == others(old @names, name)
+
   @names.retain(kept => not is_same_city(kept, name))
 }
 
 // Moves a globe later by this many places, or earlier if that's negative, as far as there's room.
 pub fn Collection.move(edit self, name: Str, places: Int) {
+  // It drops an old shelf's hidden spellings, but loses no globe, and moves no other.
+  spec shown = old @on_show()
+  claim is_permutation(@names, shown)
+  claim others(@names, name) == others(shown, name)
+
   @names = @on_show()
   from = @names.find_where(kept => is_same_city(kept, name)) else return
   moved = @names.remove(from)
+  prove others(@names, name) == others(shown, name)
   @names.insert((from + places).clamp(0, @names.size), moved)
 }
 
 // Brings a removed globe back. `order` is how the names stood then, with this one among them.
 pub fn Collection.put_back(edit self, name: Str, order: [Text]) {
+  claim if old @has(name) {
+    @names == old @names
+  } else {
+    @names.has(name) and @names.size == old @names.size + 1 and others(@names, name) == old @names
+  }
+
   if @has(name) { return }
 
   // It goes behind as many globes as stood ahead of it, and behind any that were kept since.
@@ -83,6 +104,10 @@ pub fn Collection.with_removed(self, earlier: [Text]) -> List<Text> {
   }
 
   whole.names
+}
+
+spec fn others(names: [Text], name: Str) -> [Text] {
+  names.filter(kept => name_key(kept) != name_key(name))
 }
 
 pub fn is_same_city(first: Str, second: Str) -> Bool { name_key(first) == name_key(second) }

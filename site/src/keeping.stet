@@ -191,8 +191,10 @@ pub action add_from(file: File) {
 
 // The names go on the shelf all at once, after their snow, so a file is added whole or not at all.
 fn add(offered: [Entry]) {
-  fresh = @saved.value.newcomers(offered.map(it => it.name)).map(place => offered[place])
-  names = fresh.map(it => it.name)
+  var after = copy @saved.value
+  after.add_last(offered.map(it => it.name))
+  names = after.names[@saved.value.names.size..]
+  fresh = names.filter_map(name => offered.first_where(it => it.name == name))
   is_added = names.is_empty()
     or await with_room(() => await write_all_snow(fresh) and change_shelf(it => it.add_last(names)))
   if not is_added { return say_no_room("add that file's globes") }
