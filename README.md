@@ -12,7 +12,7 @@ Type any name, and get a snow globe with a skyline grown from it. Its water keep
 
 You can keep globes with their snow in your browser, arrange them in a cabinet and take that to another browser. You can also save a postcard of one, or copy a link to it.
 
-It's written in Stet, whose pages are experimental. It has only been tried in Chromium, without a GPU. There, a full blizzard ran at about 20 to 40 frames a second, and most of that time went on painting.
+It's written in Stet, whose pages are experimental. It has only been tried in Chromium, without a GPU. There, a full blizzard ran at about 20 to 40 frames a second, and most of that time went on painting. A file of 100 globes was 13 MB, and took about four seconds to add and one to save. A screenful of the cabinet took about two to paint, the first time that it was seen.
 
     stet run --watch    # serves it at http://127.0.0.1:8080
     stet test           # needs Node 22.15 or later, and Chromium
@@ -46,19 +46,21 @@ The plaque, shelf and postcard show the collector's own spelling, with one ordin
 
 ### The file
 
-It's JSON in UTF-8, with the globes in their order. A globe with no kept snow has no `snow`.
+It's JSON in UTF-8, with the globes in their order. A globe with no kept snow has no `snow`, and one whose snow was lost to damage has `"snow": "damaged"`.
 
-    {"snow_globe_cabinet": 1, "globes": [
-      {"name": "Prague", "snow": {
-        "tilt": 3.141592653589793,
-        "rests": [{"bed": "north", "down": [0, -1]}],
-        "flakes": [[240, 5, 0.25, 0], [118, 200, 0.75, null], …]}},
-      {"name": "Lima"}
+    {"snow_globe_cabinet":1,"globes":[
+    {"name":"Prague","snow":
+    {"tilt":3.141592653589793,"rests":[{"bed":"north","down":[0,-1]}],"flakes":[[240,5,0.25,0],[118,200,0.75,null],…]}
+    },
+    {"name":"Lima"}
     ]}
 
 - `tilt` is in radians, clockwise from upright. It counts whole turns, up to a billion radians either way.
 - A flake is `[column, row, weight, rest]`. The middle of the glass is column 240 and row 240, rows count toward the streets, and the ground starts at row 366. A weight is from 0 to 1. `rest` is null for a drifting flake, and otherwise a place in `rests`, counted from 0.
 - A rest's `bed` is the side that the flake lies on: `north` (toward the crown), `east`, `south` or `west`. Its `down` is the way that gravity pointed when it settled, which is the sine and cosine of the tilt then.
+- Any layout is read. The page gives each globe's snow a line to itself, and if that line is garbled so badly that it isn't JSON, only that snow is lost. Any other fault in the JSON, or a globe with no name, gets the file refused.
+
+In the browser, the names are in local storage under `shelf`, as they always were. Each globe's `snow` is a file of its own in IndexedDB, under `snow/` and its name's key.
 
 Snow is damaged if it doesn't have that form, or breaks one of these rules in its name's city.
 
@@ -78,8 +80,11 @@ These are proved, for every name and any handling. A proof says nothing about a 
 - **The same name gives the same city,** in any one version of the page. Which names count as the same is only tested, and so is that the next version gives the same cities.
 - **The snow on show, or on a postcard, falls on the city of the name on the plaque.** The code that paints the sky, the buildings and the base is given that city, and the plaque and the greeting are given that name. Retyping the name as one that counts as the same leaves the snow alone. What's then painted, and that the name is the one that was typed, are only tested.
 - **The shelf's list has every kept name, and none twice.** That each has its newest spelling and place, and that the page draws that list, are only tested.
+- **Snow from a file or the browser keeps all the rules above, or isn't used.** That it could have settled where it lies is checked each time that it's read.
+- **Snow that comes back is the snow that was kept:** the same tilt, and for each flake the same cell, weight, bed and tilt that it settled at. Its trip through JSON, the browser and a file is only tested. So is that real snow is never taken for damaged.
+- **No change to the list of names loses, repeats or reorders another.** A newly kept name goes first, and one that's already kept changes nothing. A file's names go after the others, and each is then kept, just once. Where a moved or restored globe lands, the order among a file's names, and that the page saves the list and pairs each name with its snow, are only tested.
 
-The main claims are in globe.stet, snow.stet, city.stet, collection.stet, scene.stet and paint/picture.stet, and rules.stet defines their terms. They're about a globe and each step that it takes. They don't say that a drifting flake ever moves or settles, what shape a drift has, or that the page steps its globe and keeps it from frame to frame. Those are left to the tests. Each move is also checked as it's made, and refused if it would end outside the water.
+The main claims are in globe.stet, snow.stet, city.stet, keepsake.stet, collection.stet, scene.stet and paint/picture.stet, and rules.stet defines their terms. They're about a globe and each step that it takes. They don't say that a drifting flake ever moves or settles, what shape a drift has, or that the page steps its globe and keeps it from frame to frame. Those are left to the tests. Each move is also checked as it's made, and refused if it would end outside the water.
 
 These are only tested.
 
@@ -95,6 +100,8 @@ These are only tested.
 - A long name breaks only where it may, which is tried on random names with a made-up font. On real postcards, tests count the lines, the closing dots and the letters of names made of o's, and check those letters' shape and size. No test tells one letter from another.
 - Each listed spelling, and random mixes of them, give the plain spelling's city. Every other character in Unicode counts as it always has, which is tried for each one, beside a letter and beside a space.
 - A name of up to 256 signs, in several scripts, gives its own city from the field, the shelf and a link.
+- Snow that's kept at six moments in each of eight random sessions comes back the same, and comes to rest. Kept at rest, it stays there. Eighteen kinds of damage are each refused.
+- The page keeps, restores, arranges, removes, saves and adds globes as "The collection" says, with a hundred globes, a full browser and three tabs at once. Removals that are undone in any order leave the names as they were.
 - The gestures, keys, counts, shelf and link work, and the canvas shows the right city at the right angle.
 
 ## What was decided
@@ -111,6 +118,12 @@ The brief leaves these open.
 - The hills and the far houses are painted on the back of the glass, so snow passes in front of them.
 - The water is flat, and too coarse to scour a narrow street. So rough handling also makes it well up from the ground, and scatters the flakes. Show the currents draws only the flat flow.
 - The tally counts a settled flake by what its drift lies on. "On the buildings" takes in their walls as well as their roofs.
+- A globe that's kept while it's turning keeps the tilt that it had reached. A kept globe appears whole, where a fresh city rises from the ground.
+- A globe with no snow, or damaged snow, stands upright and bare on the shelf. On show it takes the tilt of the globe before it, as any fresh snowfall does, and choosing it again starts another. Damage is reported each time, until Keep this snow replaces it.
+- Editing a kept tilt isn't damage. The snow falls, if it can't hold at that tilt.
+- Undo is offered for 15 seconds, and F8 takes the keyboard to it. The globe goes back behind as many as stood ahead of it, and behind any that were kept since. If its name has been kept again, the newer globe stays.
+- A file is added whole or not at all. Neither that nor Undo disturbs the snow on show.
+- Tabs take turns to change the collection. That needs https or localhost, and elsewhere two changes within a few milliseconds can lose one.
 - The shelf needn't outlast a crash. A killed browser can lose the last minute's changes.
 
 ## The code
@@ -119,13 +132,15 @@ It's all in site/src.
 
 | Files | What they do |
 |-|-|
-| names, collection | Say which names are the same, and keep a shelf of them |
+| names, collection | Say which names are the same, and keep them in order |
+| keepsake, cabinet_file | Write snow and a whole cabinet down, and read them back |
 | city, buildings, part, terrain | Grow a skyline, and map where the water is |
 | water, streamlines | Move the water, and trace its paths |
 | snow, flake, drift, slopes | Hold the flakes, and move, settle and lift them |
 | rules | Say when a flake may lift and where it may go, for the claims alone |
 | globe, hand, census | Put those together, turn gestures into motion, and count the snow |
 | paint/, scene, framing | Draw it |
-| app, stage, moves, tally, shelf, sharing | The page, and the only files with vars or views |
+| keeping | Keeps the collection in the browser, and makes each change to it |
+| app, stage, moves, tally, shelf, cabinet, miniature, sharing | The page. Only these and keeping have vars or views |
 
-The page uses Stet's look, icons, tooltips, toasts and shortcuts. It leaves out extra/gestures, which pans and zooms but has no turning, and turning is half of what a drag does here. It also leaves out unicode/wrapping, which can't break a long word.
+The page uses Stet's look, icons, tooltips, toasts, shortcuts, dialog, sortable and the file button from uploads. It leaves out storage.records, and only reads its slot, since both go on showing a change that there was no room to save. It leaves out extra/gestures, which pans and zooms but has no turning, and turning is half of what a drag does here. It also leaves out unicode/wrapping, which can't break a long word.
