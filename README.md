@@ -26,7 +26,7 @@ Names are the same if they differ only in capitals, in extra spaces, in how an a
 - Every Unicode white space is an ordinary space.
 - U+2018, U+2019, U+02BB and U+02BC are the straight apostrophe. U+201C and U+201D are the straight double quote.
 - İ, I, ı and i are one letter. So is I or i followed by a combining dot above, even if a mark below it was typed between them.
-- These invisible characters count for nothing, wherever they stand: U+00AD, U+200B to U+200F, U+202A to U+202E, U+2060, U+2066 to U+2069, U+FE0E, U+FE0F and U+FEFF. A name of only these and spaces is blank, and so is Nowhere.
+- These invisible characters count for nothing, wherever they stand: U+00AD, U+200B to U+200F, U+202A to U+202E, U+2060, U+2066 to U+2069, U+FE0E, U+FE0F and U+FEFF. A name of only these and spaces is blank, and a blank name shows Nowhere.
 
 Each gets the city of its plain spelling, which has ordinary spaces, straight marks, i and nothing invisible. The single letter ŉ (U+0149) isn't listed, so it has a city of its own, though its capitals, ʼN, count as 'n.
 
@@ -38,11 +38,23 @@ The plaque, shelf and postcard show the collector's own spelling, with one ordin
 - **A kept name has that snow and tilt at once,** with no turn or jolt, whether it comes from the shelf, the field, a link or a reload. Any other name gets a fresh snowfall. Retyping a name as one that counts as the same leaves the snow alone, and a link carries only the name.
 - **Playing never changes what's kept.** Keep this snow replaces a globe's snow and tilt, and leaves its place and spelling. Choosing the globe that's on show puts its kept snow back.
 - **An old shelf keeps its names and their order.** Those globes get a fresh snowfall until their snow is kept.
-- **The cabinet and the shelf have one order,** and show each globe's name, snow and tilt. A newly kept globe goes first. In the cabinet, a globe can be chosen, moved or removed, by mouse, touch or keyboard. Every removal offers Undo, which brings back its snow and place.
+- **The cabinet and the shelf have one order,** and show each globe's name, snow and tilt. A newly kept globe goes first. In the cabinet, a globe can be chosen, moved, renamed or removed, by mouse, touch or keyboard. Every removal offers Undo, which brings back its snow and place.
 - **It holds at least 100 globes.** If the browser has no room for a change, the page says so, and nothing changes.
 - **Tabs share one collection,** but a change in one never disturbs the snow on show in another.
 - **Save the cabinet downloads one file. Add from a file** puts that file's globes after those that are there, in the file's order. It skips a name that counts as the same as a kept one, or as an earlier one in the file, and says how many it added and skipped. A file that isn't a cabinet, or is cut short, is refused and changes nothing.
 - **Damaged snow isn't used at all,** whether it's in a file or in the browser. That globe keeps its name and place and gets a fresh snowfall, and the page says so. The others are unaffected.
+
+### Renaming
+
+- **Each globe in the cabinet has a Rename button.** It opens a field that holds the present name, ready to type over. Enter or Save confirms. Escape or Cancel changes nothing, and leaves the cabinet open.
+- **The new name may be any name, of any length,** and is spelled as a typed name is. The globe has that name's city and plaque, in the cabinet, on the shelf and in a saved file. The old name is no longer kept, in any spelling, unless it counts as the same as the new one.
+- **The globe keeps its place, its tilt and its snow, as undisturbed as it can be.** A new spelling changes no flake. In another city, each flake keeps its weight, and only these change:
+  - A flake that a building now covers goes to the nearest open water, counted in steps across and down, and is adrift there.
+  - A settled flake is adrift where it lay if its drift now has nothing to lie on, or would lie on the underside of a ledge.
+- **A globe with no snow, or damaged snow, still gets a fresh snowfall.** Damaged snow stays damaged, even if it would fit the new city.
+- **A blank name is refused, and so is one that counts as the same as another kept globe's.** The page says why, and leaves the field open. It does the same if the browser has no room, or if another tab has taken the globe away.
+- **A rename happens whole or not at all, and changes no other globe.** One that's been removed still goes back to its own place with Undo.
+- **If the globe is on show in this tab, the name field, the plaque and the address follow it.** A new spelling leaves the snow on show alone, and any other name comes on show with what's kept. Other tabs' shelves follow, but what they have on show stays as it is.
 
 ### The file
 
