@@ -2,6 +2,7 @@
 import ./flake { Flake, Pull }
 import ./grid { Cell, Side }
 import ./snow { Snow }
+import ./terrain { Terrain }
 import ./vector { Vector }
 
 // A flake that has landed looks this many cells to each side for a way down.
@@ -22,7 +23,7 @@ pub fn way_along(bed: Side, velocity: Vector) -> Side {
 // The side that a flake slides off to, or none if it can lie where it is.
 pub fn way_down(snow: Snow, flake: Flake, bed: Side, gravity: Vector) -> Side? {
   // Under a ledge it makes for the edge, even if that's a little uphill.
-  down = if is_under_ledge(snow, flake.cell, bed) { bed.vector() } else { gravity }
+  down = if is_under_ledge(snow.terrain, flake.cell, bed) { bed.vector() } else { gravity }
 
   onward = way_along(bed, flake.velocity)
   back = onward.opposite()
@@ -86,12 +87,12 @@ fn grip(snow: Snow, cell: Cell, bed: Side, weight: F64) -> F64 {
 pub fn is_safe_to_settle(snow: Snow, cell: Cell, bed: Side, pull: Pull) -> Bool {
   // A pool that's on its way to the crown would leave the flake stuck on the side of the glass.
   if bed == :north and pull.is_turning { return false }
-  not is_under_ledge(snow, cell, bed) and not is_by_falling_drift(snow, cell, bed)
+  not is_under_ledge(snow.terrain, cell, bed) and not is_by_falling_drift(snow, cell, bed)
 }
 
 // Nothing settles on the underside of a ledge, so a city that's turned over keeps none of its snow.
-fn is_under_ledge(snow: Snow, cell: Cell, bed: Side) -> Bool {
-  bed == :north and cell.next(bed).is_in_glass() and not snow.terrain.is_water(cell.next(bed))
+pub fn is_under_ledge(terrain: Terrain, cell: Cell, bed: Side) -> Bool {
+  bed == :north and cell.next(bed).is_in_glass() and not terrain.is_water(cell.next(bed))
 }
 
 // A drift that lies another way is about to fall. A flake that settled against it could pin it.
