@@ -79,6 +79,17 @@ pub fn Collection.move(edit self, name: Str, places: Int) {
   @names.insert((from + places).clamp(0, @names.size), moved)
 }
 
+// A globe can't take another's name, though it can take a new spelling of its own.
+pub fn Collection.may_rename(self, name: Str, new_name: Str) -> Bool {
+  @has(name) and (is_same_city(name, new_name) or not @has(new_name))
+}
+
+// Like a move, it drops an old shelf's hidden spellings.
+pub fn Collection.rename(edit self, name: Str, new_name: Str) {
+  if not @may_rename(name, new_name) { return }
+  @names = @on_show().map(kept => if is_same_city(kept, name) { Text(new_name) } else { kept })
+}
+
 // Brings a removed globe back. `order` is how the names stood then, with this one among them.
 pub fn Collection.put_back(edit self, name: Str, order: [Text]) {
   claim if old @has(name) {
@@ -178,6 +189,19 @@ test "a move counts the places on show, and stops at each end" {
   )
   var collection = Collection { names: ["Oslo", "Riga", "OSLO", "Lima"] }
   collection.move(name, places)
+  expect collection.on_show().join(" ") == expected
+}
+
+test "a rename keeps the place, leaves no old spelling, and takes no other globe's name" {
+  (name, new_name, expected) = each(
+    ("oslo", "Kyoto", "Kyoto Riga Lima"),
+    ("Oslo", "oslo", "oslo Riga Lima"),
+    ("Lima", "Kyoto", "Oslo Riga Kyoto"),
+    ("Riga", "LİMA", "Oslo Riga Lima"),
+    ("Kyoto", "Bern", "Oslo Riga Lima"),
+  )
+  var collection = Collection { names: ["Oslo", "Riga", "OSLO", "Lima"] }
+  collection.rename(name, new_name)
   expect collection.on_show().join(" ") == expected
 }
 

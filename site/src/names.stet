@@ -11,13 +11,16 @@ const suggestions: List<Text> = [
   "Camelot", "Xanadu", "El Dorado", "Little Snoring", "Grandma's House",
 ]
 
-// The name that goes on the plaque, for what someone has typed. A word keeps its invisible
-// characters, which join emoji and shape Persian letters.
-pub fn engraved(typed: Str) -> Text {
+// The name that goes on the plaque, for what someone has typed.
+pub fn engraved(typed: Str) -> Text { spelled(typed) else blank_name }
+
+// This is none for a blank name. A word keeps its invisible characters, which join emoji and shape
+// Persian letters.
+pub fn spelled(typed: Str) -> Text? {
   words = unicode
     .split_where(unicode.trim(typed), sign => sign.is_space())
     .filter(word => not word.char_list().all(is_invisible))
-  if words.is_empty() { blank_name } else { words.join(" ") }
+  if words.is_empty() { none } else { words.join(" ") }
 }
 
 // Names with the same key count as the same name. A city grows from its key, so any change here
@@ -67,4 +70,5 @@ pub fn other_than(name: Str) -> List<Text> {
 }
 
 expect engraved("  New   York ") == "New York" and engraved(" \u{a0}") == "Nowhere"
+expect spelled(" \u{200b}\u{a0}") is none and spelled(" Nowhere") == "Nowhere"
 expect other_than("Oslo").has("Kyoto") and not other_than("KYOTO").has("Kyoto")
