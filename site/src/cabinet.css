@@ -138,7 +138,7 @@ hgroup p.hint { color: #d9c3a0 }
 
 .tools { display: flex; justify-content: center }
 
-.tools button {
+.tools button, .rename {
   width: 2.25rem;
   height: var(--tools);
   min-height: 0;
@@ -149,9 +149,13 @@ hgroup p.hint { color: #d9c3a0 }
   box-shadow: none;
 }
 
+/* A fourth button wouldn't fit under the plank, so this one has the corner across from the handle. */
+.rename { position: absolute; top: 0; right: 0; height: 2.25rem }
+.rename :global(svg) { width: 0.8rem; height: 0.8rem }
+
 /* The buttons stay in the shadow of the plank until they're wanted. */
-.tools button, .case :global(.sortable-handle) { opacity: 0.6; transition: opacity 0.15s }
-.exhibit:is(:hover, :focus-within) .tools button { opacity: 1 }
+.tools button, .rename, .case :global(.sortable-handle) { opacity: 0.6; transition: opacity 0.15s }
+.exhibit:is(:hover, :focus-within) :is(.tools button, .rename) { opacity: 1 }
 .case :global(.sortable-handle:is(:hover, :focus)) { opacity: 1 }
 .exhibit .tools button[aria-disabled="true"]:not(:focus-visible) { opacity: 0.15 }
 

@@ -1,4 +1,5 @@
 // The whole collection in rows, where it can be arranged.
+import codec
 import icons { Icon }
 import router
 import uploads
@@ -8,13 +9,22 @@ import ./collection { is_same_city }
 import ./keeping
 import ./miniature { Miniature }
 import ./paint/ornament
+import ./renaming { Renaming }
 
 // `name` is the one on show.
 pub view Cabinet(name: Str, on.close, on.choose: Text) {
+  var being_renamed: Text? = none
+
   fn choose(kept: Str) {
     on.choose(kept)
     router.push("/?name={kept}")
     on.close()
+  }
+
+  // The globe has a new row by now, so the focus can't go back by itself.
+  fn finish_renaming(new_name: Str) {
+    @being_renamed = none
+    Window.focus(rename_button_id(new_name))
   }
 
   <dialog.Dialog class="cabinet dark" aria-labelledby="cabinet-title" on.close={on.close()}>
@@ -57,19 +67,38 @@ pub view Cabinet(name: Str, on.close, on.choose: Text) {
           on.move={keeping.carry_out(:move(value.id, value.to.index - value.from.index))}
         >
           view row(kept) {
-            <Exhibit name={kept} is_shown={is_same_city(kept, name)} on.choose={choose(kept)}/>
+            <Exhibit
+              name={kept}
+              is_shown={is_same_city(kept, name)}
+              on.choose={choose(kept)}
+              on.rename={@being_renamed = kept}
+            />
           }
         </Sortable>
       }
     </div>
   </dialog.Dialog>
+  if @being_renamed is some(kept) {
+    <Renaming name={kept} on.cancel={@being_renamed = none} on.renamed={finish_renaming(value)}/>
+  }
 }
 
-view Exhibit(name: Str, is_shown: Bool, on.choose) {
+fn rename_button_id(name: Str) -> HtmlName { "rename-{codec.hex(name)}" }
+
+view Exhibit(name: Str, is_shown: Bool, on.choose, on.rename) {
   <div class="exhibit">
     <button class="choice" aria-current={if is_shown { "true" }} on.click={on.choose()}>
       <Miniature name={name} pixels={ornament.pixels}/>
       <span class="label" title={name}>{name}</span>
+    </button>
+    <button
+      id={rename_button_id(name)}
+      class="rename"
+      aria-label="Rename {name}"
+      title="Rename"
+      on.click={on.rename()}
+    >
+      <Icon name={icons.pencil}/>
     </button>
     if miniature.is_damaged(name) { <small class="damaged">"Snow damaged"</small> }
     <div class="tools">

@@ -10,10 +10,10 @@ import ./keepsake { Damage, Keepsake, damaged }
 
 with test_tabs
 
-fn in_cabinet(tab: BrowserTab) -> List<Text> { tab.texts(css(".cabinet .label")) }
+pub fn in_cabinet(tab: BrowserTab) -> List<Text> { tab.texts(css(".cabinet .label")) }
 fn exhibit(name: Str) -> Text { css(".cabinet .choice", text: name) }
 
-fn open_cabinet_of(names: [Text]) -> BrowserTab {
+pub fn open_cabinet_of(names: [Text]) -> BrowserTab {
   tab = open_page()
   stock(tab, names.map(name => (name, none)))
   press(tab, "Open the cabinet")
@@ -182,20 +182,20 @@ test "a full cabinet shows 18 globes on a desktop, and three to a row on a phone
   for part in ["html", ".cabinet", ".case"] { expect not tab.overflows_horizontally(css(part)) }
 }
 
-fn save_cabinet(tab: BrowserTab) -> Text {
+pub fn save_cabinet(tab: BrowserTab) -> Text {
   tab.click("Save the cabinet")
   expect becomes_true(5s, () => not tab.downloads().is_empty())
   expect tab.downloads().map(file => file.name) == ["Snow globe cabinet.json"]
   tab.downloads()[0].text()
 }
 
-fn add_file(tab: BrowserTab, contents: [u8]) {
+pub fn add_file(tab: BrowserTab, contents: [u8]) {
   tab.add_file("chosen", "application/octet-stream", contents)
   tab.type(css("input[type=file]"), "chosen")
   wait(500ms)
 }
 
-fn open_elsewhere(globes: [(Text, Text?)]) -> BrowserTab {
+pub fn open_elsewhere(globes: [(Text, Text?)]) -> BrowserTab {
   tab = open_page(browser: "elsewhere")
   stock(tab, globes)
   press(tab, "Open the cabinet")
@@ -205,7 +205,7 @@ fn open_elsewhere(globes: [(Text, Text?)]) -> BrowserTab {
 fn show(tab: BrowserTab, name: Str) { press(tab, exhibit(name)) }
 
 // Any moment will do where the snow is only compared.
-fn first_snow(name: Str) -> Text { keepsake.write(Globe(name)) }
+pub fn first_snow(name: Str) -> Text { keepsake.write(Globe(name)) }
 
 test "a saved cabinet is added after another browser's globes, and never replaces one" {
   set_time_limit(180s)

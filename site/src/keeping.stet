@@ -5,10 +5,11 @@ import json
 import storage
 import widgets/toasts
 import ./cabinet_file { Entry }
-import ./collection { Collection }
+import ./collection { Collection, is_same_city }
 import ./globe { Globe }
 import ./keepsake { Keepsake }
 import ./names { engraved, name_key }
+import ./rehousing { rehoused }
 
 const shelf_key = "shelf"
 const snow_folder = "snow/"
@@ -55,6 +56,7 @@ pub type Errand =
   | keep(name: Text, snow: Text)
   | keep_snow(name: Text, snow: Text)
   | move(name: Text, places: Int)
+  | rename(name: Text, new_name: Text)
   | remove(Text)
   | put_back(Removal)
   | forget(Text)
@@ -83,9 +85,10 @@ fn make_change(errand: Errand) {
     :move(name, places) => {
       if not change_shelf(it => it.move(name, places)) { say_no_room("move {name}") }
     }
+    :rename(name, new_name) => @rename_refusal = await rename(name, new_name)
     :remove(name) => await remove(name)
     :put_back(removal) => await put_back(removal)
-    :forget(name) => if not has(name) { _ = await write_snow(name, :missing) }
+    :forget(name) => await forget(name)
     :add(globes) => await add(globes)
     :save => await save()
   }
@@ -109,6 +112,54 @@ fn keep_snow(name: Str, snow: Str) {
   } else {
     say_no_room("keep this snow")
   }
+}
+
+// `taken` has the other globe's spelling.
+pub type Refusal = gone | taken(Text) | no_room | snow_out_of_reach
+
+var rename_refusal: Refusal? = none
+
+// Waits for its turn, and returns none if the globe was renamed.
+pub fn ask_to_rename(name: Str, new_name: Str) -> Refusal? {
+  // This stands if the turn never comes.
+  @rename_refusal = :no_room
+  carry_out(:rename(name, new_name))
+  await until not carry_out.running
+  @rename_refusal
+}
+
+// The snow is under both names when the list changes, so a rename happens whole or not at all.
+fn rename(name: Str, new_name: Str) -> Refusal? {
+  if not @saved.value.may_rename(name, new_name) {
+    if not has(name) { return :gone }
+    return :taken(engraved(@saved.value.spelling_of(new_name) else new_name))
+  }
+
+  if is_same_city(name, new_name) {
+    is_respelled = await with_room(() => change_shelf(it => it.rename(name, new_name)))
+    return if is_respelled { none } else { :no_room }
+  }
+
+  // A browser that won't open its files may still have sound snow, which mustn't be written off.
+  stored = await read_snow(name)
+  if stored is :unreadable and await Storage.get_file(snow_key(name)) is :failed(_) {
+    return :snow_out_of_reach
+  }
+
+  // Damaged snow isn't copied, since it might pass for sound in the new city.
+  snow: Stored = match stored.open(name) {
+    :nothing => :missing
+    :damaged => :found(cabinet_file.lost_snow().text())
+    :sound(globe) => :found(keepsake.write(rehoused(globe, new_name)))
+  }
+
+  is_renamed = await with_room(() => {
+    await write_snow(new_name, snow) and change_shelf(it => it.rename(name, new_name))
+  })
+
+  if not is_renamed { return :no_room }
+  await forget(name)
+  none
 }
 
 // The snow stays in the browser while Undo is on offer, so that Undo needs next to no room.
@@ -146,6 +197,10 @@ fn put_back(removal: Removal) {
 
   // The offer stays until it's dismissed, which leaves time to make room.
   offer_undo(removal, "Couldn't bring {shown} back, since this browser has no room.", :error, 0s)
+}
+
+fn forget(name: Str) {
+  if not has(name) { _ = await write_snow(name, :missing) }
 }
 
 fn save() {

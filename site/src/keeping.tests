@@ -8,11 +8,11 @@ with test_tabs
 
 const in_the_crown: List<Text> = ["0", "0", "0", "4,000"]
 
-fn kept_globe(tab: BrowserTab, name: Str) -> Globe {
+pub fn kept_globe(tab: BrowserTab, name: Str) -> Globe {
   keepsake.read(stored_snow(tab, name) else "", name) else panic("{name} has no sound snow")
 }
 
-fn has_fresh_snowfall(tab: BrowserTab) -> Bool { 2200 < flakes(tab, "Adrift") < 3200 }
+pub fn has_fresh_snowfall(tab: BrowserTab) -> Bool { 2200 < flakes(tab, "Adrift") < 3200 }
 
 test "Prague comes back upside down and at rest, however it's called for" {
   set_time_limit(300s)

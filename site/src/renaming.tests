@@ -1,0 +1,198 @@
+import test_tabs { BrowserTab, css, role, wait }
+import ./cabinet { first_snow, in_cabinet, open_cabinet_of }
+import ./helpers {
+  at_rest, choose, kept_parts, on_shelf, open_page, press, reload, resting_snow, stock, stored_snow,
+  tally, tally_of,
+}
+import ./keeping { has_fresh_snowfall, kept_globe }
+import ./keepsake
+import ./rehousing { rehoused }
+
+with test_tabs
+
+const field = "New name"
+const no_room = "Couldn't rename it, since this browser has no room. Nothing has changed."
+
+fn open_cabinet_with(globes: [(Text, Text?)]) -> BrowserTab {
+  tab = open_page()
+  stock(tab, globes)
+  press(tab, "Open the cabinet")
+  tab
+}
+
+fn rename(tab: BrowserTab, name: Str, typed: Str) {
+  tab.click("Rename {name}")
+  save_as(tab, typed)
+}
+
+fn save_as(tab: BrowserTab, typed: Str) {
+  tab.type(field, typed)
+  press(tab, "Save")
+}
+
+fn complaint(tab: BrowserTab) -> Text { tab.texts(css("#complaint")).join("") }
+
+test "a globe is respelled by keyboard alone, and keeps its place, focus, tilt and snow" {
+  set_time_limit(180s)
+  oslo = at_rest("oslo", degrees: 15.0)
+  tab = open_cabinet_with([("Lima", none), ("oslo", keepsake.write(oslo)), ("Kyoto", none)])
+  tab.focus(css(".cabinet .choice", text: "oslo"))
+  tab.press("tab")
+  tab.press("enter")
+  expect tab.is_focused(field) and tab.value(field) == "oslo"
+
+  // S and the space are shortcuts elsewhere.
+  for key in ["space", "space", "O", "s", "l", "o", "space"] { tab.press(key) }
+  expect tab.value(field) == "  Oslo "
+  tab.press("enter")
+  wait(300ms)
+  expect in_cabinet(tab) == ["Lima", "Oslo", "Kyoto"] and tab.is_focused("Rename Oslo")
+  expect not tab.is_visible(field)
+
+  reload(tab)
+  choose(tab, "Oslo")
+  expect tally(tab) == tally_of(oslo)
+  press(tab, "Keep this snow")
+  expect stored_snow(tab, "Oslo") == keepsake.write(oslo)
+}
+
+test "a globe takes its snow to another city, and no other globe changes" {
+  set_time_limit(180s)
+  (oslo, lima) = (at_rest("Oslo", degrees: 15.0), first_snow("Lima"))
+  tab = open_cabinet_with([("Lima", lima), ("Oslo", keepsake.write(oslo)), ("Kyoto", none)])
+  rename(tab, "Oslo", "New\u{a0}  York")
+  expect in_cabinet(tab) == ["Lima", "New York", "Kyoto"] and tab.is_focused("Rename New York")
+  moved = kept_globe(tab, "New York")
+  expect moved.tilt == oslo.tilt and kept_parts(moved) == kept_parts(rehoused(oslo, "New York"))
+  expect ["Lima", "Oslo", "Kyoto"].map(name => stored_snow(tab, name)) == [lima, none, none]
+  expect tab.count(css(".damaged")) == 0
+}
+
+test "a blank name and another globe's are refused, and Escape or Cancel changes nothing" {
+  set_time_limit(120s)
+  (lima, oslo) = (first_snow("Lima"), first_snow("Oslo"))
+  tab = open_cabinet_with([("Lima", lima), ("Oslo", oslo)])
+  tab.click("Rename Lima")
+  for (typed, reason) in [
+    ("OSLO", "You already have a globe called Oslo."),
+    ("   ", "A globe's name can't be blank."),
+    ("Os\u{ad}lo", "You already have a globe called Oslo."),
+    ("\u{200b}\u{a0}", "A globe's name can't be blank."),
+  ] {
+    save_as(tab, typed)
+    expect complaint(tab) == reason and tab.is_focused(field) and tab.value(field) == typed
+  }
+
+  tab.type(field, "Riga")
+  expect complaint(tab) == ""
+  if each(true, false) { tab.press("escape") } else { tab.click("Cancel") }
+  wait(300ms)
+  expect not tab.is_visible(field) and tab.is_focused("Rename Lima")
+  expect in_cabinet(tab) == ["Lima", "Oslo"]
+  expect ["Lima", "Oslo", "Riga"].map(name => stored_snow(tab, name)) == [lima, oslo, none]
+
+  // Only a blank name is refused, and not the one that's shown in its place.
+  rename(tab, "Lima", "Nowhere")
+  expect in_cabinet(tab) == ["Nowhere", "Oslo"]
+}
+
+test "an old shelf's globe loses every old spelling, and picks up no snow that was left behind" {
+  set_time_limit(120s)
+  house = "Grandma\u{2019}s House"
+  tab = open_cabinet_of([house, "Oslo", "Grandma's House"])
+  tab.store_file("snow/nana's house", resting_snow("Nana's House").bytes)
+  rename(tab, house, "Nana's House")
+  reload(tab)
+  expect on_shelf(tab) == ["Nana's House", "Oslo"]
+  choose(tab, "Nana's House")
+  expect has_fresh_snowfall(tab) and tab.count(css(".toast")) == 0
+}
+
+test "damaged snow stays damaged, even if it would fit the new city" {
+  set_time_limit(120s)
+  tab = open_cabinet_of(["Lima"])
+  damage: List<u8> = each(resting_snow("Oslo").into_bytes(), [0xff, 0xfe])
+  tab.store_file("snow/lima", damage)
+  rename(tab, "Lima", "Oslo")
+  expect tab.is_visible("Snow damaged")
+  press(tab, css(".cabinet .choice", text: "Oslo"))
+  expect tab.is_visible("The snow that was kept in Oslo is damaged, so it gets a fresh snowfall.")
+
+  // The first count is taken before Oslo's landed flakes have settled.
+  wait(400ms)
+  expect has_fresh_snowfall(tab)
+}
+
+test "a rename that there's no room for says so, and changes nothing" {
+  set_time_limit(120s)
+  pargue = resting_snow("Pargue", degrees: 180.0)
+  tab = open_cabinet_with([("Lima", none), ("Pargue", pargue)])
+  tab.set_storage_full(true)
+  tab.click("Rename Pargue")
+  for typed in ["Prague", "PARGUE"] {
+    save_as(tab, typed)
+    expect complaint(tab) == no_room
+  }
+
+  tab.set_storage_full(false)
+  reload(tab)
+  expect on_shelf(tab) == ["Lima", "Pargue"]
+  expect stored_snow(tab, "Pargue") == pargue and stored_snow(tab, "Prague") is none
+}
+
+test "of two tabs that rename at the same moment, only one gets a name or a globe" {
+  set_time_limit(180s)
+  (lima, oslo) = (first_snow("Lima"), first_snow("Oslo"))
+  first = open_cabinet_with([("Lima", lima), ("Oslo", oslo)])
+  second = open_page()
+  press(second, "Open the cabinet")
+  (name, typed, reason) = each(
+    ("Oslo", "RIGA", "You already have a globe called Riga."),
+    ("Lima", "Bern", "This globe has been removed or renamed in another tab."),
+  )
+  first.click("Rename Lima")
+  first.type(field, "Riga")
+  second.click("Rename {name}")
+  second.type(field, typed)
+  for tab in [first, second] { tab.click("Save") }
+  wait(500ms)
+  expect complaint(second) == reason and not first.is_visible(field)
+  expect in_cabinet(first) == ["Riga", "Oslo"] and in_cabinet(second) == in_cabinet(first)
+  expect ["Lima", "Oslo", "Bern"].map(kept => stored_snow(first, kept)) == [none, oslo, none]
+  expect kept_globe(first, "Riga").tilt == 0.0
+}
+
+test "on a phone, one of a hundred globes is given a long name by touch" {
+  set_time_limit(180s)
+  (long, longer) = ("w".repeat(200), "m".repeat(1000))
+  tab = open_cabinet_of(List.filled_by(100, n => if n == 0 { longer } else { "Town {n}" }))
+
+  // This is about what a keyboard leaves of the screen.
+  tab.resize(390, 400)
+  tab.tap("Rename Town 98")
+  for typed in [longer, long] {
+    tab.type(field, typed)
+    for target in [field, "Save", "Cancel"] { expect_on_phone(tab, target) }
+    tab.tap("Save")
+    wait(300ms)
+    if typed == longer { expect_on_phone(tab, "Save") }
+  }
+
+  expect in_cabinet(tab)[97..] == ["Town 97", long, "Town 99"]
+  tab.tap("Rename {long}")
+  expect_on_phone(tab, "Cancel")
+  for part in ["html", ".cabinet", ".case", ".renaming"] {
+    expect not tab.overflows_horizontally(css(part))
+  }
+
+  tab.tap("Cancel")
+  expect tab.count(role(:dialog)) == 1
+}
+
+fn expect_on_phone(tab: BrowserTab, target: Str) {
+  box = tab.bounding_box(target)
+  expect box.x >= 0.0
+    and box.x + box.width <= 390.0
+    and box.y >= 0.0
+    and box.y + box.height <= 400.0
+}
