@@ -28,6 +28,12 @@ view Page(edit name: Text = names.first_name) at "/" {
     @shown = kept
   }
 
+  // The stage fetches the kept snow, unless this is only a new spelling.
+  fn follow_rename(new_name: Str) {
+    @name = new_name
+    @shown = new_name
+  }
+
   <title>"{@shown} in a Snow Globe"</title>
   <main class="dark" on.keydown={moves.press(event)}>
     <header>
@@ -37,7 +43,7 @@ view Page(edit name: Text = names.first_name) at "/" {
     <Stage name={@shown} shows_currents={moves.shows_currents}/>
     <Moves/>
     <Tally census={stage.snow_count}/>
-    <Shelf name={@shown} on.choose={choose(value)}/>
+    <Shelf name={@shown} on.choose={choose(value)} on.renamed={follow_rename(value)}/>
     <Sharing/>
     <tooltips.Tooltips/>
     <toasts.ToastList/>

@@ -11,8 +11,8 @@ import ./miniature { Miniature }
 import ./paint/ornament
 import ./renaming { Renaming }
 
-// `name` is the one on show.
-pub view Cabinet(name: Str, on.close, on.choose: Text) {
+// `name` is the one on show, and `on.renamed` is only about that globe.
+pub view Cabinet(name: Str, on.close, on.choose: Text, on.renamed: Text) {
   var being_renamed: Text? = none
 
   fn choose(kept: Str) {
@@ -21,9 +21,11 @@ pub view Cabinet(name: Str, on.close, on.choose: Text) {
     on.close()
   }
 
-  // The globe has a new row by now, so the focus can't go back by itself.
-  fn finish_renaming(new_name: Str) {
+  fn finish_renaming(kept: Str, new_name: Str) {
+    if is_same_city(kept, name) { on.renamed(new_name) }
     @being_renamed = none
+
+    // The globe has a new row by now, so the focus can't go back by itself.
     Window.focus(rename_button_id(new_name))
   }
 
@@ -79,7 +81,11 @@ pub view Cabinet(name: Str, on.close, on.choose: Text) {
     </div>
   </dialog.Dialog>
   if @being_renamed is some(kept) {
-    <Renaming name={kept} on.cancel={@being_renamed = none} on.renamed={finish_renaming(value)}/>
+    <Renaming
+      name={kept}
+      on.cancel={@being_renamed = none}
+      on.renamed={finish_renaming(kept, value)}
+    />
   }
 }
 

@@ -1,8 +1,9 @@
-import test_tabs { BrowserTab, css, role, wait }
-import ./cabinet { first_snow, in_cabinet, open_cabinet_of }
+import test_tabs { BrowserTab, TestColor, css, role, wait }
+import ./cabinet { add_file, first_snow, in_cabinet, open_cabinet_of, open_elsewhere, save_cabinet }
+import ./city { City }
 import ./helpers {
   at_rest, choose, kept_parts, on_shelf, open_page, press, reload, resting_snow, stock, stored_snow,
-  tally, tally_of,
+  tally, tally_of, base_side, color, flakes, globe, let_snow_settle, name_field, shrink, type_name,
 }
 import ./keeping { has_fresh_snowfall, kept_globe }
 import ./keepsake
@@ -160,6 +161,107 @@ test "of two tabs that rename at the same moment, only one gets a name or a glob
   expect in_cabinet(first) == ["Riga", "Oslo"] and in_cabinet(second) == in_cabinet(first)
   expect ["Lima", "Oslo", "Bern"].map(kept => stored_snow(first, kept)) == [none, oslo, none]
   expect kept_globe(first, "Riga").tilt == 0.0
+}
+
+// The middles of Prague's larger parts, in a globe that's upside down.
+fn overturned_skyline(tab: BrowserTab) -> List<TestColor> {
+  parts = City("Prague").parts.filter(part => part.half_width > 8 and part.height > 20)
+  parts.map(part => color(tab, 240 - part.column, 268 - part.top - part.height / 2))
+}
+
+test "the globe on show becomes Prague with its snow in the crown, here and in a saved file" {
+  set_time_limit(300s)
+  in_the_crown: List<Text> = ["0", "0", "0", "4,000"]
+  tab = open_page(address: "/?name=Pargue")
+  tab.click("Turn over")
+  let_snow_settle(tab)
+  press(tab, "Keep this globe")
+  pargue = kept_globe(tab, "Pargue")
+  type_name(tab, "Lima")
+  press(tab, "Keep this globe")
+  choose(tab, "Pargue")
+  old_skyline = overturned_skyline(tab)
+
+  // What's on show gives way to what's kept.
+  press(tab, "Shake")
+  press(tab, "Open the cabinet")
+  rename(tab, "Pargue", "Prague")
+  file = save_cabinet(tab)
+  tab.press("escape")
+  expect on_shelf(tab) == ["Lima", "Prague"]
+  expect_on_show(tab, "Prague")
+  expect base_side(tab) == "top"
+  skyline = overturned_skyline(tab)
+  always(() => tally(tab) == in_the_crown, () => wait(10s))
+  press(tab, "Keep this snow")
+  expect kept_parts(kept_globe(tab, "Prague")) == kept_parts(pargue)
+
+  reload(tab)
+  type_name(tab, "Pargue")
+  expect flakes(tab, "Adrift") > 2200 and tab.is_visible("Keep this globe")
+  tab.close()
+
+  friend = open_page(address: "/?name=Prague", browser: "friend")
+  friend.click("Turn over")
+  let_snow_settle(friend)
+  expect overturned_skyline(friend) == skyline and skyline != old_skyline
+  friend.close()
+
+  other = open_elsewhere([])
+  add_file(other, file)
+  expect in_cabinet(other) == ["Lima", "Prague"] and not file.contains("Pargue")
+  expect not other.screen().contains("damaged")
+  press(other, css(".cabinet .choice", text: "Prague"))
+  expect tally(other) == in_the_crown
+}
+
+// The canvas is labeled with the name that it's given for the plaque.
+fn expect_on_show(tab: BrowserTab, name: Str) {
+  expect tab.value(name_field) == name and tab.address() == "/?name={name}"
+  expect tab.name_of(globe()).starts_with("A snow globe of {name}, with")
+}
+
+test "a new spelling leaves the snow on show alone, and no rename disturbs another tab's" {
+  set_time_limit(180s)
+  oslo = at_rest("oslo")
+  first = open_page(address: "/?name=oslo")
+  shrink(first)
+  stock(first, [("oslo", keepsake.write(oslo))])
+  second = open_page(address: "/?name=oslo")
+  shrink(second)
+  always(
+    () => tally(second) == tally_of(oslo),
+    () => {
+      press(first, "Shake")
+      press(first, "Open the cabinet")
+      rename(first, "oslo", "Oslo")
+      first.press("escape")
+      wait(500ms)
+      expect_on_show(first, "Oslo")
+      expect flakes(first, "Adrift") > 3600 and on_shelf(second) == ["Oslo"]
+      choose(first, "Oslo")
+      expect tally(first) == tally_of(oslo)
+
+      press(first, "Open the cabinet")
+      rename(first, "Oslo", "Bergen")
+      wait(500ms)
+    },
+  )
+
+  expect_on_show(second, "oslo")
+  expect on_shelf(second) == ["Bergen"] and second.is_visible("Keep this globe")
+}
+
+test "renaming another globe leaves what's on show, even if it takes that name" {
+  set_time_limit(120s)
+  tab = open_page(address: "/?name=Riga")
+  shrink(tab)
+  stock(tab, [("Pargue", resting_snow("Pargue", degrees: 180.0))])
+  press(tab, "Open the cabinet")
+  rename(tab, "Pargue", "RIGA")
+  tab.press("escape")
+  expect_on_show(tab, "Riga")
+  expect on_shelf(tab) == ["RIGA"] and has_fresh_snowfall(tab) and tab.is_visible("Turn over")
 }
 
 test "on a phone, one of a hundred globes is given a long name by touch" {

@@ -7,8 +7,8 @@ import ./miniature { Miniature }
 import ./paint/ornament
 import ./stage
 
-// `name` is the one on show.
-pub view Shelf(name: Str, on.choose: Text) {
+// `name` is the one on show, and `on.renamed` is only about that globe.
+pub view Shelf(name: Str, on.choose: Text, on.renamed: Text) {
   var is_cabinet_open = false
   live is_kept = keeping.has(name)
 
@@ -45,7 +45,12 @@ pub view Shelf(name: Str, on.choose: Text) {
       </button>
     </div>
     if @is_cabinet_open {
-      <Cabinet name={name} on.close={@is_cabinet_open = false} on.choose={on.choose(value)}/>
+      <Cabinet
+        name={name}
+        on.close={@is_cabinet_open = false}
+        on.choose={on.choose(value)}
+        on.renamed={on.renamed(value)}
+      />
     }
   </section>
 }
