@@ -117,6 +117,35 @@ pub fn Collection.with_removed(self, earlier: [Text]) -> List<Text> {
   whole.names
 }
 
+pub data Rename { from: Text, to: Text }
+
+// No other change leaves every name but one in its place.
+pub fn Rename.between(before: [Text], after: [Text]) -> Rename? {
+  if before.size != after.size { return none }
+  place = try before.find_where(name => not after.has(name))
+  if before[..place] != after[..place] or before[place + 1..] != after[place + 1..] { return none }
+  Rename { from: before[place], to: after[place] }
+}
+
+// Brings an earlier order up to date. Any globe that had the new name then has been removed.
+pub fn Rename.applied_to(self, order: [Text]) -> List<Text> {
+  order
+    .filter(name => is_same_city(name, @from) or not is_same_city(name, @to))
+    .map(name => if is_same_city(name, @from) { Text(@to) } else { name })
+}
+
+// The order that a removed globe goes back to. It has its own name still, whichever globe has had
+// that since.
+pub fn after_renames(order: [Text], removed: Str, renames: [Rename]) -> List<Text> {
+  place = order.find(removed) else panic("a removal's order has its name")
+  var ahead: List<Text> = order[..place], behind: List<Text> = order[place + 1..]
+  for rename in renames {
+    (ahead, behind) = (rename.applied_to(ahead), rename.applied_to(behind))
+  }
+
+  ahead + [Text(removed)] + behind
+}
+
 spec fn others(names: [Text], name: Str) -> [Text] {
   names.filter(kept => name_key(kept) != name_key(name))
 }
@@ -163,6 +192,32 @@ test "removals that are undone in any order leave the shelf as it was" (size: u8
 
     expect collection.names == names.filter(other => not removals.has(other))
   }
+}
+
+test "a removed globe goes back to its place, however the others are renamed" (
+  place: u8,
+  steps: List<(u8, u8)>,
+) {
+  order = List.filled_by(4, n => "Town {n}")
+  removed = order[place % 4]
+  var collection = Collection { names: order }, renames = List<Rename>()
+  collection.remove(removed)
+  for (which, to) in steps {
+    before = copy collection.names
+    collection.rename(before[which % 3], "{["Town", "TOWN"][to % 2]} {to / 2 % 6}")
+    if Rename.between(before, collection.names) is some(rename) { renames.push(rename) }
+  }
+
+  var expected = copy collection.names
+  if not collection.has(removed) { expected.insert(place % 4, removed) }
+  collection.put_back(removed, after_renames(order, removed, renames))
+  expect collection.names == expected
+}
+
+test "keeping, moving and removing aren't taken for a rename" {
+  before: List<Text> = ["Oslo", "Lima", "Riga"]
+  after = each("Bern Oslo Lima Riga", "Lima Oslo Riga", "Oslo Riga", "Bern Oslo Riga")
+  expect Rename.between(before, after.words().list().map(word => Text(word))) is none
 }
 
 test "a globe that's put back keeps its place among later changes, and isn't repeated" {

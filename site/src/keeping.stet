@@ -5,7 +5,7 @@ import json
 import storage
 import widgets/toasts
 import ./cabinet_file { Entry }
-import ./collection { Collection, is_same_city }
+import ./collection { Collection, Rename, after_renames, is_same_city }
 import ./globe { Globe }
 import ./keepsake { Keepsake }
 import ./names { engraved, name_key }
@@ -26,7 +26,8 @@ pub var edition = 0
 live other_tabs = storage.watch(snow_folder, on.outside_change: @edition += 1)
 
 pub fn has(name: Str) -> Bool { @saved.value.has(name) }
-pub live spellings = @saved.value.on_show().map(kept => engraved(kept))
+live shown_names = @saved.value.on_show()
+pub live spellings = @shown_names.map(kept => engraved(kept))
 
 // A globe from an old shelf has no snow.
 pub type Stored = missing | unreadable | found(Text)
@@ -46,11 +47,25 @@ pub fn Stored.open(self, name: Str) -> Kept {
   }
 }
 
-// All that Undo needs. `order` is how the names stood, with this one among them.
-pub type Removal { name: Text, snow: Stored, order: List<Text> }
+// All that Undo needs. `order` is how the names stood, with this one among them, once the first
+// `renames_seen` of the renames had been made.
+pub type Removal { name: Text, snow: Stored, order: List<Text>, renames_seen: Size }
 
 // How the names stood at this tab's last removal, counting those that it had removed before.
 var order_before = List<Text>()
+
+// Undo finds a globe's place by its neighbors' names, so it needs to know of any tab's renames.
+var renames = List<Rename>()
+
+task notice_renames {
+  loop {
+    before = copy @shown_names
+    await until @shown_names != before
+    rename = Rename.between(before, @shown_names) else continue
+    @order_before = rename.applied_to(@order_before)
+    @renames.push(rename)
+  }
+}
 
 pub type Errand =
   | keep(name: Text, snow: Text)
@@ -169,7 +184,8 @@ fn remove(shown: Str) {
   order = @saved.value.with_removed(@order_before)
   if not change_shelf(it => it.remove(name)) { return say_no_room("remove {shown}") }
   @order_before = order
-  offer_undo(Removal { name, snow, order }, "Removed {engraved(name)}.", :info, 15s)
+  removal = Removal { name, snow, order, renames_seen: @renames.size }
+  offer_undo(removal, "Removed {engraved(name)}.", :info, 15s)
 }
 
 action offer_undo(removal: Removal, text: Text, kind: toasts.Kind, duration: Duration) {
@@ -188,9 +204,10 @@ fn put_back(removal: Removal) {
     return toasts.show("{shown} has been kept again since, so it stays as it is.")
   }
 
+  order = after_renames(removal.order, name, @renames[removal.renames_seen..])
   is_back = await with_room(() => {
     (await read_snow(name) == removal.snow or await write_snow(name, removal.snow))
-      and change_shelf(it => it.put_back(name, removal.order))
+      and change_shelf(it => it.put_back(name, order))
   })
 
   if is_back { return }

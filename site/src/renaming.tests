@@ -264,6 +264,30 @@ test "renaming another globe leaves what's on show, even if it takes that name" 
   expect on_shelf(tab) == ["RIGA"] and has_fresh_snowfall(tab) and tab.is_visible("Turn over")
 }
 
+test "Undo finds a globe's place, whichever tab has renamed its neighbors" {
+  set_time_limit(180s)
+  tab = open_cabinet_of(["Lima", "oslo", "Pargue", "Kyoto", "Bern"])
+  renamer = if each(true, false) { tab } else { open_page() }
+  if renamer != tab { press(renamer, "Open the cabinet") }
+  press(tab, "Remove Lima")
+  rename(renamer, "oslo", "Oslo")
+  press(tab, "Remove Kyoto")
+  rename(renamer, "Pargue", "Prague")
+  press(tab, css(".toast:first-child button", text: "Undo"))
+  press(tab, "Undo")
+  expect in_cabinet(tab) == ["Lima", "Oslo", "Prague", "Kyoto", "Bern"]
+}
+
+test "a globe that takes a removed one's name keeps its own snow when that Undo is used or goes" {
+  set_time_limit(120s)
+  pargue = resting_snow("Pargue", degrees: 180.0)
+  tab = open_cabinet_with([("Prague", first_snow("Prague")), ("Pargue", pargue)])
+  press(tab, "Remove Prague")
+  rename(tab, "Pargue", "Prague")
+  press(tab, each("Undo", "Dismiss"))
+  expect in_cabinet(tab) == ["Prague"] and stored_snow(tab, "Prague") == pargue
+}
+
 test "on a phone, one of a hundred globes is given a long name by touch" {
   set_time_limit(180s)
   (long, longer) = ("w".repeat(200), "m".repeat(1000))
