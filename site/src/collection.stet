@@ -15,7 +15,8 @@ pub fn Collection.spelling_of(self, name: Str) -> Text? {
 
 // The newest spelling of each name, in its place.
 pub fn Collection.on_show(self) -> List<Text> {
-  // No name is lost, and none is shown twice.
+  // No name is lost or made up, and none is shown twice.
+  claim every shown in result { @names.has(shown) }
   claim every kept in @names { result.any(shown => name_key(shown) == name_key(kept)) }
   claim every later in 0..result.size {
     every earlier in 0..later { name_key(result[earlier]) != name_key(result[later]) }
@@ -23,7 +24,7 @@ pub fn Collection.on_show(self) -> List<Text> {
 
   var keys = Set<Text>(), newest = List<Text>()
   for kept in @names {
-    invariant every shown in newest { keys.has(name_key(shown)) }
+    invariant every shown in newest { keys.has(name_key(shown)) and @names.has(shown) }
     invariant every later in 0..newest.size {
       every earlier in 0..later { name_key(newest[earlier]) != name_key(newest[later]) }
     }
@@ -81,13 +82,41 @@ pub fn Collection.move(edit self, name: Str, places: Int) {
 
 // A globe can't take another's name, though it can take a new spelling of its own.
 pub fn Collection.may_rename(self, name: Str, new_name: Str) -> Bool {
+  claim result
+    == (@has(name) and every kept in @names {
+      if name_key(kept) == name_key(new_name) { name_key(kept) == name_key(name) }
+    })
+
   @has(name) and (is_same_city(name, new_name) or not @has(new_name))
 }
 
 // Like a move, it drops an old shelf's hidden spellings.
 pub fn Collection.rename(edit self, name: Str, new_name: Str) {
+  spec shown = old @on_show()
+  spec is_allowed = old @may_rename(name, new_name)
+  claim if not is_allowed { @names == old @names }
+  claim if is_allowed {
+    @names.size == shown.size and every place in 0..shown.size {
+      @names[place]
+        == if name_key(shown[place]) == name_key(name) { new_name } else { shown[place] }
+    }
+  }
+
+  // No other globe is lost, no two become one, and the old name doesn't linger.
+  claim every kept in old @names { name_key(kept) == name_key(name) or @has(kept) }
+  claim if is_allowed {
+    every later in 0..@names.size {
+      every earlier in 0..later { name_key(@names[earlier]) != name_key(@names[later]) }
+    }
+  }
+
+  claim if is_allowed {
+    @has(new_name) and @has(name) == (name_key(name) == name_key(new_name))
+  }
+
   if not @may_rename(name, new_name) { return }
   @names = @on_show().map(kept => if is_same_city(kept, name) { Text(new_name) } else { kept })
+  prove every kept in shown { (old @names).has(kept) }
 }
 
 // Brings a removed globe back. `order` is how the names stood then, with this one among them.

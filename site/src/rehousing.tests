@@ -2,7 +2,6 @@ import ./flake { Rest }
 import ./globe { Motion }
 import ./helpers { at_rest, kept_parts }
 import ./keepsake
-import ./part { Part }
 
 // README.md's rule, worked the slow way. All that's in the water is left settled, and then flakes
 // that can't lie where they are come loose until there are none.
