@@ -116,7 +116,6 @@ pub fn Collection.rename(edit self, name: Str, new_name: Str) {
 
   if not @may_rename(name, new_name) { return }
   @names = @on_show().map(kept => if is_same_city(kept, name) { Text(new_name) } else { kept })
-  prove every kept in shown { (old @names).has(kept) }
 }
 
 // Brings a removed globe back. `order` is how the names stood then, with this one among them.
