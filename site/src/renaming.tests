@@ -141,6 +141,21 @@ test "a rename that there's no room for says so, and changes nothing" {
   expect stored_snow(tab, "Pargue") == pargue and stored_snow(tab, "Prague") is none
 }
 
+test "a tab that closed at any moment of a rename would leave the globe whole" {
+  set_time_limit(120s)
+  pargue = resting_snow("Pargue", degrees: 180.0)
+  tab = open_cabinet_with([("Pargue", pargue)])
+  always(
+    () => ["Pargue", "Prague"].any(name => {
+      tab.stored(:local, "shelf") == "\{\"names\":[\"{name}\"]}"
+        and stored_snow(tab, name) == pargue
+    }),
+    () => rename(tab, "Pargue", "Prague"),
+  )
+
+  expect in_cabinet(tab) == ["Prague"]
+}
+
 test "of two tabs that rename at the same moment, only one gets a name or a globe" {
   set_time_limit(180s)
   (lima, oslo) = (first_snow("Lima"), first_snow("Oslo"))
