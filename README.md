@@ -10,9 +10,9 @@ Type any name, and get a snow globe with a skyline grown from it. Its water keep
 | Make a blizzard | Turn it over, wait for the snow to gather in the crown, and set it upright | U |
 | See the eddies | Switch on Show the currents | C |
 
-You can keep globes with their snow in your browser, arrange them in a cabinet and take that to another browser. You can also save a postcard of one, or copy a link to it.
+You can keep globes with their snow in your browser, arrange and rename them in a cabinet and take that to another browser. You can also save a postcard of one, or copy a link to it.
 
-It's written in Stet, whose pages are experimental. It has only been tried in Chromium, without a GPU. There, a full blizzard ran at about 20 to 40 frames a second, and most of that time went on painting. A file of 100 globes was 13 MB, and took about four seconds to add and one to save. A screenful of the cabinet took about two to paint, the first time that it was seen.
+It's written in Stet, whose pages are experimental. It has only been tried in Chromium, without a GPU. There, a full blizzard ran at about 20 to 40 frames a second, and most of that time went on painting. A file of 100 globes was 13 MB, and took about four seconds to add and one to save. A screenful of the cabinet took about two to paint, the first time that it was seen. Renaming one of the 100 took under two, or about nine with a name of 99,000 letters.
 
     stet run --watch    # serves it at http://127.0.0.1:8080
     stet test           # needs Node 22.15 or later, and Chromium
@@ -52,7 +52,7 @@ The plaque, shelf and postcard show the collector's own spelling, with one ordin
   - A flake that a building now covers goes to the nearest open water, counted in steps across and down, and is adrift there.
   - A settled flake is adrift where it lay if its drift now has nothing to lie on, or would lie on the underside of a ledge.
 - **A globe with no snow, or damaged snow, still gets a fresh snowfall.** Damaged snow stays damaged, even if it would fit the new city.
-- **A blank name is refused, and so is one that counts as the same as another kept globe's.** The page says why, and leaves the field open. It does the same if the browser has no room, or if another tab has taken the globe away.
+- **A blank name is refused, and so is one that counts as the same as another kept globe's.** The page says why, and leaves the field open. It does the same if the browser has no room or won't open the globe's snow, or if another tab has taken the globe away.
 - **A rename happens whole or not at all, and changes no other globe.** One that's been removed still goes back to its own place with Undo.
 - **If the globe is on show in this tab, the name field, the plaque and the address follow it.** A new spelling leaves the snow on show alone, and any other name comes on show with what's kept. Other tabs' shelves follow, but what they have on show stays as it is.
 
@@ -95,8 +95,10 @@ These are proved, for every name and any handling. A proof says nothing about a 
 - **Snow from a file or the browser keeps all the rules above, or isn't used.** That it could have settled where it lies is checked each time that it's read.
 - **Snow that comes back is the snow that was kept:** the same tilt, and for each flake the same cell, weight, bed and tilt that it settled at. Its trip through JSON, the browser and a file is only tested. So is that real snow is never taken for damaged.
 - **No change to the list of names loses, repeats or reorders another.** A newly kept name goes first, and one that's already kept changes nothing. A file's names go after the others, and each is then kept, just once. Where a moved or restored globe lands, the order among a file's names, and that the page saves the list and pairs each name with its snow, are only tested.
+- **A rename changes just that name in the list, in its place.** No other globe is lost, no two get one name, and the old name goes unless it's the same as the new. The list refuses a rename just when the globe isn't kept or the name is another's. Refusing a blank name is only tested.
+- **Snow that's carried to another city keeps its tilt and weights, and no flake that can stay is disturbed.** A flake in open water keeps its cell, and stays settled as it was if it has a street, a building, the glass or a settled flake to lie on, other than under a ledge. Any other goes to the nearest open water. That the result is sound snow is checked on every rename, before anything is saved. That the page saves it with the name, whole or not at all, is only tested.
 
-The main claims are in globe.stet, snow.stet, city.stet, keepsake.stet, collection.stet, scene.stet and paint/picture.stet, and rules.stet defines their terms. They're about a globe and each step that it takes. They don't say that a drifting flake ever moves or settles, what shape a drift has, or that the page steps its globe and keeps it from frame to frame. Those are left to the tests. Each move is also checked as it's made, and refused if it would end outside the water.
+The main claims are in globe.stet, snow.stet, city.stet, keepsake.stet, rehousing.stet, collection.stet, scene.stet and paint/picture.stet, and rules.stet defines their terms. They're about a globe and each step that it takes. They don't say that a drifting flake ever moves or settles, what shape a drift has, or that the page steps its globe and keeps it from frame to frame. Those are left to the tests. Each move is also checked as it's made, and refused if it would end outside the water.
 
 These are only tested.
 
@@ -114,6 +116,7 @@ These are only tested.
 - A name of up to 256 signs, in several scripts, gives its own city from the field, the shelf and a link.
 - Snow that's kept at six moments in each of eight random sessions comes back the same, and comes to rest. Kept at rest, it stays there. Eighteen kinds of damage are each refused.
 - The page keeps, restores, arranges, removes, saves and adds globes as "The collection" says, with a hundred globes, a full browser and three tabs at once. Removals that are undone in any order leave the names as they were.
+- The page renames globes as "Renaming" says, by keyboard, mouse and touch, with a full browser and two tabs at once. Snow that a rename loosens comes to rest and can be gathered in the crown, which is tried at six tilts. A browser that won't open its files isn't tested.
 - The gestures, keys, counts, shelf and link work, and the canvas shows the right city at the right angle.
 
 ## What was decided
@@ -133,8 +136,12 @@ The brief leaves these open.
 - A globe that's kept while it's turning keeps the tilt that it had reached. A kept globe appears whole, where a fresh city rises from the ground.
 - A globe with no snow, or damaged snow, stands upright and bare on the shelf. On show it takes the tilt of the globe before it, as any fresh snowfall does, and choosing it again starts another. Damage is reported each time, until Keep this snow replaces it.
 - Editing a kept tilt isn't damage. The snow falls, if it can't hold at that tilt.
-- Undo is offered for 15 seconds, and F8 takes the keyboard to it. The globe goes back behind as many as stood ahead of it, and behind any that were kept since. If its name has been kept again, the newer globe stays.
+- Undo is offered for 15 seconds, and F8 takes the keyboard to it. The globe goes back behind as many as stood ahead of it, and behind any that were kept since. If its name has been kept again, or another globe has been given it, that globe stays.
 - A file is added whole or not at all. Neither that nor Undo disturbs the snow on show.
+- Rename is the pencil at a globe's top corner, and its field opens in front of the cabinet. A click outside counts as Cancel, and neither works once Save is under way.
+- Flakes that a rename loosens are kept adrift, so they sink each time that the globe comes on show, until Keep this snow. Renaming it back doesn't put them back.
+- The address follows a rename as it follows typing, with no new step for Back. A globe that takes the name that's on show doesn't disturb the snow there.
+- A rename to another city needs room for a second copy of the snow, for a moment.
 - Tabs take turns to change the collection. That needs https or localhost, and elsewhere two changes within a few milliseconds can lose one.
 - The shelf needn't outlast a crash. A killed browser can lose the last minute's changes.
 
@@ -146,6 +153,7 @@ It's all in site/src.
 |-|-|
 | names, collection | Say which names are the same, and keep them in order |
 | keepsake, cabinet_file | Write snow and a whole cabinet down, and read them back |
+| rehousing | Carries snow to another name's city |
 | city, buildings, part, terrain | Grow a skyline, and map where the water is |
 | water, streamlines | Move the water, and trace its paths |
 | snow, flake, drift, slopes | Hold the flakes, and move, settle and lift them |
@@ -153,6 +161,6 @@ It's all in site/src.
 | globe, hand, census | Put those together, turn gestures into motion, and count the snow |
 | paint/, scene, framing | Draw it |
 | keeping | Keeps the collection in the browser, and makes each change to it |
-| app, stage, moves, tally, shelf, cabinet, miniature, sharing | The page. Only these and keeping have vars or views |
+| app, stage, moves, tally, shelf, cabinet, renaming, miniature, sharing | The page. Only these and keeping have vars or views |
 
 The page uses Stet's look, icons, tooltips, toasts, shortcuts, dialog, sortable and the file button from uploads. It leaves out storage.records, and only reads its slot, since both go on showing a change that there was no room to save. It leaves out extra/gestures, which pans and zooms but has no turning, and turning is half of what a drag does here. It also leaves out unicode/wrapping, which can't break a long word.
