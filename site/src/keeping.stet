@@ -29,8 +29,8 @@ pub fn has(name: Str) -> Bool { @saved.value.has(name) }
 live shown_names = @saved.value.on_show()
 pub live spellings = @shown_names.map(kept => engraved(kept))
 
-// A globe from an old shelf has no snow.
-pub type Stored = missing | unreadable | found(Text)
+// A globe from an old shelf has no snow. It's out of reach if the browser won't open its files.
+pub type Stored = missing | unreadable | out_of_reach | found(Text)
 pub type Kept = nothing | damaged | sound(Globe)
 
 pub fn take_down(name: Str) -> Kept {
@@ -42,7 +42,7 @@ pub fn take_down(name: Str) -> Kept {
 pub fn Stored.open(self, name: Str) -> Kept {
   match self {
     :missing => :nothing
-    :unreadable => :damaged
+    :unreadable | :out_of_reach => :damaged
     :found(snow) => if keepsake.read(snow, name) is some(globe) { :sound(globe) } else { :damaged }
   }
 }
@@ -155,11 +155,9 @@ fn rename(name: Str, new_name: Str) -> Refusal? {
     return if is_respelled { none } else { :no_room }
   }
 
-  // A browser that won't open its files may still have sound snow, which mustn't be written off.
+  // Snow that's out of reach may be sound, so it mustn't be written off as damaged.
   stored = await read_snow(name)
-  if stored is :unreadable and await Storage.get_file(snow_key(name)) is :failed(_) {
-    return :snow_out_of_reach
-  }
+  if stored is :out_of_reach { return :snow_out_of_reach }
 
   // Damaged snow isn't copied, since it might pass for sound in the new city.
   snow: Stored = match stored.open(name) {
@@ -225,7 +223,7 @@ fn save() {
   for name in copy @spellings {
     snow: json.RawJson? = match await read_snow(name) {
       :missing => none
-      :unreadable => cabinet_file.lost_snow()
+      :unreadable | :out_of_reach => cabinet_file.lost_snow()
       :found(text) => cabinet_file.as_snow(text)
     }
 
@@ -333,7 +331,7 @@ pub fn read_snow(name: Str) -> Stored {
       :unreadable
     }
     :missing => :missing
-    :failed(_) => :unreadable
+    :failed(_) => :out_of_reach
   }
 }
 
@@ -342,7 +340,7 @@ fn write_snow(name: Str, snow: Stored) -> Bool {
   file: File? = match snow {
     :found(text) => File([text], "snow.json")
     :missing => none
-    :unreadable => return true
+    :unreadable | :out_of_reach => return true
   }
 
   is_saved = await Storage.set_file(snow_key(name), file)

@@ -67,7 +67,7 @@ fn bring_up_to_date(take name: Text) {
   snow = await keeping.read_snow(name)
   fingerprint: u32? = match snow {
     :missing => none
-    :unreadable => 0
+    :unreadable | :out_of_reach => 0
     :found(text) => fnv.hash_32(text)
   }
 
