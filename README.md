@@ -84,19 +84,21 @@ Snow is damaged if it doesn't have that form, or breaks one of these rules in it
 
 These are proved, for every name and any handling. A proof says nothing about a call that panics or never ends.
 
+The proofs are about a globe and the list of names while the page holds them. **Saving them in the browser or a file, and loading each name with its own snow and tilt, are only tested.** So no proof says that a kept globe can't be lost, or that a rename happens whole or not at all. REVIEWS.md has cases where those fail.
+
 - **There are always 4,000 flakes,** and each keeps its weight.
 - **No flake is ever in a building, under the ground or outside the glass.** This is about the cell that a flake is in, and a cell is about a pixel. Which cells a building's outline takes up, and that it's painted there, are only tested.
 - **No flake goes through a wall.** Open water joins its cells before and after each step, by a way that never doubles back or cuts a corner. That it goes only as far as its speed takes it is only tested.
-- **A settled flake stays exactly as it is, unless it's uncovered and the current or the tilt is strong enough.** It's covered if another settled flake is directly on top of it. The claim has its own copy of the limits below, so changing one in the code breaks the proof. Working out the current, and which way is down, are only tested.
+- **A settled flake stays exactly as it is, unless it's uncovered and the current or the tilt is strong enough.** It's covered if another settled flake is directly on top of it. The proof uses the limits that are given under "What was decided". Working out the current, and which way is down, are only tested.
 - **No drift floats.** Each settled flake lies on a building, the ground, the glass or another settled flake, and no two settle in one cell.
 - **The same name gives the same city,** in any one version of the page. Which names count as the same is only tested, and so is that the next version gives the same cities.
-- **The snow on show, or on a postcard, falls on the city of the name on the plaque.** The code that paints the sky, the buildings and the base is given that city, and the plaque and the greeting are given that name. Retyping the name as one that counts as the same leaves the snow alone. What's then painted, and that the name is the one that was typed, are only tested.
+- **The snow on show, or on a postcard, falls on the city of the name on the plaque.** The sky, the buildings and the base are painted from that city, and the plaque and the greeting from that name. How they look, and that the name is the one that was typed, are only tested. So is that the page leaves the snow alone when the name is retyped as one that counts as the same.
 - **The shelf's list has every kept name, and none twice.** That each has its newest spelling and place, and that the page draws that list, are only tested.
 - **Snow from a file or the browser keeps all the rules above, or isn't used.** That it could have settled where it lies is checked each time that it's read.
-- **Snow that comes back is the snow that was kept:** the same tilt, and for each flake the same cell, weight, bed and tilt that it settled at. Its trip through JSON, the browser and a file is only tested. So is that real snow is never taken for damaged.
-- **No change to the list of names loses, repeats or reorders another.** A newly kept name goes first, and one that's already kept changes nothing. A file's names go after the others, and each is then kept, just once. Where a moved or restored globe lands, the order among a file's names, and that the page saves the list and pairs each name with its snow, are only tested.
-- **A rename changes just that name in the list, in its place.** No other globe is lost, no two get one name, and the old name goes unless it's the same as the new. The list refuses a rename just when the globe isn't kept or the name is another's. Refusing a blank name is only tested.
-- **Snow that's carried to another city keeps its tilt and weights, and no flake that can stay is disturbed.** A flake in open water keeps its cell, and stays settled as it was if it has a street, a building, the glass or a settled flake to lie on, other than under a ledge. Any other goes to the nearest open water. That the result is sound snow is checked on every rename, before anything is saved. That the page saves it with the name, whole or not at all, is only tested.
+- **Snow that comes back is the snow that was kept:** the same tilt, and for each flake the same cell, weight, bed and tilt that it settled at. Writing it as JSON and reading that back are only tested, and so is that sound snow is never taken for damaged.
+- **Keeping, adding, moving, removing or restoring a name never loses, repeats or reorders the others in the list.** A newly kept name goes first, and one that's already kept changes nothing. A file's names go after the others, and each is then kept, just once. Where a moved or restored globe lands, and the order among a file's names, are only tested.
+- **A rename changes just that name in the list, in its place.** No other name is lost, no two become one, and the old name goes unless it counts as the same as the new. The list refuses a rename only if the old name isn't kept or the new one is another globe's. Refusing a blank name, and that a new spelling changes no flake, are only tested.
+- **When a rename changes the city, the snow keeps its tilt and weights, and no flake that can stay is disturbed.** A flake that a building now covers goes to the nearest open water, and every other keeps its cell. A settled one stays settled if it still has a street, a building, the glass or a settled flake to lie on, other than under a ledge. That the result isn't damaged snow is checked each time, before anything is saved.
 
 The main claims are in globe.stet, snow.stet, city.stet, keepsake.stet, rehousing.stet, collection.stet, scene.stet and paint/picture.stet, and rules.stet defines their terms. They're about a globe and each step that it takes. They don't say that a drifting flake ever moves or settles, what shape a drift has, or that the page steps its globe and keeps it from frame to frame. Those are left to the tests. Each move is also checked as it's made, and refused if it would end outside the water.
 
