@@ -37,3 +37,38 @@ README.md names or allows each of these.
 - **Should snow that the browser won't open be called damaged?** With IndexedDB made to fail, a rename was rightly refused. But the page said that sound snow "is damaged", and Save the cabinet wrote `"snow":"damaged"` in its place, so that file is no backup. The snow came back once IndexedDB did.
 - **Should garbling that breaks a line of snow in two get the whole file refused?** It does, though other garbling of that line costs only that globe its snow.
 - **Should a removed globe's name be held while its Undo is on offer?** Another globe can be renamed to it with no warning, and Undo then can't bring the removed one back. This one I took from the project's own test.
+
+## 2027-01-08, a second look, where the first didn't go
+
+I drove the built page in headless Chromium 156 on Linux, without a GPU. I tried hidden tabs, a restart of the browser's graphics, postcards, double clicks, and wrong files of up to 2.5 GB. The first review's four bugs are still open, since no code has changed.
+
+I found nothing wrong with Back, a page restored from the browser's back-forward cache, odd links, 300 fast keystrokes, keys pressed in the cabinet, twelve Undo offers at once, a drag while another tab keeps or removes, site data cleared under an open page, eleven odd or reformatted files, or sideways scrolling on three small screens. Outside the browser, three cities stepped at 60, 120, 144 and 240 frames a second all came to rest after each move, and gathered 4,000 flakes in the crown.
+
+### Bugs, worst first
+
+1. **Add from a file all but stops while its tab is hidden.**
+   - Input: in an empty browser, add a sound file of 100 globes, each with snow. At once switch to another tab, and stay there.
+   - Right: it's added in seconds. README.md says about four, and it took 3.8 with the tab in front.
+   - Seen: no globe had been added after 7 minutes, nor after 8 in a second try. Going back to the tab then finished it in 2.5 seconds. A file of 40 globes wasn't added after 200 seconds. Nothing says that the tab has to stay in front.
+
+2. **Save a postcard is ignored, and nothing is said, while an earlier postcard is still being made.**
+   - Input: an old shelf holds four names, so each gets a fresh snowfall. Choose each in turn, wait a second and a half, and press Save a postcard. The presses are 2.7 seconds apart.
+   - Right: four postcards, since each press asked for a different city. Or else the page says that it's busy.
+   - Seen, three times out of three: two postcards. One took up to 7 seconds to arrive while snow was falling, against 0.2 at rest. So a download that follows a press can be the earlier city's. A faster machine may show this less.
+
+3. **When the browser restarts its graphics, the globes vanish, and those on the shelf and in the cabinet don't come back.**
+   - Input: show a kept globe at rest. Restart the graphics process with DevTools' `Browser.crashGpuProcess`, which stands in for a driver reset. The browser gives the canvas back, with `contextrestored`.
+   - Right: the globes are drawn again. The shelf and the cabinet "show each globe's name, snow and tilt".
+   - Seen: the globe on show was still blank after 15 seconds, until it was chosen again. A shake also brings it back. The shelf had only names on a bare plank, and so did a cabinet that was opened afterward, until a reload. No kept snow was lost.
+
+4. **A very large file that isn't a cabinet gets an uncaught error, and no refusal.**
+   - Input: Add from a file, with 600 MB or 1 GB of random bytes, as when a video is picked by mistake.
+   - Right: "That file isn't a cabinet of globes…", which files of 50 and 300 MB get. README.md says that such a file is refused.
+   - Seen: the page says nothing, and the console has an uncaught `RangeError: Invalid string length`. At 600 MB the page froze for 5 seconds. Nothing kept was changed, and a sound file could be added afterward.
+
+### For the owner to decide
+
+- **Should a double click on Remove this globe be able to replace its snow for good?** Keep Pargue upside down, behind Lima. Set it upright, let it settle, and click Remove this globe twice, 200 ms apart. The second click lands on Keep this globe, so Pargue is now first, upright, with the snow on show. The page says "Removed Pargue", and Undo says that it "has been kept again since". Likewise a double click on Keep this globe keeps it and then removes it. Each click does what README.md says.
+- **Should a postcard's file name be cut short?** It holds the whole name. No postcard was saved for a name of 226 Latin letters, though one was for 225. The browser cancelled the download. One with a window may ask for a shorter name, which I couldn't try, so I don't count this as a bug.
+- **Should a browser that blocks site data be said to have "no room"?** That's what Keep this globe says there, and making room won't help.
+- **Should `/index.html` show the globe?** It says "There's nothing at this address", so a host that links to the file by name shows no page.
