@@ -207,6 +207,7 @@ test "a removed globe's snow goes when Undo does, or sooner if the room is neede
     press(tab, "Dismiss")
   } else {
     tab.set_storage_full(true)
+    wait(1s)
     press(tab, "Keep this globe")
   }
 
@@ -218,6 +219,7 @@ test "a globe that's been kept again keeps its snow when an old Undo goes" {
   tab = open_page(address: "/?name=Oslo")
   stock(tab, [("Oslo", none)])
   press(tab, "Remove this globe")
+  wait(1s)
   press(tab, "Keep this globe")
   press(tab, "Dismiss")
   expect stored_snow(tab, "Oslo") is not none
@@ -229,6 +231,7 @@ test "Undo doesn't change a globe that's been kept again since" {
   stock(tab, [("Lima", none), ("Oslo", resting_snow("Oslo"))])
   press(tab, "Remove this globe")
   press(tab, "Shake")
+  wait(1s)
   press(tab, "Keep this globe")
   newer = stored_snow(tab, "Oslo")
   press(tab, "Undo")

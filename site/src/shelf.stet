@@ -7,19 +7,31 @@ import ./miniature { Miniature }
 import ./paint/ornament
 import ./stage
 
+// In milliseconds. It's longer than a slow double click, and shorter than a change of mind.
+const double_press = 750.0
+
 // `name` is the one on show, and `on.renamed` is only about that globe.
 pub view Shelf(name: Str, on.choose: Text, on.renamed: Text) {
   var is_cabinet_open = false
   live is_kept = keeping.has(name)
 
-  fn keep_or_remove() {
+  // The globe that was last kept or removed here, and when that press was made.
+  var last_press: (Text, F64)? = none
+
+  // One button does both, so the second half of a double click would reverse the first.
+  fn keep_or_remove(pressed_at: F64) {
+    if @last_press is some((last, at)) and last == name and pressed_at - at < double_press {
+      return
+    }
+
+    @last_press = (Text(name), pressed_at)
     if @is_kept { keeping.carry_out(:remove(name)) } else { stage.ask_to_keep(name) }
   }
 
   <section class="shelf">
     <div class="heading">
       <h2>"Your shelf"</h2>
-      <button class="small" on.click={keep_or_remove()}>
+      <button class="small" on.click={keep_or_remove(event.time_stamp)}>
         if @is_kept {
           <Icon name={icons.x}/>"Remove this globe"
         } else {
