@@ -21,7 +21,7 @@ fn open_cabinet_with(globes: [(Text, Text?)]) -> BrowserTab {
   tab
 }
 
-fn rename(tab: BrowserTab, name: Str, typed: Str) {
+pub fn rename(tab: BrowserTab, name: Str, typed: Str) {
   tab.click("Rename {name}")
   save_as(tab, typed)
 }
