@@ -3,7 +3,9 @@ import test_tabs { BrowserTab, css, wait }
 import ./cabinet { add_file, first_snow, in_cabinet }
 import ./cabinet_file { Entry, as_snow }
 import ./dice { Dice }
-import ./helpers { open_page, press, reload, resting_snow, shrink, stock, stored_snow }
+import ./helpers {
+  flakes, open_page, press, reload, resting_snow, shrink, stock, stored_snow, tally,
+}
 import ./renaming { rename }
 
 with test_tabs
@@ -61,4 +63,16 @@ test "after any changes and a crash, the collection is as it was at some moment,
     crash_back_to(tab, storages[last_on_disk])
     expect moments[last_on_disk..].has(kept(tab))
   }
+}
+
+test "a globe that only the crash had lost is on show with its snow from the first" {
+  set_time_limit(120s)
+  tab = open_page(address: "/?name=Pargue")
+  stock(tab, [("Pargue", resting_snow("Pargue", degrees: 180.0))])
+  before = local_storage(tab)
+  press(tab, "Open the cabinet")
+  rename(tab, "Pargue", "Prague")
+  wait(500ms)
+  always(() => flakes(tab, "Adrift") == 0, () => crash_back_to(tab, before))
+  expect tab.address() == "/?name=Prague" and tally(tab) == ["0", "0", "0", "4,000"]
 }

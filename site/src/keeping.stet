@@ -10,8 +10,8 @@ import ./globe { Globe }
 import ./keepsake { Keepsake }
 import ./names { engraved, name_key }
 import ./rehousing { rehoused }
+import ./shelf_copy { shelf_key }
 
-const shelf_key = "shelf"
 const snow_folder = "snow/"
 const file_name = "Snow globe cabinet.json"
 
@@ -33,7 +33,20 @@ pub live spellings = @shown_names.map(kept => engraved(kept))
 pub type Stored = missing | unreadable | out_of_reach | found(Text)
 pub type Kept = nothing | damaged | sound(Globe)
 
+// Until this is true, the shelf may be one that a crash has left out of date.
+var is_open = false
+
+task open_shelf {
+  if await shelf_copy.is_newer() {
+    carry_out(:catch_up)
+    await until not carry_out.running
+  }
+
+  @is_open = true
+}
+
 pub fn take_down(name: Str) -> Kept {
+  await until @is_open
   if not has(name) { return :nothing }
   await until not carry_out.running
   (await read_snow(name)).open(name)
@@ -77,6 +90,7 @@ pub type Errand =
   | forget(Text)
   | add(List<Entry>)
   | save
+  | catch_up
 
 // Changes are made one at a time, among all the tabs. Only a secure page has locks for that.
 pub action carry_out(errand: Errand) {
@@ -93,6 +107,7 @@ pub action carry_out(errand: Errand) {
 }
 
 fn make_change(errand: Errand) {
+  await shelf_copy.restore_if_newer()
   @saved.read_again()
   match errand {
     :keep(name, snow) => await keep(name, snow)
@@ -106,6 +121,7 @@ fn make_change(errand: Errand) {
     :forget(name) => await forget(name)
     :add(globes) => await add(globes)
     :save => await save()
+    :catch_up => {}
   }
 }
 
@@ -113,7 +129,7 @@ fn make_change(errand: Errand) {
 fn keep(name: Str, snow: Str) {
   if has(name) { return }
   is_kept = await with_room(() => {
-    await write_snow(name, :found(snow)) and change_shelf(it => it.keep(name))
+    await write_unowned([(snow_key(name), :found(snow))]) and change_shelf(it => it.keep(name))
   })
 
   if not is_kept { say_no_room("keep {name}") }
@@ -122,7 +138,7 @@ fn keep(name: Str, snow: Str) {
 fn keep_snow(name: Str, snow: Str) {
   if not has(name) {
     toasts.show("{name} is no longer on your shelf, so this snow wasn't kept.", kind: :warning)
-  } else if await with_room(() => await write_snow(name, :found(snow))) {
+  } else if await with_room(() => await write_snow(snow_key(name), :found(snow))) {
     toasts.show("Kept this snow in {name}.")
   } else {
     say_no_room("keep this snow")
@@ -167,7 +183,7 @@ fn rename(name: Str, new_name: Str) -> Refusal? {
   }
 
   is_renamed = await with_room(() => {
-    await write_snow(new_name, snow) and change_shelf(it => it.rename(name, new_name))
+    await write_unowned([(snow_key(new_name), snow)]) and change_shelf(it => it.rename(name, new_name))
   })
 
   if not is_renamed { return :no_room }
@@ -204,7 +220,7 @@ fn put_back(removal: Removal) {
 
   order = after_renames(removal.order, name, @renames[removal.renames_seen..])
   is_back = await with_room(() => {
-    (await read_snow(name) == removal.snow or await write_snow(name, removal.snow))
+    (await read_snow(name) == removal.snow or await write_unowned([(snow_key(name), removal.snow)]))
       and change_shelf(it => it.put_back(name, order))
   })
 
@@ -215,7 +231,7 @@ fn put_back(removal: Removal) {
 }
 
 fn forget(name: Str) {
-  if not has(name) { _ = await write_snow(name, :missing) }
+  if not has(name) { _ = await write_unowned([(snow_key(name), :missing)]) }
 }
 
 fn save() {
@@ -265,23 +281,19 @@ fn add(offered: [Entry]) {
   after.add_last(offered.map(it => it.name))
   names = after.names[@saved.value.names.size..]
   fresh = names.filter_map(name => offered.first_where(it => it.name == name))
+  files = fresh.map(entry => {
+    snow: Stored = if entry.snow is some(raw) { :found(raw.text()) } else { :missing }
+    (snow_key(entry.name), snow)
+  })
+
   is_added = names.is_empty()
-    or await with_room(() => await write_all_snow(fresh) and change_shelf(it => it.add_last(names)))
+    or await with_room(() => await write_unowned(files) and change_shelf(it => it.add_last(names)))
   if not is_added { return say_no_room("add that file's globes") }
   toasts.show(
     "Added {fresh.size.with_noun("globe", "globes")} and skipped {offered.size - fresh.size}.",
     duration: 15s,
   )
   say_damaged(fresh.filter(it => it.snow == cabinet_file.lost_snow()).map(it => it.name))
-}
-
-fn write_all_snow(globes: [Entry]) -> Bool {
-  for entry in globes {
-    snow: Stored = if entry.snow is some(raw) { :found(raw.text()) } else { :missing }
-    if not await write_snow(entry.name, snow) { return false }
-  }
-
-  true
 }
 
 pub fn say_damaged(names: [Text]) {
@@ -336,16 +348,29 @@ pub fn read_snow(name: Str) -> Stored {
 }
 
 // Returns false if there's no room. Snow that couldn't be read is left as it is.
-fn write_snow(name: Str, snow: Stored) -> Bool {
+fn write_snow(key: Str, snow: Stored) -> Bool {
   file: File? = match snow {
     :found(text) => File([text], "snow.json")
     :missing => none
     :unreadable | :out_of_reach => return true
   }
 
-  is_saved = await Storage.set_file(snow_key(name), file)
+  is_saved = await Storage.set_file(key, file)
   @edition += 1
   is_saved
+}
+
+// A snow file's key, and what it's to hold.
+type SnowFile = (Text, Stored)
+
+// No kept globe owns these files, but a crash could still bring back one that did.
+fn write_unowned(files: [SnowFile]) -> Bool {
+  if not files.is_empty() { await shelf_copy.make() }
+  for (key, snow) in files {
+    if not await write_snow(key, snow) { return false }
+  }
+
+  true
 }
 
 // A write that fails gets one more try, without the snow that no kept globe owns. That's left by a
@@ -355,7 +380,7 @@ fn with_room(write: fn() -> Bool) -> Bool {
     if await write() { return true }
     owned = Set.of(@saved.value.names.map(name => snow_key(name)))
     for (key, _) in await Storage.files(snow_folder) else [] {
-      if not owned.has(key) { _ = await Storage.set_file(key, none) }
+      if not owned.has(key) { _ = await write_unowned([(key, :missing)]) }
     }
   }
 

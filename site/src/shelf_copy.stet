@@ -1,0 +1,41 @@
+// A killed browser keeps its files, but may lose the last minute of its local storage. That would
+// bring back names whose snow has gone since. So the shelf is copied to a file before any snow
+// goes, and a shelf that turns out to be older than its copy is replaced by it.
+import browser
+import json { Json }
+
+pub const shelf_key = "shelf"
+
+// The file has the copy. Local storage has only its number, which a crash loses with the shelf.
+const copy_key = "shelf.copy"
+
+data ShelfCopy { number: Int, shelf: Text? }
+ShelfCopy is Json { is_saved = true }
+
+fn last_number() -> Int { Storage.get(:local, copy_key)?.to_int() else 0 }
+
+// A full browser goes without, since it has to be able to make room.
+pub fn make() {
+  before = Storage.get(:local, copy_key)
+  made = ShelfCopy { number: last_number() + 1, shelf: Storage.get(:local, shelf_key) }
+
+  // The number goes first, so that only a crash can leave it behind the file's.
+  if not Storage.set(:local, copy_key, "{made.number}") { return }
+  if not await Storage.set_file(copy_key, File([json.encode(made)], "shelf.json")) {
+    _ = Storage.set(:local, copy_key, before)
+  }
+}
+
+fn newer_copy() -> ShelfCopy? {
+  :found(file) = await Storage.get_file(copy_key) else return none
+  found = try json.try_decode<ShelfCopy>(try await Files.read_text(file))
+  if found.number > last_number() { found } else { none }
+}
+
+pub fn is_newer() -> Bool { await newer_copy() is not none }
+
+pub fn restore_if_newer() {
+  found = await newer_copy() else return
+  _ = Storage.set(:local, shelf_key, found.shelf)
+    and Storage.set(:local, copy_key, "{found.number}")
+}
