@@ -10,6 +10,26 @@ await tab.press("Open the cabinet")
 await tab.add(globes)
 await expect(() => other.shelf(), ["Pargue", "Lima", "Oslo"])
 await other.press("Open the cabinet")
+
+// Here there's room for another Oslo's snow, but not for its name, and then Undo can write no file.
+await tab.press("Remove Oslo")
+await expect(() => other.shelf(), ["Pargue", "Lima"])
+await other.run(() => {
+  for (let size = 1 << 23, filler = ""; size >= 1; size /= 2) {
+    try { filler = localStorage.filler = filler + "x".repeat(size) } catch {}
+  }
+})
+await other.add([overturned("Oslo", 1)])
+await expect(() => other.says("Couldn't add that file's globes"), true)
+await other.run(() => localStorage.removeItem("filler"))
+await tab.run(() => { IDBObjectStore.prototype.put = () => { throw new QuotaExceededError() } })
+await expect(() => tab.run(() => "filler" in localStorage), false)
+await tab.press("Undo")
+await expect(() => tab.shelf(), ["Pargue", "Lima", "Oslo"], 10)
+assert.deepEqual(await tab.save(), globes)
+
+await tab.visit("Lima")
+await tab.press("Open the cabinet")
 await tab.send("Storage.overrideQuotaForOrigin", { origin, quotaSize: 1000 })
 
 // Chromium trusts its last measure of the room for 30 seconds.

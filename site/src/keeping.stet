@@ -9,6 +9,7 @@ import ./collection { Collection, Rename, after_renames, is_same_city }
 import ./globe { Globe }
 import ./keepsake { Keepsake }
 import ./names { engraved, name_key }
+import ./offers
 import ./rehousing { rehoused }
 import ./shelf_copy { shelf_key }
 
@@ -125,13 +126,9 @@ fn make_change(errand: Errand) {
   }
 }
 
-// The snow goes first, so that a name is never on the shelf without it.
 fn keep(name: Str, snow: Str) {
   if has(name) { return }
-  is_kept = await with_room(() => {
-    await write_unowned([(snow_key(name), :found(snow))]) and change_shelf(it => it.keep(name))
-  })
-
+  is_kept = await bring_in([(snow_key(name), :found(snow))], it => it.keep(name))
   if not is_kept { say_no_room("keep {name}") }
 }
 
@@ -182,10 +179,7 @@ fn rename(name: Str, new_name: Str) -> Refusal? {
     :sound(globe) => :found(keepsake.write(rehoused(globe, new_name)))
   }
 
-  is_renamed = await with_room(() => {
-    await write_unowned([(snow_key(new_name), snow)]) and change_shelf(it => it.rename(name, new_name))
-  })
-
+  is_renamed = await bring_in([(snow_key(new_name), snow)], it => it.rename(name, new_name))
   if not is_renamed { return :no_room }
   await forget(name)
   none
@@ -205,11 +199,14 @@ fn remove(shown: Str) {
 action offer_undo(removal: Removal, text: Text, kind: toasts.Kind, duration: Duration) {
   overlap if running
 
-  if await toasts.show_with_button(text, "Undo", kind: kind, duration: duration) {
-    carry_out(:put_back(removal))
-  } else {
-    carry_out(:forget(removal.name))
-  }
+  await offers.hold(snow_key(removal.name), () => {
+    if await toasts.show_with_button(text, "Undo", kind: kind, duration: duration) {
+      carry_out(:put_back(removal))
+      await until not carry_out.running
+    }
+  })
+
+  carry_out(:forget(removal.name))
 }
 
 fn put_back(removal: Removal) {
@@ -219,20 +216,13 @@ fn put_back(removal: Removal) {
   }
 
   order = after_renames(removal.order, name, @renames[removal.renames_seen..])
-  is_back = await with_room(() => {
-    (await read_snow(name) == removal.snow or await write_unowned([(snow_key(name), removal.snow)]))
-      and change_shelf(it => it.put_back(name, order))
-  })
-
-  if is_back { return }
+  if await bring_in([(snow_key(name), removal.snow)], it => it.put_back(name, order)) { return }
 
   // The offer stays until it's dismissed, which leaves time to make room.
   offer_undo(removal, "Couldn't bring {shown} back, since this browser has no room.", :error, 0s)
 }
 
-fn forget(name: Str) {
-  if not has(name) { _ = await write_unowned([(snow_key(name), :missing)]) }
-}
+fn forget(name: Str) { await drop_unowned([snow_key(name)]) }
 
 fn save() {
   var globes = List<Entry>()
@@ -286,8 +276,7 @@ fn add(offered: [Entry]) {
     (snow_key(entry.name), snow)
   })
 
-  is_added = names.is_empty()
-    or await with_room(() => await write_unowned(files) and change_shelf(it => it.add_last(names)))
+  is_added = names.is_empty() or await bring_in(files, it => it.add_last(names))
   if not is_added { return say_no_room("add that file's globes") }
   toasts.show(
     "Added {fresh.size.with_noun("globe", "globes")} and skipped {offered.size - fresh.size}.",
@@ -335,8 +324,10 @@ fn change_shelf(change: fn(edit Collection)) -> Bool {
   is_saved
 }
 
-pub fn read_snow(name: Str) -> Stored {
-  match await Storage.get_file(snow_key(name)) {
+pub fn read_snow(name: Str) -> Stored { await read_file(snow_key(name)) }
+
+fn read_file(key: Str) -> Stored {
+  match await Storage.get_file(key) {
     :found(file) => if await Files.read_text(file) is some(snow) {
       :found(snow)
     } else {
@@ -363,6 +354,29 @@ fn write_snow(key: Str, snow: Stored) -> Bool {
 // A snow file's key, and what it's to hold.
 type SnowFile = (Text, Stored)
 
+// Puts names on the shelf, after their snow, so that none is ever there without it. Returns false if
+// there's no room. Snow that Undo is offering under one of those names must outlast a refusal, so it's
+// replaced last, and is deleted only once the change has been made.
+fn bring_in(files: [SnowFile], change: fn(edit Collection)) -> Bool {
+  on_offer = await offers.held()
+  var writes = files.filter(((key, _)) => not on_offer.has(key))
+  var if_made = List<SnowFile>(), if_refused = List<SnowFile>()
+  for (key, snow) in files.filter(((key, _)) => on_offer.has(key)) {
+    offered = await read_file(key)
+    if snow == offered { continue }
+    if snow is :missing {
+      if_made.push((key, snow))
+    } else {
+      writes.push((key, snow))
+      if_refused.push((key, offered))
+    }
+  }
+
+  is_made = await with_room(() => await write_unowned(writes) and change_shelf(change))
+  _ = await write_unowned(if is_made { if_made } else { if_refused })
+  is_made
+}
+
 // No kept globe owns these files, but a crash could still bring back one that did.
 fn write_unowned(files: [SnowFile]) -> Bool {
   if not files.is_empty() { await shelf_copy.make() }
@@ -373,18 +387,27 @@ fn write_unowned(files: [SnowFile]) -> Bool {
   true
 }
 
-// A write that fails gets one more try, without the snow that no kept globe owns. That's left by a
-// removal, whose Undo has its own copy, or by a change that was cut short.
+// A write that fails gets one more try, after the snow that's been left behind has gone.
 fn with_room(write: fn() -> Bool) -> Bool {
   for _ in 0..2 {
     if await write() { return true }
-    owned = Set.of(@saved.value.names.map(name => snow_key(name)))
-    for (key, _) in await Storage.files(snow_folder) else [] {
-      if not owned.has(key) { _ = await write_unowned([(key, :missing)]) }
-    }
+    await sweep()
   }
 
   false
+}
+
+// Snow is left behind by a change that's cut short, or by a tab that closes while it offers Undo.
+fn sweep() {
+  await drop_unowned((await Storage.files(snow_folder) else []).map(((key, _)) => key))
+}
+
+// Deletes these files, except any that a kept globe owns or that Undo is offering to bring back.
+fn drop_unowned(keys: [Text]) {
+  on_offer = await offers.held()
+  owned = Set.of(@saved.value.names.map(name => snow_key(name)))
+  unowned = keys.filter(key => not owned.has(key) and not on_offer.has(key))
+  _ = await write_unowned(unowned.map(key => (key, Stored.missing)))
 }
 
 fn snow_key(name: Str) -> Text { snow_folder + name_key(name) }

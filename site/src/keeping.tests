@@ -198,19 +198,13 @@ test "Undo brings a globe back with its spelling, snow and place, even after a f
   expect on_shelf(tab) == ["Lima", "Oslo", "Kyoto"] and stored_snow(tab, "Oslo") == snow
 }
 
-test "a removed globe's snow goes when Undo does, or sooner if the room is needed" {
+test "a removed globe's snow goes when Undo does, even in a full browser" {
   set_time_limit(120s)
   tab = open_page(address: "/?name=Oslo")
   stock(tab, [("Lima", "Lima's snow"), ("Oslo", resting_snow("Oslo"))])
   press(tab, "Remove this globe")
-  if each(true, false) {
-    press(tab, "Dismiss")
-  } else {
-    tab.set_storage_full(true)
-    wait(1s)
-    press(tab, "Keep this globe")
-  }
-
+  tab.set_storage_full(each(false, true))
+  press(tab, "Dismiss")
   expect stored_snow(tab, "Oslo") is none and stored_snow(tab, "Lima") == "Lima's snow"
 }
 

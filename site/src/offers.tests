@@ -74,3 +74,15 @@ test "a name's snow stays until the last of its Undos has gone, in any tab" {
   press(second, "Dismiss")
   expect stored_snow(second, "Oslo") is none
 }
+
+test "a removed globe's room can be had once the tab that offered Undo has gone" {
+  set_time_limit(120s)
+  first = open_page(address: "/?name=Oslo")
+  stock(first, [("Lima", "Lima's snow"), ("Oslo", resting_snow("Oslo"))])
+  second = open_page(address: "/?name=Bern")
+  press(first, "Remove this globe")
+  first.close()
+  second.set_storage_full(true)
+  press(second, "Keep this globe")
+  expect stored_snow(second, "Oslo") is none and stored_snow(second, "Lima") == "Lima's snow"
+}
