@@ -76,3 +76,18 @@ test "a globe that only the crash had lost is on show with its snow from the fir
   always(() => flakes(tab, "Adrift") == 0, () => crash_back_to(tab, before))
   expect tab.address() == "/?name=Prague" and tally(tab) == ["0", "0", "0", "4,000"]
 }
+
+test "a globe that's kept under a removed one's name has the new snow, which stays" {
+  set_time_limit(180s)
+  (old_snow, new_snow) = (first_snow("Pargue"), resting_snow("Pargue"))
+  tab = open_page(address: "/?name=Pargue")
+  stock(tab, [("Pargue", new_snow)])
+  tab.store_file("snow/pargue", old_snow.bytes)
+  press(tab, "Remove this globe")
+  press(tab, "Dismiss")
+  wait(1s)
+  press(tab, "Keep this globe")
+  reload(tab)
+  wait(20s)
+  expect kept(tab) == [("Pargue", new_snow)]
+}

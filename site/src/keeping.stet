@@ -44,6 +44,10 @@ task open_shelf {
   }
 
   @is_open = true
+
+  // Sweeping can wait until the page has been painted. Without locks, it might take another tab's snow.
+  await sleep(10s)
+  if window.is_secure_context { carry_out(:sweep) }
 }
 
 pub fn take_down(name: Str) -> Kept {
@@ -92,6 +96,7 @@ pub type Errand =
   | add(List<Entry>)
   | save
   | catch_up
+  | sweep
 
 // Changes are made one at a time, among all the tabs. Only a secure page has locks for that.
 pub action carry_out(errand: Errand) {
@@ -123,6 +128,7 @@ fn make_change(errand: Errand) {
     :add(globes) => await add(globes)
     :save => await save()
     :catch_up => {}
+    :sweep => if not @saved.is_unreadable { await sweep() }
   }
 }
 

@@ -1,7 +1,9 @@
 import test_tabs { BrowserTab, css, wait }
 import ./cabinet { add_file, first_snow }
 import ./cabinet_file { Entry, as_snow }
-import ./helpers { on_shelf, open_page, press, resting_snow, shrink, stock, stored_snow, type_name }
+import ./helpers {
+  on_shelf, open_page, press, reload, resting_snow, shrink, stock, stored_snow, type_name,
+}
 import ./renaming { rename }
 
 with test_tabs
@@ -85,4 +87,31 @@ test "a removed globe's room can be had once the tab that offered Undo has gone"
   second.set_storage_full(true)
   press(second, "Keep this globe")
   expect stored_snow(second, "Oslo") is none and stored_snow(second, "Lima") == "Lima's snow"
+}
+
+test "a later visit sweeps away the snow that was left behind, and no other" {
+  set_time_limit(180s)
+  bern = resting_snow("Bern")
+  first = open_page(address: "/?name=Bern")
+  stock(first, [("Bern", bern), ("Lima", "Lima's snow"), ("Oslo", "Oslo's snow")])
+  press(first, "Open the cabinet")
+  press(first, "Remove Lima")
+  reload(first)
+  press(first, "Open the cabinet")
+  press(first, "Remove Oslo")
+  second = open_page(address: "/?name=Bern")
+  wait(11s)
+  expect ["Bern", "Lima", "Oslo"].map(name => stored_snow(second, name))
+    == [bern, none, "Oslo's snow"]
+}
+
+test "a shelf that can't be read doesn't get its snow swept away" {
+  set_time_limit(120s)
+  tab = open_page()
+  shrink(tab)
+  tab.store_file("snow/lima", "Lima's snow".bytes)
+  tab.store(:local, "shelf", "[oops")
+  reload(tab)
+  wait(11s)
+  expect stored_snow(tab, "Lima") == "Lima's snow"
 }
