@@ -122,7 +122,7 @@ hgroup p.hint { color: #d9c3a0 }
 
 [aria-current] .label { color: var(--brass); font-weight: 700 }
 
-.damaged {
+.damaged, .unread {
   position: absolute;
   top: 1.9rem;
   left: 50%;

@@ -106,7 +106,11 @@ view Exhibit(name: Str, is_shown: Bool, on.choose, on.rename) {
     >
       <Icon name={icons.pencil}/>
     </button>
-    if miniature.is_damaged(name) { <small class="damaged">"Snow damaged"</small> }
+    match miniature.trouble_with(name) {
+      some(:damaged) => <small class="damaged">"Snow damaged"</small>
+      some(:out_of_reach) => <small class="unread">"Couldn't read snow"</small>
+      none => {}
+    }
     <div class="tools">
       <button
         aria-label="Move {name} earlier"

@@ -30,9 +30,10 @@ pub fn has(name: Str) -> Bool { @saved.value.has(name) }
 live shown_names = @saved.value.on_show()
 pub live spellings = @shown_names.map(kept => engraved(kept))
 
-// A globe from an old shelf has no snow. It's out of reach if the browser won't open its files.
-pub type Stored = missing | unreadable | out_of_reach | found(Text)
-pub type Kept = nothing | damaged | sound(Globe)
+// A globe from an old shelf has no snow. Snow that's out of reach may well be sound, since it's
+// only that the browser won't read it just now.
+pub type Stored = missing | not_text | out_of_reach | found(Text)
+pub type Kept = nothing | damaged | out_of_reach | sound(Globe)
 
 // Until this is true, the shelf may be one that a crash has left out of date.
 var is_open = false
@@ -45,7 +46,8 @@ task open_shelf {
 
   @is_open = true
 
-  // Sweeping can wait until the page has been painted. Without locks, it might take another tab's snow.
+  // Sweeping can wait until the page has been painted. Without locks, it might take another tab's
+  // snow.
   await sleep(10s)
   if window.is_secure_context { carry_out(:sweep) }
 }
@@ -60,7 +62,8 @@ pub fn take_down(name: Str) -> Kept {
 pub fn Stored.open(self, name: Str) -> Kept {
   match self {
     :missing => :nothing
-    :unreadable | :out_of_reach => :damaged
+    :not_text => :damaged
+    :out_of_reach => :out_of_reach
     :found(snow) => if keepsake.read(snow, name) is some(globe) { :sound(globe) } else { :damaged }
   }
 }
@@ -174,13 +177,10 @@ fn rename(name: Str, new_name: Str) -> Refusal? {
     return if is_respelled { none } else { :no_room }
   }
 
-  // Snow that's out of reach may be sound, so it mustn't be written off as damaged.
-  stored = await read_snow(name)
-  if stored is :out_of_reach { return :snow_out_of_reach }
-
   // Damaged snow isn't copied, since it might pass for sound in the new city.
-  snow: Stored = match stored.open(name) {
+  snow: Stored = match (await read_snow(name)).open(name) {
     :nothing => :missing
+    :out_of_reach => return :snow_out_of_reach
     :damaged => :found(cabinet_file.lost_snow().text())
     :sound(globe) => :found(keepsake.write(rehoused(globe, new_name)))
   }
@@ -235,7 +235,12 @@ fn save() {
   for name in copy @spellings {
     snow: json.RawJson? = match await read_snow(name) {
       :missing => none
-      :unreadable | :out_of_reach => cabinet_file.lost_snow()
+      :not_text => cabinet_file.lost_snow()
+      :out_of_reach => return toasts.show(
+        "Couldn't save the cabinet, since this browser wouldn't read the snow in {name} just now.",
+        kind: :error,
+        duration: 10s,
+      )
       :found(text) => cabinet_file.as_snow(text)
     }
 
@@ -303,6 +308,14 @@ pub fn say_damaged(names: [Text]) {
   toasts.show(text, kind: :warning, duration: 15s)
 }
 
+pub fn say_out_of_reach(name: Str) {
+  toasts.show(
+    "Couldn't read the snow that was kept in {name} just now, so it has a fresh snowfall meanwhile.",
+    kind: :warning,
+    duration: 15s,
+  )
+}
+
 fn refuse(reason: Str) {
   toasts.show("{reason}, so nothing was added.", kind: :error, duration: 10s)
 }
@@ -334,10 +347,12 @@ pub fn read_snow(name: Str) -> Stored { await read_file(snow_key(name)) }
 
 fn read_file(key: Str) -> Stored {
   match await Storage.get_file(key) {
-    :found(file) => if await Files.read_text(file) is some(snow) {
-      :found(snow)
-    } else {
-      :unreadable
+    :found(file) => {
+      if await Files.read_text(file) is some(snow) { return :found(snow) }
+
+      // Only the bytes can tell a file that isn't text from a read that failed.
+      bytes = await Files.read_bytes(file) else return :out_of_reach
+      if bytes.utf8() is none { :not_text } else { :out_of_reach }
     }
     :missing => :missing
     :failed(_) => :out_of_reach
@@ -349,7 +364,7 @@ fn write_snow(key: Str, snow: Stored) -> Bool {
   file: File? = match snow {
     :found(text) => File([text], "snow.json")
     :missing => none
-    :unreadable | :out_of_reach => return true
+    :not_text | :out_of_reach => return true
   }
 
   is_saved = await Storage.set_file(key, file)
@@ -360,9 +375,9 @@ fn write_snow(key: Str, snow: Stored) -> Bool {
 // A snow file's key, and what it's to hold.
 type SnowFile = (Text, Stored)
 
-// Puts names on the shelf, after their snow, so that none is ever there without it. Returns false if
-// there's no room. Snow that Undo is offering under one of those names must outlast a refusal, so it's
-// replaced last, and is deleted only once the change has been made.
+// Puts names on the shelf, after their snow, so that none is ever there without it. Returns false
+// if there's no room. Snow that Undo is offering under one of those names must outlast a refusal,
+// so it's replaced last, and is deleted only once the change has been made.
 fn bring_in(files: [SnowFile], change: fn(edit Collection)) -> Bool {
   on_offer = await offers.held()
   var writes = files.filter(((key, _)) => not on_offer.has(key))

@@ -5,8 +5,10 @@ import fnv
 import ./keeping
 import ./paint/ornament
 
+pub type Trouble = damaged | out_of_reach
+
 // `edition` is that of the kept snow when this was last compared with it.
-data Painting { canvas: HTMLCanvasElement, fingerprint: u32?, edition: Int, is_damaged: Bool }
+data Painting { canvas: HTMLCanvasElement, fingerprint: u32?, edition: Int, trouble: Trouble? }
 
 var paintings = Map<Text, Painting>()
 
@@ -14,7 +16,7 @@ var paintings = Map<Text, Painting>()
 var in_view = List<Text>()
 live next_to_paint = @in_view.first_where(name => @paintings.get(name)?.edition != keeping.edition)
 
-pub fn is_damaged(name: Str) -> Bool { @paintings.get(name)?.is_damaged == true }
+pub fn trouble_with(name: Str) -> Trouble? { (try @paintings.get(name)).trouble }
 
 pub view Miniature(name: Str, pixels: Int) {
   var target: HTMLCanvasElement? = none
@@ -30,7 +32,9 @@ pub view Miniature(name: Str, pixels: Int) {
   task ask_for_painting {
     run while @is_in_view
 
+    // Snow that was out of reach gets another try each time that its globe comes into view.
     wanted = Text(name)
+    if trouble_with(wanted) == :out_of_reach { _ = @paintings.swap_remove(wanted) }
     @in_view.push(wanted)
     _listed =
       on_exit(() => _ = @in_view.remove(@in_view.find(wanted) else panic("it was added above")))
@@ -67,7 +71,8 @@ fn bring_up_to_date(take name: Text) {
   snow = await keeping.read_snow(name)
   fingerprint: u32? = match snow {
     :missing => none
-    :unreadable | :out_of_reach => 0
+    :not_text => 0
+    :out_of_reach => 1
     :found(text) => fnv.hash_32(text)
   }
 
@@ -82,6 +87,12 @@ fn bring_up_to_date(take name: Text) {
     else => ornament.paint_without_snow(name)
   }
 
+  trouble: Trouble? = match kept {
+    :damaged => :damaged
+    :out_of_reach => :out_of_reach
+    :nothing | :sound(_) => none
+  }
+
   @paintings.retain((painted, _) => keeping.spellings.has(painted))
-  @paintings[name] = Painting { canvas, fingerprint, edition, is_damaged: kept is :damaged }
+  @paintings[name] = Painting { canvas, fingerprint, edition, trouble }
 }

@@ -101,6 +101,7 @@ fn bring_on(take name: Text, framing: Framing) -> Scene {
       return Scene.of(globe, name, framing)
     }
     :damaged => keeping.say_damaged([name])
+    :out_of_reach => keeping.say_out_of_reach(name)
     :nothing => {}
   }
 
