@@ -269,6 +269,24 @@ test "snow that can't be read doesn't spoil a saved cabinet" {
   )
 }
 
+test "snow that's a flake short is called damaged, on the page and in a saved cabinet" {
+  set_time_limit(120s)
+  short = json.encode(damaged(Keepsake.of(Globe("Oslo")), :one_too_few))
+  is_from_file = each(true, false)
+  tab = open_elsewhere([("Lima", first_snow("Lima"))])
+  if is_from_file {
+    add_file(tab, cabinet_file.write([Entry { name: "Oslo", snow: as_snow(short) }]))
+  } else {
+    stock(tab, [("Lima", none), ("Oslo", short)])
+    press(tab, "Open the cabinet")
+  }
+
+  expect tab.texts(css(".cabinet li:last-child .damaged")) == ["Snow damaged"]
+  expect cabinet_file.read(save_cabinet(tab))?.map(entry => entry.snow?.json())
+    == [first_snow("Lima"), `"damaged"`]
+  expect tab.is_visible("The snow that was kept in Oslo is damaged, so it gets a fresh snowfall.")
+}
+
 test "a postcard, an empty file and half a cabinet are refused, as is a file with no room" {
   set_time_limit(180s)
   good = cabinet_file.write(["Prague", "OSLO", "Lima"].map(name => Entry {
