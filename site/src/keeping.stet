@@ -241,7 +241,11 @@ fn save() {
         kind: :error,
         duration: 10s,
       )
-      :found(text) => cabinet_file.as_snow(text)
+      :found(text) => if keepsake.read(text, name) is none {
+        cabinet_file.lost_snow()
+      } else {
+        cabinet_file.as_snow(text)
+      }
     }
 
     globes.push(Entry { name, snow })
