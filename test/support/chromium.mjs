@@ -40,11 +40,11 @@ export async function expect(read, expected, seconds = 60) {
 }
 
 // Unless it's new, the browser has what the script's last one left.
-export function start({ is_new = false } = {}) {
+export function start({ is_new = false, flags = [] } = {}) {
   if (is_new) rmSync(profile, { recursive: true, force: true, maxRetries: 10 })
   const child = spawn(process.env.CHROME_PATH ?? process.env.CHROME ?? "chromium", [
     "--headless", "--no-sandbox", "--no-first-run", "--disable-background-networking",
-    "--remote-debugging-pipe", "--window-size=1100,900", `--user-data-dir=${profile}`,
+    "--remote-debugging-pipe", "--window-size=1100,900", `--user-data-dir=${profile}`, ...flags,
   ], { detached: true, stdio: ["ignore", "ignore", "ignore", "pipe", "pipe"] })
   running.add(child)
   const exited = once(child, "exit").then(() => running.delete(child))
