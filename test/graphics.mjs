@@ -3,21 +3,25 @@
 import assert from "node:assert/strict"
 import { expect, overturned, start } from "./support/chromium.mjs"
 
-// A checksum of each canvas, which is 0 if it's blank. It's read from a copy, since a canvas that's
-// read often leaves the GPU.
-function checksums(selector) {
-  return [...document.querySelectorAll(selector)].map(canvas => {
+// Each canvas is read from a copy, since one that's read often leaves the GPU.
+function add_reader() {
+  window.pixels = selector => [...document.querySelectorAll(selector)].map(canvas => {
     const { width, height } = canvas
     const pen = new OffscreenCanvas(width, height).getContext("2d", { willReadFrequently: true })
     pen.drawImage(canvas, 0, 0)
-    return pen.getImageData(0, 0, width, height).data.reduce((sum, byte) => (sum * 31 + byte) | 0)
+    return pen.getImageData(0, 0, width, height).data
   })
 }
 
-async function try_with(flags, is_cabinet_open) {
+const [page, cabinet] = ["#globe, .plank canvas", ".cabinet canvas"]
+
+// `noise` is how many of a canvas's bytes may differ.
+async function try_with({ is_cabinet_open, flags = [], noise = 0 }) {
   const browser = start({ is_new: true, flags }), tab = await browser.open("Lima")
-  const pictures = selector => tab.run(checksums, selector)
-  const count_drawn = async selector => (await pictures(selector)).filter(Boolean).length
+  await tab.before_each_load(add_reader)
+  const count_unchanged = selector => tab.run((selector, noise) => pixels(selector).filter((now, place) => {
+    return now.filter((byte, at) => byte != before[selector][place][at]).length <= noise
+  }).length, selector, noise)
 
   // The last of these is off the end of the shelf, so only the cabinet has ever shown it.
   const names = ["Lima", "Oslo", "Riga", "Bern", "Kyoto", "Prague"]
@@ -26,23 +30,25 @@ async function try_with(flags, is_cabinet_open) {
   await expect(() => tab.shelf(), names)
   await tab.visit("Lima")
   await tab.press("Open the cabinet")
-  await expect(() => count_drawn("canvas"), 12)
-  const [page, cabinet] = [await pictures("#globe, .plank canvas"), await pictures(".cabinet canvas")]
+  await expect(() => tab.run(() => pixels("canvas").filter(it => it.some(Boolean)).length), 12)
+  await tab.run((...all) => { window.before = Object.fromEntries(all.map(it => [it, pixels(it)])) }, page, cabinet)
   const tally = await tab.tally()
   if (!is_cabinet_open) await tab.press("Close the cabinet")
 
   await tab.run(() => { globe.oncontextrestored = () => window.is_restored = true })
   await browser.send("Browser.crashGpuProcess")
   await expect(() => tab.run(() => window.is_restored), true)
-  await expect(() => pictures("#globe, .plank canvas"), page)
+  await expect(() => count_unchanged(page), 7)
   if (!is_cabinet_open) await tab.press("Open the cabinet")
-  await expect(() => pictures(".cabinet canvas"), cabinet)
+  await expect(() => count_unchanged(cabinet), 6)
   assert.deepEqual(await tab.tally(), tally)
   await browser.quit()
 }
 
-await try_with([], true)
-await try_with([], false)
+await try_with({ is_cabinet_open: true })
+await try_with({ is_cabinet_open: false })
 
 // With a GPU, which this one only imitates, the layers that a globe is painted from are wiped too.
-await try_with(["--enable-gpu", "--use-angle=swiftshader", "--ignore-gpu-blocklist"], false)
+// A GPU paints a few bytes differently from one time to the next, even with no restart.
+const flags = ["--enable-gpu", "--use-angle=swiftshader", "--ignore-gpu-blocklist"]
+await try_with({ is_cabinet_open: false, flags, noise: 50 })

@@ -18,12 +18,26 @@ live next_to_paint = @in_view.first_where(name => @paintings.get(name)?.edition 
 
 pub fn trouble_with(name: Str) -> Trouble? { (try @paintings.get(name)).trouble }
 
+fn paint_again(name: Str) { _ = @paintings.swap_remove(name) }
+
+// When the browser restarts its graphics, it wipes these as well as the canvases on the page.
+task notice_wiped_paintings {
+  restart on @paintings.values().map(painting => painting.canvas)
+
+  for name, painting in copy @paintings {
+    painting.canvas.on_contextrestored(_ => paint_again(name))
+  }
+
+  await until false
+}
+
 pub view Miniature(name: Str, pixels: Int) {
   var target: HTMLCanvasElement? = none
   var is_in_view = false
 
   fn observe(canvas: HTMLCanvasElement) {
     @target = canvas
+    canvas.on_contextrestored(_ => paint_again(name))
     IntersectionObserver(entries => {
       for entry in entries { @is_in_view = entry.is_intersecting }
     }).observe(canvas)
@@ -34,7 +48,7 @@ pub view Miniature(name: Str, pixels: Int) {
 
     // Snow that was out of reach gets another try each time that its globe comes into view.
     wanted = Text(name)
-    if trouble_with(wanted) == :out_of_reach { _ = @paintings.swap_remove(wanted) }
+    if trouble_with(wanted) == :out_of_reach { paint_again(wanted) }
     @in_view.push(wanted)
     _listed =
       on_exit(() => _ = @in_view.remove(@in_view.find(wanted) else panic("it was added above")))

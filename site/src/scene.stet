@@ -52,6 +52,14 @@ pub fn Scene.show(edit self, name: Str, framing: Framing) {
   @painted = none
 }
 
+// When the browser restarts its graphics, it wipes the picture's layers as well as the canvas.
+pub fn Scene.paint_afresh(edit self) {
+  claim identical(@globe, old @globe) and @picture.name == (old @picture).name
+
+  @picture = Picture(@picture.name, @picture.framing)
+  @painted = none
+}
+
 pub fn Scene.advance(edit self, edit hand: Hand, seconds: F64) {
   @age += seconds
   steps = (seconds / longest_step).ceil().to_int_clamped()

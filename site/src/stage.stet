@@ -32,6 +32,7 @@ data Request { name: Text, is_new: Bool }
 var wants_postcard = false
 var wants_kept: Request? = none
 var wants_snow_back = false
+var is_wiped = false
 
 pub var snow_count = Census {}
 pub live is_overturned = @hand.is_overturned()
@@ -50,6 +51,7 @@ pub view Stage(name: Str, shows_currents: Bool) {
 
   fn animate(canvas: HTMLCanvasElement) {
     pen = canvas.get_context("2d") else return
+    canvas.on_contextrestored(_ => @is_wiped = true)
     var scene = await bring_on(name, fit(canvas))
     var last_frame = 0.0
     loop {
@@ -59,6 +61,8 @@ pub view Stage(name: Str, shows_currents: Bool) {
       // The name may change again while its snow is being fetched.
       while @wants_snow_back or not scene.is_of(name) { scene = await bring_on(name, fit(canvas)) }
 
+      if @is_wiped { scene.paint_afresh() }
+      @is_wiped = false
       scene.show(name, fit(canvas))
       scene.advance(edit @hand, min(now - last_frame, longest_frame) / 1000.0)
       scene.paint(pen, @hand, Look {
