@@ -1,7 +1,7 @@
 #!/usr/bin/env node
 // Snow that the browser won't read just now isn't called damaged, or left out of a saved cabinet.
 import assert from "node:assert/strict"
-import { expect, overturned, start } from "./support/chromium.mjs"
+import { expect, overturned, sleep, start } from "./support/chromium.mjs"
 
 const globes = [overturned("Lima", 0.25), overturned("Pargue", 0.75)]
 const browser = start(), tab = await browser.open("Pargue")
@@ -54,4 +54,15 @@ for (const fault of ["reading", "finding one", "finding", "opening"]) {
   }
 }
 
+// A browser that blocks site data refuses locks too. Nobody asked for the sweep, so nothing is said.
+await tab.before_each_load(() => {
+  LockManager.prototype.request = async () => {
+    window.was_asked = true
+    throw new DOMException("Blocked", "SecurityError")
+  }
+})
+await tab.visit("Bern")
+await expect(() => tab.run(() => window.was_asked), true)
+await sleep(500)
+assert.deepEqual(await tab.texts(".toast"), [])
 await browser.quit()

@@ -110,7 +110,7 @@ pub action carry_out(errand: Errand) {
     await make_change(errand)
     await sleep(handover)
   }) catch _ {
-    say_no_room("change your shelf")
+    if errand is not :sweep { say_no_room("change your shelf") }
     none
   }
 }
