@@ -12,12 +12,15 @@ Type any name, and get a snow globe with a skyline grown from it. Its water keep
 
 You can keep globes with their snow in your browser, arrange and rename them in a cabinet and take that to another browser. You can also save a postcard of one, or copy a link to it.
 
-It's written in Stet, whose pages are experimental. It has only been tried in Chromium, without a GPU. There, a full blizzard ran at about 20 to 40 frames a second, and most of that time went on painting. A file of 100 globes was 13 MB, and took about four seconds to add and one to save. A screenful of the cabinet took about two to paint, the first time that it was seen. Renaming one of the 100 took under two, or about nine with a name of 99,000 letters.
+It's written in Stet, whose pages are experimental. It has only been tried in Chromium, without a GPU. There, a full blizzard ran at about 20 to 40 frames a second, and most of that time went on painting. A file of 100 globes was 13 MB, and took about four seconds to add and two or three to save. A screenful of the cabinet took about two to paint, the first time that it was seen. Renaming one of the 100 took under two, or about nine with a name of 99,000 letters.
 
     stet run --watch    # serves it at http://127.0.0.1:8080
     stet test           # needs Node 22.15 or later, and Chromium
+    stet test --scripts # also kills a real Chromium, and breaks its storage and graphics
     stet prove
     stet release        # writes the site to site/dist
+
+slow/quota.mjs has to wait for a real quota, so it's run by hand: `stet build`, and then `SITE=site/tmp/site slow/quota.mjs`.
 
 ## Which names are the same
 
@@ -39,10 +42,15 @@ The plaque, shelf and postcard show the collector's own spelling, with one ordin
 - **Playing never changes what's kept.** Keep this snow replaces a globe's snow and tilt, and leaves its place and spelling. Choosing the globe that's on show puts its kept snow back.
 - **An old shelf keeps its names and their order.** Those globes get a fresh snowfall until their snow is kept.
 - **The cabinet and the shelf have one order,** and show each globe's name, snow and tilt. A newly kept globe goes first. In the cabinet, a globe can be chosen, moved, renamed or removed, by mouse, touch or keyboard. Every removal offers Undo, which brings back its snow and place.
+- **A double click or tap on Keep this globe or Remove this globe acts once.** After any press of that button, by a key too, it ignores that globe for three quarters of a second.
 - **It holds at least 100 globes.** If the browser has no room for a change, the page says so, and nothing changes.
+- **While Undo is on offer, no change in any tab takes that globe's room.** Its snow goes when the offer does. If the tab closes first, it goes ten seconds into a later visit, or sooner if the room is needed.
+- **A crash may lose the last minute's changes, but a globe that comes back has its snow.** A full browser is the exception. There, a removed or renamed globe's old snow goes at once even so, and a crash within that minute can bring the globe back without it.
 - **Tabs share one collection,** but a change in one never disturbs the snow on show in another.
 - **Save the cabinet downloads one file. Add from a file** puts that file's globes after those that are there, in the file's order. It skips a name that counts as the same as a kept one, or as an earlier one in the file, and says how many it added and skipped. A file that isn't a cabinet, or is cut short, is refused and changes nothing.
-- **Damaged snow isn't used at all,** whether it's in a file or in the browser. That globe keeps its name and place and gets a fresh snowfall, and the page says so. The others are unaffected.
+- **Damaged snow isn't used at all,** whether it's in a file or in the browser. That globe keeps its name and place and gets a fresh snowfall, and the page says so. A saved file has "damaged" in its place. The others are unaffected.
+- **Snow that the browser won't read just now is never called damaged.** The page says that it couldn't read it, and the globe has a fresh snowfall meanwhile. Save the cabinet says that it couldn't, and downloads nothing. The snow is read again when the globe is next chosen or comes into view.
+- **If the browser restarts its graphics, every globe is drawn again unasked,** with no flake disturbed.
 
 ### Renaming
 
@@ -72,7 +80,7 @@ It's JSON in UTF-8, with the globes in their order. A globe with no kept snow ha
 - A rest's `bed` is the side that the flake lies on: `north` (toward the crown), `east`, `south` or `west`. Its `down` is the way that gravity pointed when it settled, which is the sine and cosine of the tilt then.
 - Any layout is read. The page gives each globe's snow a line to itself, and if that line is garbled so badly that it isn't JSON, only that snow is lost. Any other fault in the JSON, or a globe with no name, gets the file refused.
 
-In the browser, the names are in local storage under `shelf`, as they always were. Each globe's `snow` is a file of its own in IndexedDB, under `snow/` and its name's key.
+In the browser, the names are in local storage under `shelf`, as they always were. Each globe's `snow` is a file of its own in IndexedDB, under `snow/` and its name's key. A crash can set local storage back, so before a globe's snow is deleted, or written under a name that isn't kept, the names are copied to the file `shelf.copy`. Local storage has that copy's number under the same key, and names that are older than the copy are replaced by it.
 
 Snow is damaged if it doesn't have that form, or breaks one of these rules in its name's city.
 
@@ -84,7 +92,7 @@ Snow is damaged if it doesn't have that form, or breaks one of these rules in it
 
 These are proved, for every name and any handling. A proof says nothing about a call that panics or never ends.
 
-The proofs are about a globe and the list of names while the page holds them. **Saving them in the browser or a file, and loading each name with its own snow and tilt, are only tested.** So no proof says that a kept globe can't be lost, or that a rename happens whole or not at all. REVIEWS.md has cases where those fail.
+The proofs are about a globe and the list of names while the page holds them. **Saving them in the browser or a file, and loading each name with its own snow and tilt, are only tested.** So no proof says that a kept globe can't be lost, or that a rename happens whole or not at all. REVIEWS.md has the faults that are known.
 
 - **There are always 4,000 flakes,** and each keeps its weight.
 - **No flake is ever in a building, under the ground or outside the glass.** This is about the cell that a flake is in, and a cell is about a pixel. Which cells a building's outline takes up, and that it's painted there, are only tested.
@@ -118,7 +126,11 @@ These are only tested.
 - A name of up to 256 signs, in several scripts, gives its own city from the field, the shelf and a link.
 - Snow that's kept at six moments in each of eight random sessions comes back the same, and comes to rest. Kept at rest, it stays there. Eighteen kinds of damage are each refused.
 - The page keeps, restores, arranges, removes, saves and adds globes as "The collection" says, with a hundred globes, a full browser and three tabs at once. Removals that are undone in any order leave the names as they were.
-- The page renames globes as "Renaming" says, by keyboard, mouse and touch, with a full browser and two tabs at once. Snow that a rename loosens comes to rest and can be gathered in the crown, which is tried at six tilts. A browser that won't open its files isn't tested.
+- The page renames globes as "Renaming" says, by keyboard, mouse and touch, with a full browser and two tabs at once. Snow that a rename loosens comes to rest and can be gathered in the crown, which is tried at six tilts.
+- A double click on each button that changes the collection acts once.
+- After random changes and a made-up crash, the collection is as it was at some moment, snow and all. A real Chromium is also killed just after a rename and a removal.
+- Each change that writes snow is refused, in this tab and in another, and Undo still has its snow.
+- Four ways for a read to fail are each told from damage, and every canvas comes back after the graphics restart, with an imitated GPU and with none.
 - The gestures, keys, counts, shelf and link work, and the canvas shows the right city at the right angle.
 
 ## What was decided
@@ -136,16 +148,16 @@ The brief leaves these open.
 - The water is flat, and too coarse to scour a narrow street. So rough handling also makes it well up from the ground, and scatters the flakes. Show the currents draws only the flat flow.
 - The tally counts a settled flake by what its drift lies on. "On the buildings" takes in their walls as well as their roofs.
 - A globe that's kept while it's turning keeps the tilt that it had reached. A kept globe appears whole, where a fresh city rises from the ground.
-- A globe with no snow, or damaged snow, stands upright and bare on the shelf. On show it takes the tilt of the globe before it, as any fresh snowfall does, and choosing it again starts another. Damage is reported each time, until Keep this snow replaces it.
+- A globe with no snow, or snow that's damaged or can't be read, stands upright and bare on the shelf. On show it takes the tilt of the globe before it, as any fresh snowfall does, and choosing it again starts another. Damage is reported each time, until Keep this snow replaces it.
 - Editing a kept tilt isn't damage. The snow falls, if it can't hold at that tilt.
-- Undo is offered for 15 seconds, and F8 takes the keyboard to it. The globe goes back behind as many as stood ahead of it, and behind any that were kept since. If its name has been kept again, or another globe has been given it, that globe stays.
+- Undo is offered for 15 seconds, and F8 takes the keyboard to it. The globe goes back behind as many as stood ahead of it, and behind any that were kept since. If its name has been kept again, or another globe has been given it, that globe stays, and has the removed one's room. Undo also needs room for the name itself, in local storage.
 - A file is added whole or not at all. Neither that nor Undo disturbs the snow on show.
 - Rename is the pencil at a globe's top corner, and its field opens in front of the cabinet. A click outside counts as Cancel, and neither works once Save is under way.
 - Flakes that a rename loosens are kept adrift, so they sink each time that the globe comes on show, until Keep this snow. Renaming it back doesn't put them back.
 - The address follows a rename as it follows typing, with no new step for Back. A globe that takes the name that's on show doesn't disturb the snow there.
 - A rename to another city needs room for a second copy of the snow, for a moment.
-- Tabs take turns to change the collection. That needs https or localhost, and elsewhere two changes within a few milliseconds can lose one.
-- The shelf needn't outlast a crash. A killed browser can lose the last minute's changes.
+- Tabs take turns to change the collection. That needs https or localhost, and elsewhere two changes within a few milliseconds can lose one. There, too, a tab doesn't know of another's Undo, so in a full browser it can take that room, and snow that a closed tab left behind goes only when the room is needed.
+- One globe whose snow can't be read stops the whole cabinet from being saved, and the page names it. If that never passes, Keep this snow or removing the globe gets past it.
 
 ## The code
 
@@ -163,6 +175,7 @@ It's all in site/src.
 | globe, hand, census | Put those together, turn gestures into motion, and count the snow |
 | paint/, scene, framing | Draw it |
 | keeping | Keeps the collection in the browser, and makes each change to it |
-| app, stage, moves, tally, shelf, cabinet, renaming, miniature, sharing | The page. Only these and keeping have vars or views |
+| shelf_copy, offers | Keep snow safe from a crash, and while any tab offers Undo |
+| app, stage, moves, tally, shelf, cabinet, renaming, miniature, sharing | The page. Only these, keeping and offers have vars or views |
 
 The page uses Stet's look, icons, tooltips, toasts, shortcuts, dialog, sortable and the file button from uploads. It leaves out storage.records, and only reads its slot, since both go on showing a change that there was no room to save. It leaves out extra/gestures, which pans and zooms but has no turning, and turning is half of what a drag does here. It also leaves out unicode/wrapping, which can't break a long word.
