@@ -176,6 +176,6 @@ It's all in site/src.
 | paint/, scene, framing | Draw it |
 | keeping | Keeps the collection in the browser, and makes each change to it |
 | shelf_copy, offers | Keep snow safe from a crash, and while any tab offers Undo |
-| app, stage, moves, tally, shelf, cabinet, renaming, miniature, sharing | The page. Only these, keeping and offers have vars or views |
+| app, stage, moves, tally, shelf, cabinet, renaming, miniature, sharing | The page. Only these and the two rows above have vars or views |
 
 The page uses Stet's look, icons, tooltips, toasts, shortcuts, dialog, sortable and the file button from uploads. It leaves out storage.records, and only reads its slot, since both go on showing a change that there was no room to save. It leaves out extra/gestures, which pans and zooms but has no turning, and turning is half of what a drag does here. It also leaves out unicode/wrapping, which can't break a long word.

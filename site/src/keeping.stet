@@ -131,7 +131,7 @@ fn make_change(errand: Errand) {
     :add(globes) => await add(globes)
     :save => await save()
     :catch_up => {}
-    :sweep => if not @saved.is_unreadable { await sweep() }
+    :sweep => if shelf_copy.is_current and not @saved.is_unreadable { await sweep() }
   }
 }
 

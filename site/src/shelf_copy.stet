@@ -26,10 +26,20 @@ pub fn make() {
   }
 }
 
+// This tab has seen that the shelf is no older than its copy. Only a crash could change that.
+pub var is_current = false
+
 fn newer_copy() -> ShelfCopy? {
-  :found(file) = await Storage.get_file(copy_key) else return none
-  found = try json.try_decode<ShelfCopy>(try await Files.read_text(file))
-  if found.number > last_number() { found } else { none }
+  if @is_current { return none }
+  found: ShelfCopy? = match await Storage.get_file(copy_key) {
+    :found(file) => json.try_decode<ShelfCopy>(try await Files.read_text(file))
+    :missing => none
+    :failed(_) => return none
+  }
+
+  if found is some(newer) and newer.number > last_number() { return newer }
+  @is_current = true
+  none
 }
 
 pub fn is_newer() -> Bool { await newer_copy() is not none }
