@@ -1,7 +1,7 @@
 import test_tabs { BrowserTab, TestColor, css, wait }
 import ./city { City }
 import ./dice { Dice }
-import ./helpers { color, globe, name_field, open_page, press, shrink, type_name }
+import ./helpers { color, globe, name_field, on_shelf, open_page, press, shrink, type_name }
 import ./part { Part }
 
 with test_tabs
@@ -105,7 +105,7 @@ test "a name that's cut short on the plaque is whole in its city, its link and t
     expect tab.copied()?.ends_with("/?name={typed}") == true
   }
 
-  expect tab.texts(css(".shelf li")) == [other, name]
+  expect on_shelf(tab) == [other, name]
 }
 
 // A name of this many signs, from several scripts and from what has a meaning in an address.

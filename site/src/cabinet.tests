@@ -3,22 +3,13 @@ import test_tabs { BrowserTab, becomes_true, css, role, wait }
 import ./cabinet_file { Entry, as_snow }
 import ./globe { Globe }
 import ./helpers {
-  at_rest, flakes, name_field, on_shelf, open_page, press, reload, resting_snow, shrink, type_name,
-  stock, stored_snow, tally, tally_of,
+  add_file, all_on_the_glass, at_rest, exhibit, first_snow, flakes, in_cabinet, name_field,
+  on_shelf, open_cabinet, open_page, press, reload, resting_snow, save_cabinet, stock, stored_snow,
+  tally, tally_of, without_snow,
 }
 import ./keepsake { Damage, Keepsake, damaged }
 
 with test_tabs
-
-pub fn in_cabinet(tab: BrowserTab) -> List<Text> { tab.texts(css(".cabinet .label")) }
-fn exhibit(name: Str) -> Text { css(".cabinet .choice", text: name) }
-
-pub fn open_cabinet_of(names: [Text]) -> BrowserTab {
-  tab = open_page()
-  stock(tab, names.map(name => (name, none)))
-  press(tab, "Open the cabinet")
-  tab
-}
 
 test "an old shelf can be added to, arranged by keyboard and put right with Undo" {
   set_time_limit(180s)
@@ -51,7 +42,7 @@ test "an old shelf can be added to, arranged by keyboard and put right with Undo
 
 test "a globe can be moved later by a button, a drag, a finger or its handle's keys" {
   set_time_limit(180s)
-  tab = open_cabinet_of(["Oslo", "Lima", "Riga"])
+  tab = open_cabinet(without_snow(["Oslo", "Lima", "Riga"]))
   match each("button", "drag", "finger", "keys") {
     "button" => tab.tap("Move Oslo later")
     "drag" => {
@@ -86,7 +77,7 @@ test "a globe can be moved later by a button, a drag, a finger or its handle's k
 
 test "a globe keeps the focus as it's moved to either end" {
   set_time_limit(120s)
-  tab = open_cabinet_of(["Oslo", "Lima", "Riga"])
+  tab = open_cabinet(without_snow(["Oslo", "Lima", "Riga"]))
   for (way, order) in [("later", "Lima Riga Oslo"), ("earlier", "Oslo Lima Riga")] {
     tab.focus("Move Oslo {way}")
     for _ in 0..3 {
@@ -100,7 +91,7 @@ test "a globe keeps the focus as it's moved to either end" {
 
 test "two removals can be undone in either order" {
   set_time_limit(120s)
-  tab = open_cabinet_of(["Oslo", "Lima", "Riga"])
+  tab = open_cabinet(without_snow(["Oslo", "Lima", "Riga"]))
   press(tab, "Remove Lima")
   press(tab, "Remove Oslo")
   press(tab, css(".toast:{each("first", "last")}-child button", text: "Undo"))
@@ -111,7 +102,7 @@ test "two removals can be undone in either order" {
 test "Undo is in reach on a phone, for a name of any length, and after the cabinet has closed" {
   set_time_limit(120s)
   name = "w".repeat(1000)
-  tab = open_cabinet_of([name, "Oslo"])
+  tab = open_cabinet(without_snow([name, "Oslo"]))
   tab.resize(390, 800)
   tab.press_in("Remove {name}", "enter")
   wait(300ms)
@@ -127,7 +118,7 @@ test "Undo is in reach on a phone, for a name of any length, and after the cabin
 
 test "a move that there's no room for is refused, and isn't made later" {
   set_time_limit(120s)
-  tab = open_cabinet_of(["Oslo", "Lima", "Riga"])
+  tab = open_cabinet(without_snow(["Oslo", "Lima", "Riga"]))
   tab.set_storage_full(true)
   press(tab, "Move Oslo later")
   expect tab.is_visible("Couldn't move Oslo, since this browser has no room. Nothing has changed.")
@@ -155,7 +146,7 @@ test "choosing a globe closes the cabinet and puts it on show, even if it's ther
 
 test "an empty cabinet says what it's for, and Escape closes it" {
   set_time_limit(120s)
-  tab = open_cabinet_of([])
+  tab = open_cabinet([])
   expect tab.is_visible("The globes that you keep will stand here, each with its snow.")
   expect tab.is_visible(role(:dialog))
   tab.press("escape")
@@ -164,7 +155,7 @@ test "an empty cabinet says what it's for, and Escape closes it" {
 
 test "a full cabinet shows 18 globes on a desktop, and three to a row on a phone" {
   set_time_limit(180s)
-  tab = open_cabinet_of(List.filled_by(100, n => "Town {n} {"w".repeat(n)}".trim()))
+  tab = open_cabinet(without_snow(List.filled_by(100, n => "Town {n} {"w".repeat(n)}".trim())))
   tab.resize(1280, 800)
   case = tab.bounding_box(css(".case"))
   expect case.y >= 0.0 and case.y + case.height <= 800.0
@@ -182,42 +173,15 @@ test "a full cabinet shows 18 globes on a desktop, and three to a row on a phone
   for part in ["html", ".cabinet", ".case"] { expect not tab.overflows_horizontally(css(part)) }
 }
 
-pub fn save_cabinet(tab: BrowserTab) -> Text {
-  tab.click("Save the cabinet")
-  expect becomes_true(5s, () => not tab.downloads().is_empty())
-  expect tab.downloads().map(file => file.name) == ["Snow globe cabinet.json"]
-  tab.downloads()[0].text()
-}
-
-pub fn add_file(tab: BrowserTab, contents: [u8]) {
-  tab.add_file("chosen", "application/octet-stream", contents)
-  tab.type(css("input[type=file]"), "chosen")
-  wait(500ms)
-}
-
-pub fn open_elsewhere(globes: [(Text, Text?)]) -> BrowserTab {
-  tab = open_page(browser: "elsewhere")
-  stock(tab, globes)
-  press(tab, "Open the cabinet")
-  tab
-}
-
-fn show(tab: BrowserTab, name: Str) { press(tab, exhibit(name)) }
-
-// Any moment will do where the snow is only compared.
-pub fn first_snow(name: Str) -> Text { keepsake.write(Globe(name)) }
-
 test "a saved cabinet is added after another browser's globes, and never replaces one" {
   set_time_limit(180s)
   (prague, lima) = (resting_snow("Prague", degrees: 180.0), first_snow("Lima"))
-  home = open_page()
-  stock(home, [("Prague", prague), ("OSLO", first_snow("Oslo")), ("Lima", lima)])
-  press(home, "Open the cabinet")
+  home = open_cabinet([("Prague", prague), ("OSLO", first_snow("Oslo")), ("Lima", lima)])
   file = save_cabinet(home)
   home.close()
 
   oslo = resting_snow("Oslo")
-  tab = open_elsewhere([("Kyoto", none), ("Oslo", oslo)])
+  tab = open_cabinet([("Kyoto", none), ("Oslo", oslo)], browser: "elsewhere")
   for notice in ["Added 2 globes and skipped 1.", "Added 0 globes and skipped 3."] {
     add_file(tab, file)
     expect tab.is_visible(notice) and in_cabinet(tab) == ["Kyoto", "Oslo", "Prague", "Lima"]
@@ -225,13 +189,13 @@ test "a saved cabinet is added after another browser's globes, and never replace
   }
 
   expect not tab.has_text(css(".toasts"), "damaged")
-  show(tab, "Prague")
-  expect tally(tab) == ["0", "0", "0", "4,000"] and tab.is_visible("Set upright")
+  press(tab, exhibit("Prague"))
+  expect tally(tab) == all_on_the_glass and tab.is_visible("Set upright")
 }
 
 test "a name that a file repeats is added once, and none picks up snow that was left behind" {
   set_time_limit(120s)
-  tab = open_elsewhere([])
+  tab = open_cabinet([], browser: "elsewhere")
   tab.store_file("snow/lima", first_snow("Lima").bytes)
   add_file(tab, `{"snow_globe_cabinet":1,"globes":[{"name":" Lima "},{"name":"LİMA","snow":7}]}`)
   expect tab.is_visible("Added 1 globe and skipped 1.") and in_cabinet(tab) == ["Lima"]
@@ -245,7 +209,7 @@ test "damaged snow in a file costs only that globe its snow" {
     :one_too_few, :in_a_building, :outside_the_glass, :lying_on_nothing, :two_in_a_cell, :too_heavy,
   )
   (oslo, lima) = (first_snow("Oslo"), first_snow("Lima"))
-  tab = open_elsewhere([])
+  tab = open_cabinet([], browser: "elsewhere")
   add_file(tab, cabinet_file.write([
     Entry { name: "Prague", snow: json.encode_raw(damaged(prague, damage)) },
     Entry { name: "OSLO", snow: as_snow(oslo) },
@@ -255,13 +219,16 @@ test "damaged snow in a file costs only that globe its snow" {
   expect tab.is_visible("The snow that was kept in Prague is damaged, so it gets a fresh snowfall.")
   expect in_cabinet(tab) == ["Prague", "OSLO", "Lima"]
   expect stored_snow(tab, "Oslo") == oslo and stored_snow(tab, "Lima") == lima
-  show(tab, "Prague")
+  press(tab, exhibit("Prague"))
   expect flakes(tab, "Adrift") > 2200 and tab.is_visible("Turn over")
 }
 
 test "snow that can't be read doesn't spoil a saved cabinet" {
   set_time_limit(120s)
-  tab = open_elsewhere([("Oslo", "[oops"), ("Lima", first_snow("Lima")), ("Riga", "")])
+  tab = open_cabinet(
+    [("Oslo", "[oops"), ("Lima", first_snow("Lima")), ("Riga", "")],
+    browser: "elsewhere",
+  )
   expect cabinet_file.read(save_cabinet(tab))?.map(entry => entry.snow?.json())
     == [`"damaged"`, first_snow("Lima"), `"damaged"`]
   expect tab.is_visible(
@@ -273,7 +240,7 @@ test "snow that's a flake short is called damaged, on the page and in a saved ca
   set_time_limit(120s)
   short = json.encode(damaged(Keepsake.of(Globe("Oslo")), :one_too_few))
   is_from_file = each(true, false)
-  tab = open_elsewhere([("Lima", first_snow("Lima"))])
+  tab = open_cabinet([("Lima", first_snow("Lima"))], browser: "elsewhere")
   if is_from_file {
     add_file(tab, cabinet_file.write([Entry { name: "Oslo", snow: as_snow(short) }]))
   } else {
@@ -320,13 +287,11 @@ test "a hundred globes outlast a reload, and a trip to another browser" {
   set_time_limit(600s)
   names = List.filled_by(100, n => "Town {n}")
   globes: List<(Text, Text?)> = names.map(name => (name, some(first_snow(name))))
-  home = open_page()
-  stock(home, globes)
-  press(home, "Open the cabinet")
+  home = open_cabinet(globes)
   file = save_cabinet(home)
   home.close()
 
-  tab = open_elsewhere([])
+  tab = open_cabinet([], browser: "elsewhere")
   add_file(tab, file)
   expect becomes_true(5s, () => tab.is_visible("Added 100 globes and skipped 0."))
   reload(tab)

@@ -1,12 +1,11 @@
 // A killed browser keeps its files, but its local storage goes back to some earlier moment.
 import test_tabs { BrowserTab, css, wait }
-import ./cabinet { add_file, first_snow, in_cabinet }
 import ./cabinet_file { Entry, as_snow }
 import ./dice { Dice }
 import ./helpers {
-  flakes, open_page, press, reload, resting_snow, shrink, stock, stored_snow, tally,
+  add_file, all_on_the_glass, first_snow, flakes, in_cabinet, on_shelf, open_page, press, reload,
+  rename, resting_snow, shrink, stock, stored_snow, tally,
 }
-import ./renaming { rename }
 
 with test_tabs
 
@@ -23,7 +22,7 @@ fn crash_back_to(tab: BrowserTab, earlier: Map<Text, Text?>) {
 }
 
 fn kept(tab: BrowserTab) -> List<(Text, Text?)> {
-  tab.texts(css(".plank li")).map(name => (name, stored_snow(tab, name)))
+  on_shelf(tab).map(name => (name, stored_snow(tab, name)))
 }
 
 // A town that isn't kept is added or is another's new name, and one that's kept is removed.
@@ -74,7 +73,7 @@ test "a globe that only the crash had lost is on show with its snow from the fir
   rename(tab, "Pargue", "Prague")
   wait(500ms)
   always(() => flakes(tab, "Adrift") == 0, () => crash_back_to(tab, before))
-  expect tab.address() == "/?name=Prague" and tally(tab) == ["0", "0", "0", "4,000"]
+  expect tab.address() == "/?name=Prague" and tally(tab) == all_on_the_glass
 }
 
 test "a globe that's kept under a removed one's name has the new snow, which stays" {

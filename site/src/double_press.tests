@@ -1,7 +1,6 @@
 // Whatever a double click's first half puts under the pointer, its second half changes nothing.
 import test_tabs { css, wait }
-import ./cabinet { first_snow }
-import ./helpers { on_shelf, open_page, press, shrink, stock, stored_snow }
+import ./helpers { first_snow, on_shelf, open_page, press, shrink, stock, stored_snow }
 
 with test_tabs
 
@@ -31,7 +30,7 @@ test "a double click on any button that changes the collection does what one cli
   })
 
   wait(500ms)
-  expect tab.texts(css(".plank li")).join(" ") == shelf and tab.count(css(".toast")) == offers
+  expect on_shelf(tab).join(" ") == shelf and tab.count(css(".toast")) == offers
   for name in names {
     if shelf.contains(name) { expect stored_snow(tab, name) == first_snow(name) }
   }

@@ -1,6 +1,6 @@
 // What the page tests share.
 import json
-import test_tabs { BrowserTab, TestColor, becomes_true, css, open_blank_tab, wait }
+import test_tabs { BrowserTab, TestColor, becomes_true, css, open_blank_tab, role, wait }
 import ./census { Census }
 import ./collection { Collection }
 import ./flake { Rest }
@@ -60,7 +60,7 @@ pub fn type_name(tab: BrowserTab, name: Str) {
 // The number of flakes that the page gives for a place, such as "Adrift".
 pub fn flakes(tab: BrowserTab, place: Str) -> Int {
   row = tab.texts(css(".tally dt")).find(place) else panic("the page doesn't list {place}")
-  tab.texts(css(".tally dd"))[row].replace(",", "").to_int() else panic("that isn't a number")
+  tally(tab)[row].replace(",", "").to_int() else panic("that isn't a number")
 }
 
 // A small window is much quicker to paint, which suits a test that has to wait for the snow.
@@ -99,11 +99,17 @@ pub fn reload(tab: BrowserTab) {
   wait(300ms)
 }
 
-pub fn on_shelf(tab: BrowserTab) -> List<Text> { tab.texts(css(".shelf li")) }
+// An open cabinet is inside `.shelf` too, so this reads only the plank.
+pub fn on_shelf(tab: BrowserTab) -> List<Text> { tab.texts(css(".plank li")) }
 
 pub fn choose(tab: BrowserTab, name: Str) { press(tab, css(".shelf a", text: name)) }
 
 pub fn tally(tab: BrowserTab) -> List<Text> { tab.texts(css(".tally dd")) }
+
+// The tally of a globe that has gathered its snow in the crown.
+pub const all_on_the_glass: List<Text> = ["0", "0", "0", "4,000"]
+
+pub fn has_fresh_snowfall(tab: BrowserTab) -> Bool { 2200 < flakes(tab, "Adrift") < 3200 }
 
 pub fn tally_of(kept: Globe) -> List<Text> {
   Census.of(kept.snow).counts.map(count => count.with_commas())
@@ -111,6 +117,10 @@ pub fn tally_of(kept: Globe) -> List<Text> {
 
 pub fn stored_snow(tab: BrowserTab, name: Str) -> Text? {
   tab.stored_file("snow/{name_key(name)}")?.text()
+}
+
+pub fn kept_globe(tab: BrowserTab, name: Str) -> Globe {
+  keepsake.read(stored_snow(tab, name) else "", name) else panic("{name} has no sound snow")
 }
 
 // Puts these names in the browser, each with its snow if it has any, and reloads the page.
@@ -125,4 +135,51 @@ pub fn stock(tab: BrowserTab, globes: [(Text, Text?)]) {
 
 pub fn resting_snow(name: Str, degrees: F64 = 0.0) -> Text {
   keepsake.write(at_rest(name, degrees: degrees))
+}
+
+// Any moment will do where the snow is only compared.
+pub fn first_snow(name: Str) -> Text { keepsake.write(Globe(name)) }
+
+pub fn without_snow(names: [Text]) -> List<(Text, Text?)> { names.map(name => (name, none)) }
+
+// Opens the page with these globes kept, and then its cabinet.
+pub fn open_cabinet(globes: [(Text, Text?)], browser: Str = "tab") -> BrowserTab {
+  tab = open_page(browser: browser)
+  stock(tab, globes)
+  press(tab, "Open the cabinet")
+  tab
+}
+
+pub fn close_cabinet(tab: BrowserTab) {
+  tab.press("escape")
+  expect not tab.is_visible(role(:dialog))
+}
+
+pub fn in_cabinet(tab: BrowserTab) -> List<Text> { tab.texts(css(".cabinet .label")) }
+
+pub fn exhibit(name: Str) -> Text { css(".cabinet .choice", text: name) }
+
+pub fn save_cabinet(tab: BrowserTab) -> Text {
+  tab.click("Save the cabinet")
+  expect becomes_true(5s, () => not tab.downloads().is_empty())
+  expect tab.downloads().map(file => file.name) == ["Snow globe cabinet.json"]
+  tab.downloads()[0].text()
+}
+
+pub fn add_file(tab: BrowserTab, contents: [u8]) {
+  tab.add_file("chosen", "application/octet-stream", contents)
+  tab.type(css("input[type=file]"), "chosen")
+  wait(500ms)
+}
+
+pub const new_name_field = "New name"
+
+pub fn rename(tab: BrowserTab, name: Str, typed: Str) {
+  tab.click("Rename {name}")
+  save_as(tab, typed)
+}
+
+pub fn save_as(tab: BrowserTab, typed: Str) {
+  tab.type(new_name_field, typed)
+  press(tab, "Save")
 }

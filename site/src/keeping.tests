@@ -1,25 +1,18 @@
 import test_tabs { BrowserTab, becomes_true, css, wait }
 import ./helpers {
-  at_rest, base_side, choose, flakes, let_snow_settle, on_shelf, open_page, press, reload,
-  resting_snow, shrink, stock, stored_snow, tally, tally_of, type_name,
+  all_on_the_glass, at_rest, base_side, choose, flakes, has_fresh_snowfall, kept_globe,
+  let_snow_settle, on_shelf, open_page, press, reload, resting_snow, shrink, stock, stored_snow,
+  tally, tally_of, type_name,
 }
 
 with test_tabs
-
-const in_the_crown: List<Text> = ["0", "0", "0", "4,000"]
-
-pub fn kept_globe(tab: BrowserTab, name: Str) -> Globe {
-  keepsake.read(stored_snow(tab, name) else "", name) else panic("{name} has no sound snow")
-}
-
-pub fn has_fresh_snowfall(tab: BrowserTab) -> Bool { 2200 < flakes(tab, "Adrift") < 3200 }
 
 test "Prague comes back upside down and at rest, however it's called for" {
   set_time_limit(300s)
   tab = open_page(address: "/?name=Prague")
   tab.click("Turn over")
   let_snow_settle(tab)
-  expect tally(tab) == in_the_crown
+  expect tally(tab) == all_on_the_glass
   press(tab, "Keep this globe")
 
   for way in ["shelf", "field", "link"] {
@@ -34,7 +27,7 @@ test "Prague comes back upside down and at rest, however it's called for" {
 
     wait(200ms)
     expect base_side(tab) == "top" and tab.is_visible("Set upright")
-    always(() => tally(tab) == in_the_crown, () => wait(10s))
+    always(() => tally(tab) == all_on_the_glass, () => wait(10s))
   }
 
   shrink(tab)
@@ -51,7 +44,7 @@ test "a kept name never shows a fresh snowfall first" {
   stock(tab, [("Prague", resting_snow("Prague", degrees: 180.0))])
   tab.reload()
   always(() => flakes(tab, "Adrift") == 0, () => wait(1s))
-  expect tally(tab) == in_the_crown
+  expect tally(tab) == all_on_the_glass
 }
 
 test "kept snow remembers the tilt that it settled at" {

@@ -1,10 +1,9 @@
 import test_tabs { BrowserTab, css, wait }
-import ./cabinet { add_file, first_snow }
 import ./cabinet_file { Entry, as_snow }
 import ./helpers {
-  on_shelf, open_page, press, reload, resting_snow, shrink, stock, stored_snow, type_name,
+  add_file, close_cabinet, first_snow, on_shelf, open_page, press, reload, rename, resting_snow,
+  shrink, stock, stored_snow, type_name,
 }
-import ./renaming { rename }
 
 with test_tabs
 
@@ -37,7 +36,7 @@ fn be_refused_everything(tab: BrowserTab) {
     dismiss_refusal(tab)
   }
 
-  tab.press("escape")
+  close_cabinet(tab)
 }
 
 test "no refused change in any tab touches the snow of a globe that's kept or on offer" {

@@ -1,54 +1,37 @@
 import test_tabs { BrowserTab, TestColor, css, role, wait }
-import ./cabinet { add_file, first_snow, in_cabinet, open_cabinet_of, open_elsewhere, save_cabinet }
 import ./city { City }
 import ./helpers {
-  at_rest, choose, kept_parts, on_shelf, open_page, press, reload, resting_snow, stock, stored_snow,
-  tally, tally_of, base_side, color, flakes, globe, let_snow_settle, name_field, shrink, type_name,
+  add_file, all_on_the_glass, at_rest, base_side, choose, close_cabinet, color, exhibit, first_snow,
+  flakes, globe, has_fresh_snowfall, in_cabinet, kept_globe, kept_parts, let_snow_settle,
+  name_field, new_name_field, on_shelf, open_cabinet, open_page, press, reload, rename,
+  resting_snow, save_as, save_cabinet, shrink, stock, stored_snow, tally, tally_of, type_name,
+  without_snow,
 }
-import ./keeping { has_fresh_snowfall, kept_globe }
 import ./keepsake
 import ./rehousing { rehoused }
 
 with test_tabs
 
-const field = "New name"
 const no_room = "Couldn't rename it, since this browser has no room. Nothing has changed."
-
-fn open_cabinet_with(globes: [(Text, Text?)]) -> BrowserTab {
-  tab = open_page()
-  stock(tab, globes)
-  press(tab, "Open the cabinet")
-  tab
-}
-
-pub fn rename(tab: BrowserTab, name: Str, typed: Str) {
-  tab.click("Rename {name}")
-  save_as(tab, typed)
-}
-
-fn save_as(tab: BrowserTab, typed: Str) {
-  tab.type(field, typed)
-  press(tab, "Save")
-}
 
 fn complaint(tab: BrowserTab) -> Text { tab.texts(css("#complaint")).join("") }
 
 test "a globe is respelled by keyboard alone, and keeps its place, focus, tilt and snow" {
   set_time_limit(180s)
   oslo = at_rest("oslo", degrees: 15.0)
-  tab = open_cabinet_with([("Lima", none), ("oslo", keepsake.write(oslo)), ("Kyoto", none)])
-  tab.focus(css(".cabinet .choice", text: "oslo"))
+  tab = open_cabinet([("Lima", none), ("oslo", keepsake.write(oslo)), ("Kyoto", none)])
+  tab.focus(exhibit("oslo"))
   tab.press("tab")
   tab.press("enter")
-  expect tab.is_focused(field) and tab.value(field) == "oslo"
+  expect tab.is_focused(new_name_field) and tab.value(new_name_field) == "oslo"
 
   // S and the space are shortcuts elsewhere.
   for key in ["space", "space", "O", "s", "l", "o", "space"] { tab.press(key) }
-  expect tab.value(field) == "  Oslo "
+  expect tab.value(new_name_field) == "  Oslo "
   tab.press("enter")
   wait(300ms)
   expect in_cabinet(tab) == ["Lima", "Oslo", "Kyoto"] and tab.is_focused("Rename Oslo")
-  expect not tab.is_visible(field)
+  expect not tab.is_visible(new_name_field)
 
   reload(tab)
   choose(tab, "Oslo")
@@ -60,7 +43,7 @@ test "a globe is respelled by keyboard alone, and keeps its place, focus, tilt a
 test "a globe takes its snow to another city, and no other globe changes" {
   set_time_limit(180s)
   (oslo, lima) = (at_rest("Oslo", degrees: 15.0), first_snow("Lima"))
-  tab = open_cabinet_with([("Lima", lima), ("Oslo", keepsake.write(oslo)), ("Kyoto", none)])
+  tab = open_cabinet([("Lima", lima), ("Oslo", keepsake.write(oslo)), ("Kyoto", none)])
   rename(tab, "Oslo", "New\u{a0}  York")
   expect in_cabinet(tab) == ["Lima", "New York", "Kyoto"] and tab.is_focused("Rename New York")
   moved = kept_globe(tab, "New York")
@@ -72,7 +55,7 @@ test "a globe takes its snow to another city, and no other globe changes" {
 test "a blank name and another globe's are refused, and Escape or Cancel changes nothing" {
   set_time_limit(120s)
   (lima, oslo) = (first_snow("Lima"), first_snow("Oslo"))
-  tab = open_cabinet_with([("Lima", lima), ("Oslo", oslo)])
+  tab = open_cabinet([("Lima", lima), ("Oslo", oslo)])
   tab.click("Rename Lima")
   for (typed, reason) in [
     ("OSLO", "You already have a globe called Oslo."),
@@ -81,14 +64,16 @@ test "a blank name and another globe's are refused, and Escape or Cancel changes
     ("\u{200b}\u{a0}", "A globe's name can't be blank."),
   ] {
     save_as(tab, typed)
-    expect complaint(tab) == reason and tab.is_focused(field) and tab.value(field) == typed
+    expect complaint(tab) == reason
+      and tab.is_focused(new_name_field)
+      and tab.value(new_name_field) == typed
   }
 
-  tab.type(field, "Riga")
+  tab.type(new_name_field, "Riga")
   expect complaint(tab) == ""
   if each(true, false) { tab.press("escape") } else { tab.click("Cancel") }
   wait(300ms)
-  expect not tab.is_visible(field) and tab.is_focused("Rename Lima")
+  expect not tab.is_visible(new_name_field) and tab.is_focused("Rename Lima")
   expect in_cabinet(tab) == ["Lima", "Oslo"]
   expect ["Lima", "Oslo", "Riga"].map(name => stored_snow(tab, name)) == [lima, oslo, none]
 
@@ -100,7 +85,7 @@ test "a blank name and another globe's are refused, and Escape or Cancel changes
 test "an old shelf's globe loses every old spelling, and picks up no snow that was left behind" {
   set_time_limit(120s)
   house = "Grandma\u{2019}s House"
-  tab = open_cabinet_of([house, "Oslo", "Grandma's House"])
+  tab = open_cabinet(without_snow([house, "Oslo", "Grandma's House"]))
   tab.store_file("snow/nana's house", resting_snow("Nana's House").bytes)
   rename(tab, house, "Nana's House")
   reload(tab)
@@ -111,12 +96,12 @@ test "an old shelf's globe loses every old spelling, and picks up no snow that w
 
 test "damaged snow stays damaged, even if it would fit the new city" {
   set_time_limit(120s)
-  tab = open_cabinet_of(["Lima"])
+  tab = open_cabinet(without_snow(["Lima"]))
   damage: List<u8> = each(resting_snow("Oslo").into_bytes(), [0xff, 0xfe])
   tab.store_file("snow/lima", damage)
   rename(tab, "Lima", "Oslo")
   expect tab.is_visible("Snow damaged")
-  press(tab, css(".cabinet .choice", text: "Oslo"))
+  press(tab, exhibit("Oslo"))
   expect tab.is_visible("The snow that was kept in Oslo is damaged, so it gets a fresh snowfall.")
 
   // The first count is taken before Oslo's landed flakes have settled.
@@ -127,7 +112,7 @@ test "damaged snow stays damaged, even if it would fit the new city" {
 test "a rename that there's no room for says so, and changes nothing" {
   set_time_limit(120s)
   pargue = resting_snow("Pargue", degrees: 180.0)
-  tab = open_cabinet_with([("Lima", none), ("Pargue", pargue)])
+  tab = open_cabinet([("Lima", none), ("Pargue", pargue)])
   tab.set_storage_full(true)
   tab.click("Rename Pargue")
   for typed in ["Prague", "PARGUE"] {
@@ -144,7 +129,7 @@ test "a rename that there's no room for says so, and changes nothing" {
 test "a tab that closed at any moment of a rename would leave the globe whole" {
   set_time_limit(120s)
   pargue = resting_snow("Pargue", degrees: 180.0)
-  tab = open_cabinet_with([("Pargue", pargue)])
+  tab = open_cabinet([("Pargue", pargue)])
   always(
     () => ["Pargue", "Prague"].any(name => {
       tab.stored(:local, "shelf") == "\{\"names\":[\"{name}\"]}"
@@ -159,7 +144,7 @@ test "a tab that closed at any moment of a rename would leave the globe whole" {
 test "of two tabs that rename at the same moment, only one gets a name or a globe" {
   set_time_limit(180s)
   (lima, oslo) = (first_snow("Lima"), first_snow("Oslo"))
-  first = open_cabinet_with([("Lima", lima), ("Oslo", oslo)])
+  first = open_cabinet([("Lima", lima), ("Oslo", oslo)])
   second = open_page()
   press(second, "Open the cabinet")
   (name, typed, reason) = each(
@@ -167,12 +152,12 @@ test "of two tabs that rename at the same moment, only one gets a name or a glob
     ("Lima", "Bern", "This globe has been removed or renamed in another tab."),
   )
   first.click("Rename Lima")
-  first.type(field, "Riga")
+  first.type(new_name_field, "Riga")
   second.click("Rename {name}")
-  second.type(field, typed)
+  second.type(new_name_field, typed)
   for tab in [first, second] { tab.click("Save") }
   wait(500ms)
-  expect complaint(second) == reason and not first.is_visible(field)
+  expect complaint(second) == reason and not first.is_visible(new_name_field)
   expect in_cabinet(first) == ["Riga", "Oslo"] and in_cabinet(second) == in_cabinet(first)
   expect ["Lima", "Oslo", "Bern"].map(kept => stored_snow(first, kept)) == [none, oslo, none]
   expect kept_globe(first, "Riga").tilt == 0.0
@@ -186,7 +171,6 @@ fn overturned_skyline(tab: BrowserTab) -> List<TestColor> {
 
 test "the globe on show becomes Prague with its snow in the crown, here and in a saved file" {
   set_time_limit(300s)
-  in_the_crown: List<Text> = ["0", "0", "0", "4,000"]
   tab = open_page(address: "/?name=Pargue")
   tab.click("Turn over")
   let_snow_settle(tab)
@@ -202,12 +186,12 @@ test "the globe on show becomes Prague with its snow in the crown, here and in a
   press(tab, "Open the cabinet")
   rename(tab, "Pargue", "Prague")
   file = save_cabinet(tab)
-  tab.press("escape")
+  close_cabinet(tab)
   expect on_shelf(tab) == ["Lima", "Prague"]
   expect_on_show(tab, "Prague")
   expect base_side(tab) == "top"
   skyline = overturned_skyline(tab)
-  always(() => tally(tab) == in_the_crown, () => wait(10s))
+  always(() => tally(tab) == all_on_the_glass, () => wait(10s))
   press(tab, "Keep this snow")
   expect kept_parts(kept_globe(tab, "Prague")) == kept_parts(pargue)
 
@@ -222,12 +206,12 @@ test "the globe on show becomes Prague with its snow in the crown, here and in a
   expect overturned_skyline(friend) == skyline and skyline != old_skyline
   friend.close()
 
-  other = open_elsewhere([])
+  other = open_cabinet([], browser: "elsewhere")
   add_file(other, file)
   expect in_cabinet(other) == ["Lima", "Prague"] and not file.contains("Pargue")
   expect not other.screen().contains("damaged")
-  press(other, css(".cabinet .choice", text: "Prague"))
-  expect tally(other) == in_the_crown
+  press(other, exhibit("Prague"))
+  expect tally(other) == all_on_the_glass
 }
 
 // The canvas is labeled with the name that it's given for the plaque.
@@ -250,7 +234,7 @@ test "a new spelling leaves the snow on show alone, and no rename disturbs anoth
       press(first, "Shake")
       press(first, "Open the cabinet")
       rename(first, "oslo", "Oslo")
-      first.press("escape")
+      close_cabinet(first)
       wait(500ms)
       expect_on_show(first, "Oslo")
       expect flakes(first, "Adrift") > 3600 and on_shelf(second) == ["Oslo"]
@@ -274,14 +258,14 @@ test "renaming another globe leaves what's on show, even if it takes that name" 
   stock(tab, [("Pargue", resting_snow("Pargue", degrees: 180.0))])
   press(tab, "Open the cabinet")
   rename(tab, "Pargue", "RIGA")
-  tab.press("escape")
+  close_cabinet(tab)
   expect_on_show(tab, "Riga")
   expect on_shelf(tab) == ["RIGA"] and has_fresh_snowfall(tab) and tab.is_visible("Turn over")
 }
 
 test "Undo finds a globe's place, whichever tab has renamed its neighbors" {
   set_time_limit(180s)
-  tab = open_cabinet_of(["Lima", "oslo", "Pargue", "Kyoto", "Bern"])
+  tab = open_cabinet(without_snow(["Lima", "oslo", "Pargue", "Kyoto", "Bern"]))
   renamer = if each(true, false) { tab } else { open_page() }
   if renamer != tab { press(renamer, "Open the cabinet") }
   press(tab, "Remove Lima")
@@ -296,7 +280,7 @@ test "Undo finds a globe's place, whichever tab has renamed its neighbors" {
 test "a globe that takes a removed one's name keeps its own snow when that Undo is used or goes" {
   set_time_limit(120s)
   pargue = resting_snow("Pargue", degrees: 180.0)
-  tab = open_cabinet_with([("Prague", first_snow("Prague")), ("Pargue", pargue)])
+  tab = open_cabinet([("Prague", first_snow("Prague")), ("Pargue", pargue)])
   press(tab, "Remove Prague")
   rename(tab, "Pargue", "Prague")
   press(tab, each("Undo", "Dismiss"))
@@ -306,14 +290,15 @@ test "a globe that takes a removed one's name keeps its own snow when that Undo 
 test "on a phone, one of a hundred globes is given a long name by touch" {
   set_time_limit(180s)
   (long, longer) = ("w".repeat(200), "m".repeat(1000))
-  tab = open_cabinet_of(List.filled_by(100, n => if n == 0 { longer } else { "Town {n}" }))
+  names = List.filled_by(100, n => if n == 0 { longer } else { "Town {n}" })
+  tab = open_cabinet(without_snow(names))
 
   // This is about what a keyboard leaves of the screen.
   tab.resize(390, 400)
   tab.tap("Rename Town 98")
   for typed in [longer, long] {
-    tab.type(field, typed)
-    for target in [field, "Save", "Cancel"] { expect_on_phone(tab, target) }
+    tab.type(new_name_field, typed)
+    for target in [new_name_field, "Save", "Cancel"] { expect_on_phone(tab, target) }
     tab.tap("Save")
     wait(300ms)
     if typed == longer { expect_on_phone(tab, "Save") }

@@ -1,7 +1,7 @@
 import test_tabs { BrowserTab, css, role, wait }
 import ./helpers {
-  base_side, let_snow_settle, name_field, on_shelf, open_page, press, reload, resting_snow, shrink,
-  stock, stored_snow, tally, type_name,
+  all_on_the_glass, base_side, let_snow_settle, name_field, on_shelf, open_page, press, reload,
+  resting_snow, stock, stored_snow, tally, type_name,
 }
 
 with test_tabs
@@ -89,7 +89,7 @@ test "a double click or tap on Remove this globe removes it once, and Undo has i
   press(tab, "Undo")
   reload(tab)
   expect on_shelf(tab) == ["Lima", "Pargue"] and stored_snow(tab, "Pargue") == pargue
-  expect base_side(tab) == "top" and tally(tab) == ["0", "0", "0", "4,000"]
+  expect base_side(tab) == "top" and tally(tab) == all_on_the_glass
 }
 
 test "a double click or tap on Keep this globe keeps it, and a press a second later counts" {

@@ -1,5 +1,7 @@
 import test_tabs { becomes_true, css, wait }
-import ./helpers { base_side, color, flakes, globe, open_page, point, shrink, type_name }
+import ./helpers {
+  all_on_the_glass, base_side, color, flakes, globe, open_page, point, shrink, tally, type_name,
+}
 
 with test_tabs
 
@@ -34,11 +36,11 @@ test "retyping a curly apostrophe as a straight one leaves the snow where it lie
   shrink(tab)
   expect tab.title() == "Grandma\u{2019}s House in a Snow Globe"
   expect becomes_true(35s, () => flakes(tab, "Adrift") == 0)
-  counts = tab.texts(css(".tally dd"))
+  counts = tally(tab)
   type_name(tab, "Grandma's House")
   wait(400ms)
   expect tab.title() == "Grandma's House in a Snow Globe"
-  expect tab.texts(css(".tally dd")) == counts
+  expect tally(tab) == counts
 }
 
 test "turning the globe over gathers every flake, and righting it lets them all go" {
@@ -46,11 +48,11 @@ test "turning the globe over gathers every flake, and righting it lets them all 
   tab = open_page()
   shrink(tab)
   tab.click("Turn over")
-  expect becomes_true(40s, () => tab.texts(css(".tally dd")) == ["0", "0", "0", "4,000"])
+  expect becomes_true(40s, () => tally(tab) == all_on_the_glass)
   expect tab.attribute(css(".bar .at-glass"), "style") == "width: 100%;"
   tab.click("Set upright")
   wait(1500ms)
-  expect tab.texts(css(".tally dd")) == ["4,000", "0", "0", "0"]
+  expect tally(tab) == ["4,000", "0", "0", "0"]
 }
 
 test "a tap on the glass, a drag to and fro, and the S key each stir up the snow" {
