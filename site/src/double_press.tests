@@ -1,6 +1,9 @@
 // Whatever a double click's first half puts under the pointer, its second half changes nothing.
-import test_tabs { css, wait }
-import ./helpers { first_snow, on_shelf, open_page, press, shrink, stock, stored_snow }
+import test_tabs { BrowserTab, css, wait }
+import ./helpers {
+  all_on_the_glass, base_side, first_snow, let_snow_settle, on_shelf, open_page, press, reload,
+  resting_snow, shrink, stock, stored_snow, tally, type_name,
+}
 
 with test_tabs
 
@@ -36,29 +39,65 @@ test "a double click on any button that changes the collection does what one cli
   }
 }
 
-// Stet drops a second click that lands on another control, but this one stays and changes its job.
+type Way = mouse | finger | key
+
+// Stet drops a second click that lands on another control, but Keep this globe stays where it is
+// and changes its job. This presses it once, and then again after each gap.
+fn press_keep_or_remove(tab: BrowserTab, way: Way, gaps: [Duration]) {
+  button = css(".shelf .heading button")
+  for gap in [0ms].list() + gaps {
+    wait(gap)
+    match way {
+      :mouse => tab.click(button)
+      :finger => tab.tap(button)
+      :key => tab.press_in(button, "enter")
+    }
+  }
+}
+
 test "quick presses of any kind on Keep or Remove this globe act once, and a later one counts" {
   set_time_limit(300s)
   (way, gaps) = each(
-    ("mouse", [30ms, 30ms]),
-    ("mouse", [500ms, 100ms]),
-    ("finger", [300ms, 300ms]),
-    ("key", [200ms, 200ms]),
+    (Way.mouse, [30ms, 30ms]),
+    (Way.mouse, [500ms, 100ms]),
+    (Way.finger, [300ms, 300ms]),
+    (Way.key, [200ms, 200ms]),
   )
-  button = css(".shelf .heading button")
   tab = open_page(address: "/?name=Oslo")
   shrink(tab)
   for is_kept in [true, false] {
-    for gap in [0ms, gaps[0], gaps[1]] {
-      wait(gap)
-      match way {
-        "mouse" => tab.click(button)
-        "finger" => tab.tap(button)
-        else => tab.press_in(button, "enter")
-      }
-    }
-
+    press_keep_or_remove(tab, way, gaps)
     wait(1s - gaps[0] - gaps[1])
     expect on_shelf(tab).has("Oslo") == is_kept and tab.is_visible("Undo") == not is_kept
   }
+}
+
+test "a double click or tap on Remove this globe removes it once, and Undo has its snow" {
+  set_time_limit(240s)
+  pargue = resting_snow("Pargue", degrees: 180.0)
+  tab = open_page(address: "/?name=Pargue")
+  stock(tab, [("Lima", none), ("Pargue", pargue)])
+  tab.click("Set upright")
+  let_snow_settle(tab)
+  press_keep_or_remove(tab, each(Way.mouse, Way.finger), [200ms])
+  wait(500ms)
+  expect on_shelf(tab) == ["Lima"] and tab.count("Undo") == 1
+
+  press(tab, "Undo")
+  reload(tab)
+  expect on_shelf(tab) == ["Lima", "Pargue"] and stored_snow(tab, "Pargue") == pargue
+  expect base_side(tab) == "top" and tally(tab) == all_on_the_glass
+}
+
+test "a double click or tap on Keep this globe keeps it, and a press a second later counts" {
+  set_time_limit(240s)
+  tab = open_page()
+  stock(tab, [("Lima", none)])
+  type_name(tab, "Bern")
+  let_snow_settle(tab)
+  press_keep_or_remove(tab, each(Way.mouse, Way.finger), [200ms])
+  wait(800ms)
+  expect on_shelf(tab) == ["Bern", "Lima"] and tab.count(css(".toast")) == 0
+  press(tab, "Remove this globe")
+  expect on_shelf(tab) == ["Lima"] and tab.is_visible("Removed Bern.")
 }

@@ -1,8 +1,5 @@
-import test_tabs { BrowserTab, css, role, wait }
-import ./helpers {
-  all_on_the_glass, base_side, let_snow_settle, name_field, on_shelf, open_page, press, reload,
-  resting_snow, stock, stored_snow, tally, type_name,
-}
+import test_tabs { css, role, wait }
+import ./helpers { name_field, on_shelf, open_page, press, type_name }
 
 with test_tabs
 
@@ -65,42 +62,4 @@ test "an old shelf's invisible name is Nowhere, and isn't shown beside it" {
   expect on_shelf(tab) == ["Nowhere", "Oslo"]
   press(tab, "Remove this globe")
   expect on_shelf(tab) == ["Oslo"]
-}
-
-fn press_twice(tab: BrowserTab, by_finger: Bool) {
-  button = css(".shelf .heading button")
-  for _ in 0..2 {
-    if by_finger { tab.tap(button) } else { tab.click(button) }
-    wait(200ms)
-  }
-}
-
-test "a double click or tap on Remove this globe removes it once, and Undo has its snow" {
-  set_time_limit(240s)
-  pargue = resting_snow("Pargue", degrees: 180.0)
-  tab = open_page(address: "/?name=Pargue")
-  stock(tab, [("Lima", none), ("Pargue", pargue)])
-  tab.click("Set upright")
-  let_snow_settle(tab)
-  press_twice(tab, each(false, true))
-  wait(300ms)
-  expect on_shelf(tab) == ["Lima"] and tab.count("Undo") == 1
-
-  press(tab, "Undo")
-  reload(tab)
-  expect on_shelf(tab) == ["Lima", "Pargue"] and stored_snow(tab, "Pargue") == pargue
-  expect base_side(tab) == "top" and tally(tab) == all_on_the_glass
-}
-
-test "a double click or tap on Keep this globe keeps it, and a press a second later counts" {
-  set_time_limit(240s)
-  tab = open_page()
-  stock(tab, [("Lima", none)])
-  type_name(tab, "Bern")
-  let_snow_settle(tab)
-  press_twice(tab, each(false, true))
-  wait(600ms)
-  expect on_shelf(tab) == ["Bern", "Lima"] and tab.count(css(".toast")) == 0
-  press(tab, "Remove this globe")
-  expect on_shelf(tab) == ["Lima"] and tab.is_visible("Removed Bern.")
 }
