@@ -3,11 +3,12 @@ import test_tabs { BrowserTab, becomes_true, css, role, wait }
 import ./cabinet_file { Entry, as_snow }
 import ./globe { Globe }
 import ./helpers {
-  add_file, all_on_the_glass, at_rest, exhibit, first_snow, flakes, in_cabinet, name_field,
-  on_shelf, open_cabinet, open_page, press, reload, resting_snow, save_cabinet, stock, stored_snow,
-  tally, tally_of, without_snow,
+  add_file, all_on_the_glass, exhibit, first_snow, flakes, in_cabinet, name_field, on_shelf,
+  open_cabinet, open_page, press, reload, save_cabinet, settled_snow, stock, stored_snow, tally,
+  tally_of, without_snow,
 }
 import ./keepsake { Damage, Keepsake, damaged }
+import ./sessions { settled_globe }
 
 with test_tabs
 
@@ -130,7 +131,7 @@ test "a move that there's no room for is refused, and isn't made later" {
 
 test "choosing a globe closes the cabinet and puts it on show, even if it's there already" {
   set_time_limit(120s)
-  oslo = at_rest("Oslo")
+  oslo = settled_globe("Oslo")
   tab = open_page()
   stock(tab, [("Lima", "[oops"), ("Oslo", keepsake.write(oslo))])
   for _ in 0..2 {
@@ -175,12 +176,12 @@ test "a full cabinet shows 18 globes on a desktop, and three to a row on a phone
 
 test "a saved cabinet is added after another browser's globes, and never replaces one" {
   set_time_limit(180s)
-  (prague, lima) = (resting_snow("Prague", degrees: 180.0), first_snow("Lima"))
+  (prague, lima) = (settled_snow("Prague", degrees: 180.0), first_snow("Lima"))
   home = open_cabinet([("Prague", prague), ("OSLO", first_snow("Oslo")), ("Lima", lima)])
   file = save_cabinet(home)
   home.close()
 
-  oslo = resting_snow("Oslo")
+  oslo = settled_snow("Oslo")
   tab = open_cabinet([("Kyoto", none), ("Oslo", oslo)], browser: "elsewhere")
   for notice in ["Added 2 globes and skipped 1.", "Added 0 globes and skipped 3."] {
     add_file(tab, file)
@@ -204,7 +205,7 @@ test "a name that a file repeats is added once, and none picks up snow that was 
 
 test "damaged snow in a file costs only that globe its snow" {
   set_time_limit(300s)
-  prague = Keepsake.of(at_rest("Prague", degrees: 180.0))
+  prague = Keepsake.of(settled_globe("Prague", degrees: 180.0))
   damage: Damage = each(
     :one_too_few, :in_a_building, :outside_the_glass, :lying_on_nothing, :two_in_a_cell, :too_heavy,
   )

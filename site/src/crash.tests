@@ -4,7 +4,7 @@ import ./cabinet_file { Entry, as_snow }
 import ./dice { Dice }
 import ./helpers {
   add_file, all_on_the_glass, first_snow, flakes, in_cabinet, on_shelf, open_page, press, reload,
-  rename, resting_snow, shrink, stock, stored_snow, tally,
+  rename, settled_snow, shrink, stock, stored_snow, tally,
 }
 
 with test_tabs
@@ -47,7 +47,7 @@ test "after any changes and a crash, the collection is as it was at some moment,
   tab = open_page(address: "/?name=Bern")
   shrink(tab)
   stock(tab, [
-    ("Bern", resting_snow("Bern")), ("Lima", first_snow("Lima")), ("Oslo", first_snow("Oslo")),
+    ("Bern", settled_snow("Bern")), ("Lima", first_snow("Lima")), ("Oslo", first_snow("Oslo")),
   ])
   for round in 0..3 {
     press(tab, "Open the cabinet")
@@ -67,7 +67,7 @@ test "after any changes and a crash, the collection is as it was at some moment,
 test "a globe that only the crash had lost is on show with its snow from the first" {
   set_time_limit(120s)
   tab = open_page(address: "/?name=Pargue")
-  stock(tab, [("Pargue", resting_snow("Pargue", degrees: 180.0))])
+  stock(tab, [("Pargue", settled_snow("Pargue", degrees: 180.0))])
   before = local_storage(tab)
   press(tab, "Open the cabinet")
   rename(tab, "Pargue", "Prague")
@@ -78,7 +78,7 @@ test "a globe that only the crash had lost is on show with its snow from the fir
 
 test "a globe that's kept under a removed one's name has the new snow, which stays" {
   set_time_limit(180s)
-  (old_snow, new_snow) = (first_snow("Pargue"), resting_snow("Pargue"))
+  (old_snow, new_snow) = (first_snow("Pargue"), settled_snow("Pargue"))
   tab = open_page(address: "/?name=Pargue")
   stock(tab, [("Pargue", new_snow)])
   tab.store_file("snow/pargue", old_snow.bytes)

@@ -2,7 +2,7 @@
 import test_tabs { BrowserTab, css, wait }
 import ./helpers {
   all_on_the_glass, base_side, first_snow, let_snow_settle, on_shelf, open_page, press, reload,
-  resting_snow, shrink, stock, stored_snow, tally, type_name,
+  settled_snow, shrink, stock, stored_snow, tally, type_name,
 }
 
 with test_tabs
@@ -74,7 +74,7 @@ test "quick presses of any kind on Keep or Remove this globe act once, and a lat
 
 test "a double click or tap on Remove this globe removes it once, and Undo has its snow" {
   set_time_limit(240s)
-  pargue = resting_snow("Pargue", degrees: 180.0)
+  pargue = settled_snow("Pargue", degrees: 180.0)
   tab = open_page(address: "/?name=Pargue")
   stock(tab, [("Lima", none), ("Pargue", pargue)])
   tab.click("Set upright")

@@ -1,45 +1,37 @@
 import math { pi, tau }
 import ./census { Census }
-import ./hand { Hand }
+import ./sessions { Session, Step, is_in_crown }
 import ./vector { Vector }
 
-const tick = 1.0 / 60.0
-
-fn hold(edit globe: Globe, angle: F64, seconds: Int) {
-  for _ in 0..seconds * 60 { globe.advance(Motion { angle }, tick) }
-}
+fn session_of(name: Str) -> Session { Session { globe: Globe(name), step: :one_frame } }
 
 test "left alone, all the snow settles on the roofs and in the streets, and stays there" {
   set_time_limit(180s)
-  var globe = Globe(each("Oslo", "Kyoto", ""))
-  expect not globe.is_calm()
-  hold(edit globe, 0.0, 30)
-  expect globe.is_calm()
-  census = Census.of(globe.snow)
+  var session = session_of(each("Oslo", "Kyoto", ""))
+  expect not session.globe.is_calm()
+  session.wait_seconds(30)
+  expect session.globe.is_calm()
+  census = Census.of(session.globe.snow)
   expect census.count(:adrift) == 0
   expect census.count(:buildings) > 300 and census.count(:streets) > 2000
 
-  before = globe.snow.flakes
-  hold(edit globe, 20.0.to_radians(), 1)
-  expect globe.snow.flakes == before
+  before = session.globe.snow.flakes
+  session.hold_at(20.0.to_radians())
+  session.wait_seconds(1)
+  expect session.globe.snow.flakes == before
 }
 
 test "upside down, every flake gathers in the crown, and righted, they all fall" {
   set_time_limit(180s)
-  var globe = Globe(each("Oslo", "Kyoto", "Lima"))
-  hold(edit globe, 0.0, 10)
-  hold(edit globe, pi, 30)
-  expect globe.snow.flakes.count(flake => flake.is_settled() and flake.cell.row < 70) == 4000
+  var session = session_of(each("Oslo", "Kyoto", "Lima"))
+  session.wait_seconds(10)
+  session.hold_at(pi)
+  session.wait_seconds(30)
+  expect session.globe.snow.flakes.count(flake => flake.is_settled() and is_in_crown(flake)) == 4000
 
-  hold(edit globe, 0.0, 1)
-  expect Census.of(globe.snow).count(:adrift) == 4000
-}
-
-fn handle(edit globe: Globe, edit hand: Hand, seconds: Int) {
-  for _ in 0..seconds * 60 {
-    hand.advance(tick)
-    globe.advance(hand.motion, tick)
-  }
+  session.hold_at(0.0)
+  session.wait_seconds(1)
+  expect Census.of(session.globe.snow).count(:adrift) == 4000
 }
 
 // The sky is cut into a west, a middle and an east. This is how many flakes the emptiest one has.
@@ -50,34 +42,34 @@ fn thinnest_snowfall(globe: Globe) -> Int {
 
 test "a shake or a twist lifts the old drifts and fills the sky, and then new drifts are laid" {
   set_time_limit(180s)
-  var globe = Globe("Oslo"), hand = Hand()
-  handle(edit globe, edit hand, 30)
-  if each("shake", "twist") == "shake" { hand.shake() } else { hand.turn(tau) }
-  handle(edit globe, edit hand, 2)
-  expect Census.of(globe.snow).count(:adrift) > 3800
-  expect thinnest_snowfall(globe) > 300
-  handle(edit globe, edit hand, 35)
-  expect Census.of(globe.snow).count(:adrift) == 0
+  var session = session_of("Oslo")
+  session.wait_seconds(30)
+  if each("shake", "twist") == "shake" { session.hand.shake() } else { session.hand.turn(tau) }
+  session.wait_seconds(2)
+  expect Census.of(session.globe.snow).count(:adrift) > 3800
+  expect thinnest_snowfall(session.globe) > 300
+  session.wait_seconds(35)
+  expect Census.of(session.globe.snow).count(:adrift) == 0
 }
 
 // Flakes once jammed against drifts that lay another way, and were trapped under a fir's boughs.
 test "all the snow comes to rest in a globe that's left leaning" {
   set_time_limit(300s)
-  var globe = Globe("Snowhaven"), hand = Hand()
-  handle(edit globe, edit hand, 20)
-  hand.turn(each(60.0, 75.0, 165.0).to_radians())
-  handle(edit globe, edit hand, 40)
-  expect Census.of(globe.snow).count(:adrift) == 0
+  var session = session_of("Snowhaven")
+  session.wait_seconds(20)
+  session.hand.turn(each(60.0, 75.0, 165.0).to_radians())
+  session.wait_seconds(40)
+  expect Census.of(session.globe.snow).count(:adrift) == 0
 }
 
 test "righting the globe makes a blizzard across the whole sky, and not a clump" {
   set_time_limit(180s)
-  var globe = Globe("Oslo"), hand = Hand()
-  hand.turn_over()
-  handle(edit globe, edit hand, 25)
-  hand.turn_over()
-  handle(edit globe, edit hand, 3)
-  expect thinnest_snowfall(globe) > 300
+  var session = session_of("Oslo")
+  session.hand.turn_over()
+  session.wait_seconds(25)
+  session.hand.turn_over()
+  session.wait_seconds(3)
+  expect thinnest_snowfall(session.globe) > 300
 }
 
 // This is for the flakes of these weights that are in an eastward current.
@@ -92,7 +84,10 @@ fn mean_eastward_speed(globe: Globe, lightest: F64, heaviest: F64) -> F64 {
 test "a jolt throws the heavy flakes against the flow, while the light ones go with it" {
   var globe = Globe("Oslo")
   for _ in 0..8 {
-    globe.advance(Motion { spin: first_swirl, jolt: Vector { x: 6000.0 } }, tick)
+    globe.advance(
+      Motion { spin: first_swirl, jolt: Vector { x: 6000.0 } },
+      Step.one_frame.seconds(),
+    )
   }
 
   expect mean_eastward_speed(globe, 0.0, 0.15) > 10.0
@@ -119,9 +114,10 @@ test "however it's handled, nothing blows up, and no flake strays from its cell"
 }
 
 test "a globe that's turned clockwise onto its side tips its snow to the east" {
-  var globe = Globe("Oslo")
-  hold(edit globe, pi / 2.0, 5)
-  expect globe.snow.flakes.sum(flake => Int(flake.cell.column)) / flake_count > 270
+  var session = session_of("Oslo")
+  session.hold_at(pi / 2.0)
+  session.wait_seconds(5)
+  expect session.globe.snow.flakes.sum(flake => Int(flake.cell.column)) / flake_count > 270
 }
 
 test "to a city that's been turned clockwise onto its side, a jolt to the right is northward" {

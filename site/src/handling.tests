@@ -6,36 +6,16 @@ import ./hand { Hand }
 import ./helpers { kept_parts }
 import ./keepsake
 import ./names
+import ./sessions { Session, is_in_crown }
 import ./vector { Vector }
 
-const step = 0.02
-
-type Session { globe: Globe, hand: Hand = Hand() }
-
-fn Session.wait(edit self, steps: Int) {
-  for _ in 0..steps {
-    @hand.advance(step)
-    @globe.advance(@hand.motion, step)
-  }
-}
-
-// Leaves the globe alone for up to a minute.
-fn Session.comes_to_rest(edit self) -> Bool {
-  for _ in 0..60 {
-    @wait(50)
-    if @hand.is_still() and @globe.is_calm() { return true }
-  }
-
-  false
-}
-
-fn Session.in_crown(self) -> Int { @globe.snow.flakes.count(flake => flake.cell.row < 70) }
+fn in_crown(session: Session) -> Int { session.globe.snow.flakes.count(is_in_crown) }
 
 // Ten degrees a second leaves the water almost still.
-fn Session.turn_gently(edit self, degrees: Int) {
+fn turn_gently(edit session: Session, degrees: Int) {
   for _ in 0..5 * degrees.abs() {
-    @hand.turn((0.2 * F64(degrees.sign())).to_radians())
-    @wait(1)
+    session.hand.turn((0.2 * F64(degrees.sign())).to_radians())
+    session.wait(1)
   }
 }
 
@@ -43,28 +23,28 @@ fn Session.turn_gently(edit self, degrees: Int) {
 type Move = shake | twist | turn_over | tilt | grab | drag | let_go
 
 // Makes twelve moves, some in a flurry and some a few seconds apart.
-fn Session.play(edit self, seed: u32) {
+fn play(edit session: Session, seed: u32) {
   var dice = Dice(seed)
   for _ in 0..12 {
     place = Vector { x: dice.amount(-300.0, 300.0), y: dice.amount(-300.0, 300.0) }
     match dice.pick(Move.all) {
-      :shake => @hand.shake()
-      :twist => @hand.turn(tau)
-      :turn_over => @hand.turn_over()
-      :tilt => @hand.turn(F64(15 * dice.between(-12, 12)).to_radians())
-      :grab => @hand.grab(place)
-      :drag => @hand.drag(place)
-      :let_go => @hand.let_go()
+      :shake => session.hand.shake()
+      :twist => session.hand.turn(tau)
+      :turn_over => session.hand.turn_over()
+      :tilt => session.hand.turn(F64(15 * dice.between(-12, 12)).to_radians())
+      :grab => session.hand.grab(place)
+      :drag => session.hand.drag(place)
+      :let_go => session.hand.let_go()
     }
 
-    @wait(dice.pick([1, 5, 25, 200]))
-    for flake in @globe.snow.flakes {
+    session.wait(dice.pick([1, 5, 25, 200]))
+    for flake in session.globe.snow.flakes {
       expect flake.velocity.length() < 10_000.0
       expect flake.offset.x.abs() <= 0.5 and flake.offset.y.abs() <= 0.5
     }
   }
 
-  @hand.let_go()
+  session.hand.let_go()
 }
 
 // A run takes seconds, so this has 24 seeds and not the 200 that a parameter would get.
@@ -72,7 +52,7 @@ test "after random handling the snow comes to rest, and can be gathered and let 
   set_time_limit(300s)
   seed = u32(each(0..24))
   var session = Session { globe: Globe("Town {seed}") }
-  session.play(seed)
+  play(edit session, seed)
   expect session.comes_to_rest()
 
   if session.hand.is_overturned() {
@@ -82,7 +62,7 @@ test "after random handling the snow comes to rest, and can be gathered and let 
 
   session.hand.turn_over()
   expect session.comes_to_rest()
-  expect session.in_crown() == 4000
+  expect in_crown(session) == 4000
 
   session.hand.turn_over()
   session.wait(75)
@@ -90,9 +70,10 @@ test "after random handling the snow comes to rest, and can be gathered and let 
 }
 
 // Keeps the snow, and takes it down again.
-fn Session.restored(self, name: Str) -> Session {
-  globe = keepsake.read(keepsake.write(@globe), name) else panic("real snow counted as damaged")
-  expect kept_parts(globe) == kept_parts(@globe) and globe.tilt == @globe.tilt
+fn restored(session: Session, name: Str) -> Session {
+  globe =
+    keepsake.read(keepsake.write(session.globe), name) else panic("real snow counted as damaged")
+  expect kept_parts(globe) == kept_parts(session.globe) and globe.tilt == session.globe.tilt
   Session { globe, hand: Hand(globe.tilt) }
 }
 
@@ -101,16 +82,16 @@ test "snow that's kept at any moment comes back the same, and comes to rest or s
   seed = u32(each(100..108))
   name = "Town {seed}"
   var session = Session { globe: Globe(name) }
-  session.play(seed)
+  play(edit session, seed)
   session.hand.turn(F64(45 * (seed % 8)).to_radians())
   for steps in [1, 10, 30, 100, 300] {
     session.wait(steps)
-    _ = session.restored(name)
+    _ = restored(session, name)
   }
 
-  session = session.restored(name)
+  session = restored(session, name)
   expect session.comes_to_rest()
-  var again = session.restored(name)
+  var again = restored(session, name)
   again.wait(50)
   expect again.globe.snow.flakes == session.globe.snow.flakes
 }
@@ -122,7 +103,7 @@ test "every flake gathers in the crown of each city that the page suggests" {
   session.wait(400)
   session.hand.turn_over()
   expect session.comes_to_rest()
-  expect session.in_crown() == 4000
+  expect in_crown(session) == 4000
 }
 
 // A few flakes once settled during the turn, and stayed on the side of the glass.
@@ -133,7 +114,7 @@ test "every flake gathers in the crown, even from a globe that was left nearly u
   expect session.comes_to_rest()
   session.hand.turn(30.0.to_radians())
   expect session.comes_to_rest()
-  expect session.in_crown() == 4000
+  expect in_crown(session) == 4000
 }
 
 // A flake once slid uphill off the glass onto a drift, and back down, for ever.
@@ -161,7 +142,7 @@ test "every flake gathers in the crown from a globe that was left three quarters
   expect session.comes_to_rest()
   session.hand.turn(44.0.to_radians())
   expect session.comes_to_rest()
-  expect session.in_crown() == 4000
+  expect in_crown(session) == 4000
 }
 
 test "every flake gathers in the crown when the last 22 degrees are turned gently" {
@@ -169,9 +150,9 @@ test "every flake gathers in the crown when the last 22 degrees are turned gentl
   var session = Session { globe: Globe("Oslo") }
   session.hand.turn(158.0.to_radians())
   expect session.comes_to_rest()
-  session.turn_gently(22)
+  turn_gently(edit session, 22)
   expect session.comes_to_rest()
-  expect session.in_crown() == 4000
+  expect in_crown(session) == 4000
 }
 
 test "every flake gathers in the crown from any lean, in stages of any size and speed" {
@@ -185,7 +166,7 @@ test "every flake gathers in the crown from any lean, in stages of any size and 
   while degrees_left > 0 {
     stage = min(dice.pick([4, 15, 45]), degrees_left)
     if dice.chance(50) {
-      session.turn_gently(way * stage)
+      turn_gently(edit session, way * stage)
     } else {
       session.hand.turn(F64(way * stage).to_radians())
     }
@@ -195,5 +176,5 @@ test "every flake gathers in the crown from any lean, in stages of any size and 
   }
 
   expect session.comes_to_rest()
-  expect session.in_crown() == 4000
+  expect in_crown(session) == 4000
 }

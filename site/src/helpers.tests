@@ -4,10 +4,11 @@ import test_tabs { BrowserTab, TestColor, becomes_true, css, open_blank_tab, rol
 import ./census { Census }
 import ./collection { Collection }
 import ./flake { Rest }
-import ./globe as whole { Globe, Motion }
+import ./globe as whole { Globe }
 import ./grid { Cell }
 import ./keepsake
 import ./names { name_key }
+import ./sessions { settled_globe }
 
 // Every frame is painted in software, so these tests go at the slowest rate that loses no time.
 pub fn open_page(address: Str = "/", browser: Str = "tab") -> BrowserTab {
@@ -74,15 +75,6 @@ pub fn let_snow_settle(tab: BrowserTab) {
   wait(200ms)
 }
 
-// A globe that's been held at this angle until all its snow has settled.
-pub fn at_rest(name: Str, degrees: F64 = 0.0) -> Globe {
-  var resting = Globe(name)
-  loop {
-    resting.advance(Motion { angle: degrees.to_radians() }, 0.02)
-    if resting.snow.flakes.all(flake => flake.is_settled()) { return resting }
-  }
-}
-
 // All that's kept of each flake.
 pub fn kept_parts(kept: Globe) -> List<(Cell, F64, Rest?)> {
   kept.snow.flakes.map(flake => (flake.cell, flake.weight, flake.rest))
@@ -133,8 +125,8 @@ pub fn stock(tab: BrowserTab, globes: [(Text, Text?)]) {
   reload(tab)
 }
 
-pub fn resting_snow(name: Str, degrees: F64 = 0.0) -> Text {
-  keepsake.write(at_rest(name, degrees: degrees))
+pub fn settled_snow(name: Str, degrees: F64 = 0.0) -> Text {
+  keepsake.write(settled_globe(name, degrees: degrees))
 }
 
 // Any moment will do where the snow is only compared.

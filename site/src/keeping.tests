@@ -1,9 +1,10 @@
 import test_tabs { BrowserTab, becomes_true, css, wait }
 import ./helpers {
-  all_on_the_glass, at_rest, base_side, choose, flakes, has_fresh_snowfall, kept_globe,
-  let_snow_settle, on_shelf, open_page, press, reload, resting_snow, shrink, stock, stored_snow,
-  tally, tally_of, type_name,
+  all_on_the_glass, base_side, choose, flakes, has_fresh_snowfall, kept_globe, let_snow_settle,
+  on_shelf, open_page, press, reload, settled_snow, shrink, stock, stored_snow, tally, tally_of,
+  type_name,
 }
+import ./sessions { settled_globe }
 
 with test_tabs
 
@@ -41,7 +42,7 @@ test "Prague comes back upside down and at rest, however it's called for" {
 test "a kept name never shows a fresh snowfall first" {
   set_time_limit(120s)
   tab = open_page(address: "/?name=Prague")
-  stock(tab, [("Prague", resting_snow("Prague", degrees: 180.0))])
+  stock(tab, [("Prague", settled_snow("Prague", degrees: 180.0))])
   tab.reload()
   always(() => flakes(tab, "Adrift") == 0, () => wait(1s))
   expect tally(tab) == all_on_the_glass
@@ -105,7 +106,7 @@ test "playing changes nothing that's kept, and Keep this snow changes only the s
 
 test "choosing a globe in mid-shake puts its snow back, and stops the shake" {
   set_time_limit(120s)
-  oslo = at_rest("Oslo")
+  oslo = settled_globe("Oslo")
   tab = open_page(address: "/?name=Oslo")
   shrink(tab)
   stock(tab, [("Oslo", keepsake.write(oslo))])
@@ -130,7 +131,7 @@ test "an old shelf's globe gets a fresh snowfall until its snow is kept" {
 
 test "damaged snow in the browser gives a fresh snowfall, and harms no other globe" {
   set_time_limit(120s)
-  oslo = at_rest("Oslo")
+  oslo = settled_globe("Oslo")
   tab = open_page(address: "/?name=Lima")
   shrink(tab)
   stock(tab, [("Lima", none), ("Oslo", keepsake.write(oslo))])
@@ -147,13 +148,13 @@ test "snow falls if its tilt was edited to one that it can't hold" {
   set_time_limit(120s)
   tab = open_page(address: "/?name=Oslo")
   shrink(tab)
-  stock(tab, [("Oslo", resting_snow("Oslo").replace(`"tilt":0,`, `"tilt":3,`))])
+  stock(tab, [("Oslo", settled_snow("Oslo").replace(`"tilt":0,`, `"tilt":3,`))])
   expect becomes_true(2s, () => flakes(tab, "Adrift") > 3000)
 }
 
 test "a full browser says so, and loses nothing" {
   set_time_limit(120s)
-  oslo = at_rest("Oslo")
+  oslo = settled_globe("Oslo")
   tab = open_page(address: "/?name=Oslo")
   stock(tab, [("Oslo", keepsake.write(oslo))])
   tab.set_storage_full(true)
@@ -174,7 +175,7 @@ test "a full browser says so, and loses nothing" {
 
 test "Undo brings a globe back with its spelling, snow and place, even after a full browser" {
   set_time_limit(120s)
-  snow = resting_snow("Oslo")
+  snow = settled_snow("Oslo")
   tab = open_page(address: "/?name=OSLO")
   stock(tab, [("Lima", none), ("Oslo", snow), ("Kyoto", none)])
   press(tab, "Remove this globe")
@@ -194,7 +195,7 @@ test "Undo brings a globe back with its spelling, snow and place, even after a f
 test "a removed globe's snow goes when Undo does, even in a full browser" {
   set_time_limit(120s)
   tab = open_page(address: "/?name=Oslo")
-  stock(tab, [("Lima", "Lima's snow"), ("Oslo", resting_snow("Oslo"))])
+  stock(tab, [("Lima", "Lima's snow"), ("Oslo", settled_snow("Oslo"))])
   press(tab, "Remove this globe")
   tab.set_storage_full(each(false, true))
   press(tab, "Dismiss")
@@ -215,7 +216,7 @@ test "a globe that's been kept again keeps its snow when an old Undo goes" {
 test "Undo doesn't change a globe that's been kept again since" {
   set_time_limit(120s)
   tab = open_page(address: "/?name=Oslo")
-  stock(tab, [("Lima", none), ("Oslo", resting_snow("Oslo"))])
+  stock(tab, [("Lima", none), ("Oslo", settled_snow("Oslo"))])
   press(tab, "Remove this globe")
   press(tab, "Shake")
   wait(1s)
@@ -228,7 +229,7 @@ test "Undo doesn't change a globe that's been kept again since" {
 
 test "two tabs share one collection, and each has its own snow on show" {
   set_time_limit(180s)
-  oslo = at_rest("Oslo")
+  oslo = settled_globe("Oslo")
   first = open_page(address: "/?name=Oslo")
   shrink(first)
   stock(first, [("Oslo", keepsake.write(oslo))])

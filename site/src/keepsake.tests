@@ -1,6 +1,6 @@
 import math
-import ./globe { Motion }
-import ./helpers { at_rest, kept_parts }
+import ./helpers { kept_parts }
+import ./sessions { Session, settled_globe }
 import ./terrain { Terrain }
 
 // Prague, upside down. Its flakes are all adrift in the middle of the sky, but for one that lies in
@@ -126,16 +126,17 @@ test "snow is written in the form that README.md gives" {
 
 test "drifts belong to their own city, under any spelling of its name" {
   set_time_limit(120s)
-  oslo = at_rest("Oslo")
+  oslo = settled_globe("Oslo")
   expect read(write(oslo), "OSLO").map(kept_parts) == kept_parts(oslo)
   expect read(write(oslo), "Lima") is none
 }
 
 test "kept flakes sink through still water" {
-  var restored = sound_snow().globe("Prague") else panic("it's sound")
-  for _ in 0..50 { restored.advance(Motion { angle: math.pi }, 0.02) }
-  expect restored.water.is_calm()
+  var session = Session { globe: sound_snow().globe("Prague") else panic("it's sound") }
+  session.hold_at(math.pi)
+  session.wait_seconds(1)
+  expect session.globe.water.is_calm()
 
   // They began around row 79.5, and at their weight they sink 24 cells a second.
-  expect restored.snow.flakes.sum(flake => Int(flake.cell.row)) / 4000 is 54..=60
+  expect session.globe.snow.flakes.sum(flake => Int(flake.cell.row)) / 4000 is 54..=60
 }

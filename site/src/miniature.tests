@@ -1,5 +1,5 @@
 import test_tabs { BrowserTab, TestColor, css, wait }
-import ./helpers { open_page, press, resting_snow, shrink, stock }
+import ./helpers { open_page, press, settled_snow, stock }
 
 with test_tabs
 
@@ -21,7 +21,7 @@ fn has_snow_in_crown(tab: BrowserTab) -> Bool {
 test "a miniature has the kept snow and tilt, and follows a change in any tab" {
   set_time_limit(180s)
   first = open_page(address: "/?name=Prague")
-  stock(first, [("Prague", resting_snow("Prague", degrees: 180.0))])
+  stock(first, [("Prague", settled_snow("Prague", degrees: 180.0))])
   second = open_page(address: "/?name=Oslo")
   expect has_snow_in_crown(first) and has_snow_in_crown(second)
 
@@ -35,6 +35,6 @@ test "a miniature has the kept snow and tilt, and follows a change in any tab" {
 test "a globe with no snow, or with damaged snow, stands upright" {
   set_time_limit(120s)
   tab = open_page()
-  stock(tab, [("Prague", each(none, some(resting_snow("Oslo", degrees: 90.0))))])
+  stock(tab, [("Prague", each(none, some(settled_snow("Oslo", degrees: 90.0))))])
   expect is_upright(tab)
 }

@@ -1,7 +1,7 @@
 import test_tabs { BrowserTab, css, wait }
 import ./cabinet_file { Entry, as_snow }
 import ./helpers {
-  add_file, close_cabinet, first_snow, on_shelf, open_page, press, reload, rename, resting_snow,
+  add_file, close_cabinet, first_snow, on_shelf, open_page, press, reload, rename, settled_snow,
   shrink, stock, stored_snow, type_name,
 }
 
@@ -41,7 +41,7 @@ fn be_refused_everything(tab: BrowserTab) {
 
 test "no refused change in any tab touches the snow of a globe that's kept or on offer" {
   set_time_limit(600s)
-  (lima, oslo) = (resting_snow("Lima"), resting_snow("Oslo"))
+  (lima, oslo) = (settled_snow("Lima"), settled_snow("Oslo"))
   tab = open_page(address: "/?name=Oslo")
   stock(tab, [("Lima", lima), ("Oslo", oslo), ("Riga", none)])
   changer = if each(true, false) { tab } else { open_page(address: "/?name=Lima") }
@@ -62,7 +62,7 @@ test "a name's snow stays until the last of its Undos has gone, in any tab" {
   set_time_limit(180s)
   first = open_page(address: "/?name=Oslo")
   shrink(first)
-  stock(first, [("Oslo", resting_snow("Oslo"))])
+  stock(first, [("Oslo", settled_snow("Oslo"))])
   second = open_page(address: "/?name=Oslo")
   shrink(second)
   press(first, "Remove this globe")
@@ -79,7 +79,7 @@ test "a name's snow stays until the last of its Undos has gone, in any tab" {
 test "a removed globe's room can be had once the tab that offered Undo has gone" {
   set_time_limit(120s)
   first = open_page(address: "/?name=Oslo")
-  stock(first, [("Lima", "Lima's snow"), ("Oslo", resting_snow("Oslo"))])
+  stock(first, [("Lima", "Lima's snow"), ("Oslo", settled_snow("Oslo"))])
   second = open_page(address: "/?name=Bern")
   press(first, "Remove this globe")
   first.close()
@@ -90,7 +90,7 @@ test "a removed globe's room can be had once the tab that offered Undo has gone"
 
 test "a later visit sweeps away the snow that was left behind, and no other" {
   set_time_limit(180s)
-  bern = resting_snow("Bern")
+  bern = settled_snow("Bern")
   first = open_page(address: "/?name=Bern")
   stock(first, [("Bern", bern), ("Lima", "Lima's snow"), ("Oslo", "Oslo's snow")])
   press(first, "Open the cabinet")

@@ -1,7 +1,7 @@
 import ./flake { Rest }
-import ./globe { Motion }
-import ./helpers { at_rest, kept_parts }
+import ./helpers { kept_parts }
 import ./keepsake
+import ./sessions { Session, is_in_crown, settled_globe }
 
 // README.md's rule, worked the slow way. All that's in the water is left settled, and then flakes
 // that can't lie where they are come loose until there are none.
@@ -38,18 +38,9 @@ fn expect_least_disturbance(before: Globe, after: Globe) {
   }
 }
 
-fn comes_to_rest(edit globe: Globe, angle: F64) -> Bool {
-  for _ in 0..3000 {
-    globe.advance(Motion { angle }, 0.02)
-    if globe.snow.flakes.all(flake => flake.is_settled()) { return true }
-  }
-
-  false
-}
-
 test "snow in the crown lies just as it did, in any city" {
   set_time_limit(120s)
-  pargue = at_rest("Pargue", degrees: 180.0)
+  pargue = settled_globe("Pargue", degrees: 180.0)
   for name in ["Prague", "Oslo", "Kyoto", "Nowhere"] {
     moved = rehoused(pargue, name)
     expect moved.city == City(name) and moved.tilt == pargue.tilt
@@ -60,31 +51,34 @@ test "snow in the crown lies just as it did, in any city" {
 test "only the flakes that can't stay are disturbed, and they come to rest and can be gathered" {
   set_time_limit(300s)
   degrees = each(0, 15, -40, 60, -90, 130)
-  before = at_rest("Town {degrees}", degrees: F64(degrees))
+  before = settled_globe("Town {degrees}", degrees: F64(degrees))
   for name in ["Oslo", "Prague", "Atlantis", "Village {degrees}"] {
     expect_least_disturbance(before, rehoused(before, name))
   }
 
   name = "Village {degrees}"
-  var after =
+  after =
     keepsake.read(keepsake.write(rehoused(before, name)), name) else panic("it counted as damaged")
   stayed = after.snow.flakes.filter(flake => flake.is_settled())
   expect 0 < stayed.size < 4000
-  expect comes_to_rest(edit after, after.tilt)
-  expect stayed.all(flake => after.snow.flakes.has(flake))
-  expect comes_to_rest(edit after, 180.0.to_radians())
-  expect after.snow.flakes.all(flake => flake.cell.row < 70)
+
+  var session = Session { globe: after }
+  session.hold_at(after.tilt)
+  expect session.settles()
+  expect stayed.all(flake => session.globe.snow.flakes.has(flake))
+  session.hold_at(180.0.to_radians())
+  expect session.settles()
+  expect session.globe.snow.flakes.all(is_in_crown)
 }
 
 // Each turn catches drifts that lie several ways, with others in the air.
 test "snow that's kept in mid-fall can go to another city, and needn't change to stay in its own" {
   set_time_limit(300s)
-  var globe = at_rest("Oslo")
+  var session = Session { globe: settled_globe("Oslo") }
   for degrees in [50, 100, 180, 230, 300, 0] {
-    for _ in 0..60 {
-      globe.advance(Motion { angle: F64(degrees).to_radians() }, 0.02)
-    }
-
+    session.hold_at(F64(degrees).to_radians())
+    session.wait(60)
+    globe = session.globe
     expect_least_disturbance(globe, rehoused(globe, "Town {degrees}"))
     expect kept_parts(rehoused(globe, "OSLO")) == kept_parts(globe)
   }

@@ -1,14 +1,14 @@
 import test_tabs { BrowserTab, TestColor, css, role, wait }
 import ./city { City }
 import ./helpers {
-  add_file, all_on_the_glass, at_rest, base_side, choose, close_cabinet, color, exhibit, first_snow,
-  flakes, globe, has_fresh_snowfall, in_cabinet, kept_globe, kept_parts, let_snow_settle,
-  name_field, new_name_field, on_shelf, open_cabinet, open_page, press, reload, rename,
-  resting_snow, save_as, save_cabinet, shrink, stock, stored_snow, tally, tally_of, type_name,
-  without_snow,
+  add_file, all_on_the_glass, base_side, choose, close_cabinet, color, exhibit, first_snow, flakes,
+  globe, has_fresh_snowfall, in_cabinet, kept_globe, kept_parts, let_snow_settle, name_field,
+  new_name_field, on_shelf, open_cabinet, open_page, press, reload, rename, save_as, save_cabinet,
+  settled_snow, shrink, stock, stored_snow, tally, tally_of, type_name, without_snow,
 }
 import ./keepsake
 import ./rehousing { rehoused }
+import ./sessions { settled_globe }
 
 with test_tabs
 
@@ -18,7 +18,7 @@ fn complaint(tab: BrowserTab) -> Text { tab.texts(css("#complaint")).join("") }
 
 test "a globe is respelled by keyboard alone, and keeps its place, focus, tilt and snow" {
   set_time_limit(180s)
-  oslo = at_rest("oslo", degrees: 15.0)
+  oslo = settled_globe("oslo", degrees: 15.0)
   tab = open_cabinet([("Lima", none), ("oslo", keepsake.write(oslo)), ("Kyoto", none)])
   tab.focus(exhibit("oslo"))
   tab.press("tab")
@@ -42,7 +42,7 @@ test "a globe is respelled by keyboard alone, and keeps its place, focus, tilt a
 
 test "a globe takes its snow to another city, and no other globe changes" {
   set_time_limit(180s)
-  (oslo, lima) = (at_rest("Oslo", degrees: 15.0), first_snow("Lima"))
+  (oslo, lima) = (settled_globe("Oslo", degrees: 15.0), first_snow("Lima"))
   tab = open_cabinet([("Lima", lima), ("Oslo", keepsake.write(oslo)), ("Kyoto", none)])
   rename(tab, "Oslo", "New\u{a0}  York")
   expect in_cabinet(tab) == ["Lima", "New York", "Kyoto"] and tab.is_focused("Rename New York")
@@ -86,7 +86,7 @@ test "an old shelf's globe loses every old spelling, and picks up no snow that w
   set_time_limit(120s)
   house = "Grandma\u{2019}s House"
   tab = open_cabinet(without_snow([house, "Oslo", "Grandma's House"]))
-  tab.store_file("snow/nana's house", resting_snow("Nana's House").bytes)
+  tab.store_file("snow/nana's house", settled_snow("Nana's House").bytes)
   rename(tab, house, "Nana's House")
   reload(tab)
   expect on_shelf(tab) == ["Nana's House", "Oslo"]
@@ -97,7 +97,7 @@ test "an old shelf's globe loses every old spelling, and picks up no snow that w
 test "damaged snow stays damaged, even if it would fit the new city" {
   set_time_limit(120s)
   tab = open_cabinet(without_snow(["Lima"]))
-  damage: List<u8> = each(resting_snow("Oslo").into_bytes(), [0xff, 0xfe])
+  damage: List<u8> = each(settled_snow("Oslo").into_bytes(), [0xff, 0xfe])
   tab.store_file("snow/lima", damage)
   rename(tab, "Lima", "Oslo")
   expect tab.is_visible("Snow damaged")
@@ -111,7 +111,7 @@ test "damaged snow stays damaged, even if it would fit the new city" {
 
 test "a rename that there's no room for says so, and changes nothing" {
   set_time_limit(120s)
-  pargue = resting_snow("Pargue", degrees: 180.0)
+  pargue = settled_snow("Pargue", degrees: 180.0)
   tab = open_cabinet([("Lima", none), ("Pargue", pargue)])
   tab.set_storage_full(true)
   tab.click("Rename Pargue")
@@ -128,7 +128,7 @@ test "a rename that there's no room for says so, and changes nothing" {
 
 test "a tab that closed at any moment of a rename would leave the globe whole" {
   set_time_limit(120s)
-  pargue = resting_snow("Pargue", degrees: 180.0)
+  pargue = settled_snow("Pargue", degrees: 180.0)
   tab = open_cabinet([("Pargue", pargue)])
   always(
     () => ["Pargue", "Prague"].any(name => {
@@ -222,7 +222,7 @@ fn expect_on_show(tab: BrowserTab, name: Str) {
 
 test "a new spelling leaves the snow on show alone, and no rename disturbs another tab's" {
   set_time_limit(180s)
-  oslo = at_rest("oslo")
+  oslo = settled_globe("oslo")
   first = open_page(address: "/?name=oslo")
   shrink(first)
   stock(first, [("oslo", keepsake.write(oslo))])
@@ -255,7 +255,7 @@ test "renaming another globe leaves what's on show, even if it takes that name" 
   set_time_limit(120s)
   tab = open_page(address: "/?name=Riga")
   shrink(tab)
-  stock(tab, [("Pargue", resting_snow("Pargue", degrees: 180.0))])
+  stock(tab, [("Pargue", settled_snow("Pargue", degrees: 180.0))])
   press(tab, "Open the cabinet")
   rename(tab, "Pargue", "RIGA")
   close_cabinet(tab)
@@ -279,7 +279,7 @@ test "Undo finds a globe's place, whichever tab has renamed its neighbors" {
 
 test "a globe that takes a removed one's name keeps its own snow when that Undo is used or goes" {
   set_time_limit(120s)
-  pargue = resting_snow("Pargue", degrees: 180.0)
+  pargue = settled_snow("Pargue", degrees: 180.0)
   tab = open_cabinet([("Prague", first_snow("Prague")), ("Pargue", pargue)])
   press(tab, "Remove Prague")
   rename(tab, "Pargue", "Prague")
