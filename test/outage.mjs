@@ -54,6 +54,21 @@ for (const fault of ["reading", "finding one", "finding", "opening"]) {
   }
 }
 
+// Removing a globe and Undo don't need its snow to be read, whenever the reads come back.
+const oslo = overturned("Oslo", 0.5)
+await tab.add([oslo])
+await expect(() => tab.shelf(), ["Lima", "Pargue", "Oslo"])
+for (const fault_at_undo of ["finding", "none"]) {
+  await set_fault("finding")
+  await tab.press("Remove Pargue")
+  await expect(() => tab.says("Removed Pargue."), true)
+  await set_fault(fault_at_undo)
+  await tab.press("Undo")
+  await expect(() => tab.texts(".cabinet .label"), ["Lima", "Pargue", "Oslo"])
+  await set_fault("none")
+  assert.deepEqual(await tab.save(), [...globes, oslo])
+}
+
 // A browser that blocks site data refuses locks too. Nobody asked for the sweep, so nothing is said.
 await tab.before_each_load(() => {
   LockManager.prototype.request = async () => {

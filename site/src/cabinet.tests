@@ -3,9 +3,9 @@ import test_tabs { BrowserTab, becomes_true, css, role, wait }
 import ./cabinet_file { Entry, as_snow }
 import ./globe { Globe }
 import ./helpers {
-  add_file, all_on_the_glass, exhibit, first_snow, flakes, in_cabinet, name_field, on_shelf,
-  open_cabinet, open_page, press, reload, save_cabinet, settled_snow, stock, stored_snow, tally,
-  tally_of, without_snow,
+  add_file, all_on_the_glass, exhibit, first_snow, flakes, globes_in, in_cabinet, name_field,
+  on_shelf, open_cabinet, open_page, press, reload, save_cabinet, settled_snow, stock, stored_snow,
+  tally, tally_of, without_snow,
 }
 import ./keepsake { Damage, Keepsake, damaged }
 import ./sessions { settled_globe }
@@ -203,6 +203,42 @@ test "a name that a file repeats is added once, and none picks up snow that was 
   expect stored_snow(tab, "Lima") is none and not tab.has_text(css(".toasts"), "damaged")
 }
 
+test "a file may have no globes, and its names are spelled as typed ones are" {
+  set_time_limit(120s)
+  tab = open_cabinet([])
+  add_file(tab, `{"snow_globe_cabinet":1,"globes":[]}`)
+  expect tab.is_visible("Added 0 globes and skipped 0.")
+  add_file(
+    tab,
+    `{"snow_globe_cabinet":1,"globes":[{"name":"  New   York "},{"name":""},{"name":"nowhere"}]}`,
+  )
+  expect tab.is_visible("Added 2 globes and skipped 1.")
+  expect in_cabinet(tab) == ["New York", "Nowhere"]
+}
+
+test "a file's tilt may be a billion radians either way, and any other is damage" {
+  set_time_limit(120s)
+  pargue = settled_snow("Pargue", degrees: 180.0)
+  globes = [
+    ("Lima", "-1000000000"), ("Oslo", "1000000001"), ("Riga", "-1000000001"), ("Bern", "null"),
+  ].map(((name, tilt)) => Entry {
+    name,
+    snow: as_snow(pargue.replace(`"tilt":3.141592653589793,`, "\"tilt\":{tilt},")),
+  })
+
+  tab = open_cabinet([])
+  add_file(tab, cabinet_file.write(globes))
+  expect tab.is_visible("Added 4 globes and skipped 0.")
+  expect tab.is_visible(
+    "The snow that was kept in Oslo and 2 others is damaged, so each gets a fresh snowfall."
+  )
+
+  lima = globes[0].snow?.json()
+  expect lima?.starts_with(`{"tilt":-1000000000,`) == true
+  expect globes_in(save_cabinet(tab))
+    == [("Lima", lima), ("Oslo", `"damaged"`), ("Riga", `"damaged"`), ("Bern", `"damaged"`)]
+}
+
 test "damaged snow in a file costs only that globe its snow" {
   set_time_limit(300s)
   prague = Keepsake.of(settled_globe("Prague", degrees: 180.0))
@@ -230,8 +266,8 @@ test "snow that can't be read doesn't spoil a saved cabinet" {
     [("Oslo", "[oops"), ("Lima", first_snow("Lima")), ("Riga", "")],
     browser: "elsewhere",
   )
-  expect cabinet_file.read(save_cabinet(tab))?.map(entry => entry.snow?.json())
-    == [`"damaged"`, first_snow("Lima"), `"damaged"`]
+  expect globes_in(save_cabinet(tab))
+    == [("Oslo", `"damaged"`), ("Lima", first_snow("Lima")), ("Riga", `"damaged"`)]
   expect tab.is_visible(
     "The snow that was kept in Oslo and 1 other is damaged, so each gets a fresh snowfall."
   )
@@ -250,8 +286,7 @@ test "snow that's a flake short is called damaged, on the page and in a saved ca
   }
 
   expect tab.texts(css(".cabinet li:last-child .damaged")) == ["Snow damaged"]
-  expect cabinet_file.read(save_cabinet(tab))?.map(entry => entry.snow?.json())
-    == [first_snow("Lima"), `"damaged"`]
+  expect globes_in(save_cabinet(tab)) == [("Lima", first_snow("Lima")), ("Oslo", `"damaged"`)]
   expect tab.is_visible("The snow that was kept in Oslo is damaged, so it gets a fresh snowfall.")
 }
 

@@ -1,6 +1,7 @@
 // What the page tests share.
 import json
 import test_tabs { BrowserTab, TestColor, becomes_true, css, open_blank_tab, role, wait }
+import ./cabinet_file
 import ./census { Census }
 import ./collection { Collection }
 import ./flake { Rest }
@@ -152,10 +153,18 @@ pub fn in_cabinet(tab: BrowserTab) -> List<Text> { tab.texts(css(".cabinet .labe
 pub fn exhibit(name: Str) -> Text { css(".cabinet .choice", text: name) }
 
 pub fn save_cabinet(tab: BrowserTab) -> Text {
+  earlier = tab.downloads().size
   tab.click("Save the cabinet")
-  expect becomes_true(5s, () => not tab.downloads().is_empty())
-  expect tab.downloads().map(file => file.name) == ["Snow globe cabinet.json"]
-  tab.downloads()[0].text()
+  expect becomes_true(5s, () => tab.downloads().size > earlier)
+  expect tab.downloads().map(file => file.name)
+    == List.filled(earlier + 1, Text("Snow globe cabinet.json"))
+  tab.downloads()[earlier].text()
+}
+
+// Each name in a saved cabinet, and the JSON that stands for its snow.
+pub fn globes_in(file: Str) -> List<(Text, Text?)> {
+  globes = cabinet_file.read(file) else panic("that isn't a cabinet")
+  globes.map(entry => (entry.name, entry.snow?.json()))
 }
 
 pub fn add_file(tab: BrowserTab, contents: [u8]) {

@@ -82,6 +82,25 @@ test "a blank name and another globe's are refused, and Escape or Cancel changes
   expect in_cabinet(tab) == ["Nowhere", "Oslo"]
 }
 
+test "Enter with nothing typed and a click outside each close the field, and change nothing" {
+  set_time_limit(120s)
+  tab = open_cabinet([("Oslo", settled_snow("Oslo")), ("Lima", settled_snow("Lima"))])
+  before = save_cabinet(tab)
+  tab.click("Rename Oslo")
+  tab.press("enter")
+  wait(300ms)
+  expect not tab.is_visible(new_name_field) and tab.count(css(".toast")) == 0
+  expect save_cabinet(tab) == before
+
+  tab.click("Rename Oslo")
+  tab.type(new_name_field, "Bern")
+  tab.point_at(css(".renaming"), -20.0, -20.0)
+  tab.pointer_down()
+  tab.pointer_up()
+  wait(300ms)
+  expect not tab.is_visible(new_name_field) and in_cabinet(tab) == ["Oslo", "Lima"]
+}
+
 test "an old shelf's globe loses every old spelling, and picks up no snow that was left behind" {
   set_time_limit(120s)
   house = "Grandma\u{2019}s House"
