@@ -2,9 +2,8 @@
 import icons { Icon }
 import widgets/toasts
 import widgets/tooltips
-import ./collection { is_same_city }
 import ./moves { Moves }
-import ./names
+import ./names { is_same_city }
 import ./sharing { Sharing }
 import ./shelf { Shelf }
 import ./stage { Stage }

@@ -5,9 +5,9 @@ import router
 import uploads
 import extra/sortable { Sortable }
 import widgets/dialog
-import ./collection { is_same_city }
 import ./keeping
 import ./miniature { Miniature }
+import ./names { is_same_city }
 import ./paint/ornament
 import ./renaming { Renaming }
 

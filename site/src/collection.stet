@@ -1,6 +1,6 @@
 // The names of the globes that someone has kept, in their order.
 import json { Json }
-import ./names { name_key }
+import ./names { is_same_city, name_key }
 
 // A shelf that an earlier version saved may have several spellings of one name.
 pub data Collection { names: List<Text> = [] }
@@ -14,17 +14,17 @@ pub fn Collection.spelling_of(self, name: Str) -> Text? {
 }
 
 // The newest spelling of each name, in its place.
-pub fn Collection.on_show(self) -> List<Text> {
-  // No name is lost or made up, and none is shown twice.
-  claim every shown in result { @names.has(shown) }
-  claim every kept in @names { result.any(shown => name_key(shown) == name_key(kept)) }
+pub fn Collection.on_shelf(self) -> List<Text> {
+  // No name is lost or made up, and none is listed twice.
+  claim every listed in result { @names.has(listed) }
+  claim every kept in @names { result.any(listed => name_key(listed) == name_key(kept)) }
   claim every later in 0..result.size {
     every earlier in 0..later { name_key(result[earlier]) != name_key(result[later]) }
   }
 
   var keys = Set<Text>(), newest = List<Text>()
   for kept in @names {
-    invariant every shown in newest { keys.has(name_key(shown)) and @names.has(shown) }
+    invariant every listed in newest { keys.has(name_key(listed)) and @names.has(listed) }
     invariant every later in 0..newest.size {
       every earlier in 0..later { name_key(newest[earlier]) != name_key(newest[later]) }
     }
@@ -69,14 +69,14 @@ pub fn Collection.remove(edit self, name: Str) {
 // Moves a globe later by this many places, or earlier if that's negative, as far as there's room.
 pub fn Collection.move(edit self, name: Str, places: Int) {
   // It drops an old shelf's hidden spellings, but loses no globe, and moves no other.
-  spec shown = old @on_show()
-  claim is_permutation(@names, shown)
-  claim others(@names, name) == others(shown, name)
+  spec listed = old @on_shelf()
+  claim is_permutation(@names, listed)
+  claim others(@names, name) == others(listed, name)
 
-  @names = @on_show()
+  @names = @on_shelf()
   from = @names.find_where(kept => is_same_city(kept, name)) else return
   moved = @names.remove(from)
-  prove others(@names, name) == others(shown, name)
+  prove others(@names, name) == others(listed, name)
   @names.insert((from + places).clamp(0, @names.size), moved)
 }
 
@@ -92,13 +92,13 @@ pub fn Collection.may_rename(self, name: Str, new_name: Str) -> Bool {
 
 // Like a move, it drops an old shelf's hidden spellings.
 pub fn Collection.rename(edit self, name: Str, new_name: Str) {
-  spec shown = old @on_show()
+  spec listed = old @on_shelf()
   spec is_allowed = old @may_rename(name, new_name)
   claim if not is_allowed { @names == old @names }
   claim if is_allowed {
-    @names.size == shown.size and every place in 0..shown.size {
+    @names.size == listed.size and every place in 0..listed.size {
       @names[place]
-        == if name_key(shown[place]) == name_key(name) { new_name } else { shown[place] }
+        == if name_key(listed[place]) == name_key(name) { new_name } else { listed[place] }
     }
   }
 
@@ -115,7 +115,7 @@ pub fn Collection.rename(edit self, name: Str, new_name: Str) {
   }
 
   if not @may_rename(name, new_name) { return }
-  @names = @on_show().map(kept => if is_same_city(kept, name) { Text(new_name) } else { kept })
+  @names = @on_shelf().map(kept => if is_same_city(kept, name) { Text(new_name) } else { kept })
 }
 
 // Brings a removed globe back. `order` is how the names stood then, with this one among them.
@@ -178,8 +178,6 @@ spec fn others(names: [Text], name: Str) -> [Text] {
   names.filter(kept => name_key(kept) != name_key(name))
 }
 
-pub fn is_same_city(first: Str, second: Str) -> Bool { name_key(first) == name_key(second) }
-
 test "a city is kept once, and removing it leaves the others in order" {
   var collection = Collection {}
   for name in ["Oslo", "Lima", "OSLO", "Kyoto"] { collection.keep(name) }
@@ -199,9 +197,9 @@ test "any old shelf shows each name's first spelling, in order" (towns: List<Tow
     if not towns[..place].has(town) { expected.push(spelling) }
   }
 
-  expect collection.on_show() == expected
+  expect collection.on_shelf() == expected
   collection.remove("LİMA")
-  expect collection.on_show() == expected.filter(name => not name.starts_with("lima"))
+  expect collection.on_shelf() == expected.filter(name => not name.starts_with("lima"))
 }
 
 test "removals that are undone in any order leave the shelf as it was" (size: u8, steps: List<u8>) {
@@ -262,7 +260,7 @@ test "a globe that's put back keeps its place among later changes, and isn't rep
   expect collection.names.join(" ") == expected
 }
 
-test "a move counts the places on show, and stops at each end" {
+test "a move counts the places on the shelf, and stops at each end" {
   (name, places, expected) = each(
     ("lima", -1, "Oslo Lima Riga"),
     ("lima", -9, "Lima Oslo Riga"),
@@ -272,7 +270,7 @@ test "a move counts the places on show, and stops at each end" {
   )
   var collection = Collection { names: ["Oslo", "Riga", "OSLO", "Lima"] }
   collection.move(name, places)
-  expect collection.on_show().join(" ") == expected
+  expect collection.on_shelf().join(" ") == expected
 }
 
 test "a rename keeps the place, leaves no old spelling, and takes no other globe's name" {
@@ -285,7 +283,7 @@ test "a rename keeps the place, leaves no old spelling, and takes no other globe
   )
   var collection = Collection { names: ["Oslo", "Riga", "OSLO", "Lima"] }
   collection.rename(name, new_name)
-  expect collection.on_show().join(" ") == expected
+  expect collection.on_shelf().join(" ") == expected
 }
 
 test "added names go last, in order, unless they're kept or repeated" {

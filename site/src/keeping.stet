@@ -5,10 +5,10 @@ import json
 import storage
 import widgets/toasts
 import ./cabinet_file { Entry }
-import ./collection { Collection, Rename, after_renames, is_same_city }
+import ./collection { Collection, Rename, after_renames }
 import ./globe { Globe }
 import ./keepsake { Keepsake }
-import ./names { engraved, name_key }
+import ./names { engraved, is_same_city, name_key }
 import ./offers
 import ./rehousing { rehoused }
 import ./shelf_copy { shelf_key }
@@ -27,8 +27,8 @@ pub var edition = 0
 live other_tabs = storage.watch(snow_folder, on.outside_change: @edition += 1)
 
 pub fn has(name: Str) -> Bool { @saved.value.has(name) }
-live shown_names = @saved.value.on_show()
-pub live spellings = @shown_names.map(kept => engraved(kept))
+live names_on_shelf = @saved.value.on_shelf()
+pub live spellings = @names_on_shelf.map(kept => engraved(kept))
 
 // A globe from an old shelf has no snow. Snow that's out of reach may well be sound, since it's
 // only that the browser won't read it just now.
@@ -80,9 +80,9 @@ var renames = List<Rename>()
 
 task notice_renames {
   loop {
-    before = copy @shown_names
-    await until @shown_names != before
-    rename = Rename.between(before, @shown_names) else continue
+    before = copy @names_on_shelf
+    await until @names_on_shelf != before
+    rename = Rename.between(before, @names_on_shelf) else continue
     @order_before = rename.applied_to(@order_before)
     @renames.push(rename)
   }

@@ -29,6 +29,8 @@ pub fn name_key(name: Str) -> Text {
   without_dots_on_i(unicode.name_key(with_plain_signs(engraved(name))))
 }
 
+pub fn is_same_city(first: Str, second: Str) -> Bool { name_key(first) == name_key(second) }
+
 fn with_plain_signs(name: Str) -> Text {
   var plain = ""
   for sign in name.chars {
@@ -66,7 +68,7 @@ fn is_clear_of_dot(mark: Char) -> Bool {
 }
 
 pub fn other_than(name: Str) -> List<Text> {
-  suggestions.filter(other => name_key(other) != name_key(name))
+  suggestions.filter(other => not is_same_city(other, name))
 }
 
 expect engraved("  New   York ") == "New York" and engraved(" \u{a0}") == "Nowhere"

@@ -4,7 +4,7 @@ import ./city { City }
 import ./framing { Framing }
 import ./globe { Globe }
 import ./hand { Hand }
-import ./names { name_key }
+import ./names { is_same_city, name_key }
 import ./paint/picture { Look, Picture }
 import ./paint/postcard
 
@@ -37,8 +37,9 @@ pub fn Scene.of(take globe: Globe, name: Str, framing: Framing) -> Scene {
   Scene { globe, picture: Picture(name, framing), age: growing_seconds }
 }
 
+// This is asked at every frame, so it looks for the very same spelling before it works out any key.
 pub fn Scene.is_of(self, name: Str) -> Bool {
-  name == @picture.name or name_key(name) == name_key(@picture.name)
+  name == @picture.name or is_same_city(name, @picture.name)
 }
 
 // A change of size, or another spelling of the same name, leaves the snow where it is.

@@ -1,9 +1,9 @@
 // The collector's shelf, and the buttons that keep a globe on it.
 import icons { Icon }
 import ./cabinet { Cabinet }
-import ./collection { is_same_city }
 import ./keeping
 import ./miniature { Miniature }
+import ./names { is_same_city }
 import ./paint/ornament
 import ./stage
 
