@@ -3,11 +3,11 @@
 import browser
 import json
 import storage
-import widgets/toasts
 import ./cabinet_file { Entry }
 import ./collection { Collection, Rename, after_renames }
 import ./globe { Globe }
 import ./keepsake { Keepsake }
+import ./messages { UndoOffer }
 import ./names { engraved, is_same_city, name_key }
 import ./offers
 import ./rehousing { rehoused }
@@ -110,7 +110,7 @@ pub action carry_out(errand: Errand) {
     await make_change(errand)
     await sleep(handover)
   }) catch _ {
-    if errand is not :sweep { say_no_room("change your shelf") }
+    if errand is not :sweep { messages.no_room("change your shelf") }
     none
   }
 }
@@ -122,7 +122,7 @@ fn make_change(errand: Errand) {
     :keep(name, snow) => await keep(name, snow)
     :keep_snow(name, snow) => await keep_snow(name, snow)
     :move(name, places) => {
-      if not change_shelf(it => it.move(name, places)) { say_no_room("move {name}") }
+      if not change_shelf(it => it.move(name, places)) { messages.no_room("move {name}") }
     }
     :rename(name, new_name) => @rename_refusal = await rename(name, new_name)
     :remove(name) => await remove(name)
@@ -138,16 +138,16 @@ fn make_change(errand: Errand) {
 fn keep(name: Str, snow: Str) {
   if has(name) { return }
   is_kept = await bring_in([(snow_key(name), :found(snow))], it => it.keep(name))
-  if not is_kept { say_no_room("keep {name}") }
+  if not is_kept { messages.no_room("keep {name}") }
 }
 
 fn keep_snow(name: Str, snow: Str) {
   if not has(name) {
-    toasts.show("{name} is no longer on your shelf, so this snow wasn't kept.", kind: :warning)
+    messages.gone_before_snow_was_kept(name)
   } else if await with_room(() => await write_snow(snow_key(name), :found(snow))) {
-    toasts.show("Kept this snow in {name}.")
+    messages.snow_kept(name)
   } else {
-    say_no_room("keep this snow")
+    messages.no_room("keep this snow")
   }
 }
 
@@ -196,17 +196,17 @@ fn remove(shown: Str) {
   name = @saved.value.spelling_of(shown) else return
   snow = await read_snow(name)
   order = @saved.value.with_removed(@order_before)
-  if not change_shelf(it => it.remove(name)) { return say_no_room("remove {shown}") }
+  if not change_shelf(it => it.remove(name)) { return messages.no_room("remove {shown}") }
   @order_before = order
   removal = Removal { name, snow, order, renames_seen: @renames.size }
-  offer_undo(removal, "Removed {engraved(name)}.", :info, 15s)
+  offer_undo(removal, :first)
 }
 
-action offer_undo(removal: Removal, text: Text, kind: toasts.Kind, duration: Duration) {
+action offer_undo(removal: Removal, offer: UndoOffer) {
   overlap if running
 
   await offers.hold(snow_key(removal.name), () => {
-    if await toasts.show_with_button(text, "Undo", kind: kind, duration: duration) {
+    if await messages.offer_undo(engraved(removal.name), offer) {
       carry_out(:put_back(removal))
       await until not carry_out.running
     }
@@ -216,16 +216,11 @@ action offer_undo(removal: Removal, text: Text, kind: toasts.Kind, duration: Dur
 }
 
 fn put_back(removal: Removal) {
-  (name, shown) = (removal.name, engraved(removal.name))
-  if has(name) {
-    return toasts.show("{shown} has been kept again since, so it stays as it is.")
-  }
-
+  name = removal.name
+  if has(name) { return messages.kept_again(engraved(name)) }
   order = after_renames(removal.order, name, @renames[removal.renames_seen..])
   if await bring_in([(snow_key(name), removal.snow)], it => it.put_back(name, order)) { return }
-
-  // The offer stays until it's dismissed, which leaves time to make room.
-  offer_undo(removal, "Couldn't bring {shown} back, since this browser has no room.", :error, 0s)
+  offer_undo(removal, :after_no_room)
 }
 
 fn forget(name: Str) { await drop_unowned([snow_key(name)]) }
@@ -236,11 +231,7 @@ fn save() {
     snow: json.RawJson? = match await read_snow(name) {
       :missing => none
       :not_text => cabinet_file.lost_snow()
-      :out_of_reach => return toasts.show(
-        "Couldn't save the cabinet, since this browser wouldn't read the snow in {name} just now.",
-        kind: :error,
-        duration: 10s,
-      )
+      :out_of_reach => return messages.cabinet_not_saved(name)
       :found(text) => if keepsake.read(text, name) is none {
         cabinet_file.lost_snow()
       } else {
@@ -252,17 +243,15 @@ fn save() {
   }
 
   Files.download(File([cabinet_file.write(globes)], file_name, type: "application/json"))
-  say_damaged(globes.filter(it => it.snow == cabinet_file.lost_snow()).map(it => it.name))
+  messages.snow_damaged(globes.filter(it => it.snow == cabinet_file.lost_snow()).map(it => it.name))
 }
 
 // Checking the snow is the slow part, so that's done before other changes are held up.
 pub action add_from(file: File) {
   queue if running
 
-  bytes = await Files.read_bytes(file) else return refuse("That file couldn't be read")
-  var globes = cabinet_file.read(bytes)
-    else return refuse("That file isn't a cabinet of globes, or it's been cut short")
-
+  bytes = await Files.read_bytes(file) else return messages.file_unread()
+  var globes = cabinet_file.read(bytes) else return messages.not_a_cabinet()
   for edit entry in globes {
     entry.name = engraved(entry.name)
     snow = entry.snow else continue
@@ -292,44 +281,9 @@ fn add(offered: [Entry]) {
   })
 
   is_added = names.is_empty() or await bring_in(files, it => it.add_last(names))
-  if not is_added { return say_no_room("add that file's globes") }
-  toasts.show(
-    "Added {fresh.size.with_noun("globe", "globes")} and skipped {offered.size - fresh.size}.",
-    duration: 15s,
-  )
-  say_damaged(fresh.filter(it => it.snow == cabinet_file.lost_snow()).map(it => it.name))
-}
-
-pub fn say_damaged(names: [Text]) {
-  text = match names {
-    [] => return
-    [name] => "The snow that was kept in {name} is damaged, so it gets a fresh snowfall."
-    [name, ..] =>
-      "The snow that was kept in {name} and {(names.size - 1).with_noun("other", "others")} "
-        + "is damaged, so each gets a fresh snowfall."
-  }
-
-  toasts.show(text, kind: :warning, duration: 15s)
-}
-
-pub fn say_out_of_reach(name: Str) {
-  toasts.show(
-    "Couldn't read the snow that was kept in {name} just now, so it has a fresh snowfall meanwhile.",
-    kind: :warning,
-    duration: 15s,
-  )
-}
-
-fn refuse(reason: Str) {
-  toasts.show("{reason}, so nothing was added.", kind: :error, duration: 10s)
-}
-
-fn say_no_room(deed: Str) {
-  toasts.show(
-    "Couldn't {deed}, since this browser has no room. Nothing has changed.",
-    kind: :error,
-    duration: 10s,
-  )
+  if not is_added { return messages.no_room("add that file's globes") }
+  messages.globes_added(fresh.size, offered.size - fresh.size)
+  messages.snow_damaged(fresh.filter(it => it.snow == cabinet_file.lost_snow()).map(it => it.name))
 }
 
 // Returns false if there's no room. A shelf that can't be read is set aside, as a slot's would be.

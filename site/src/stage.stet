@@ -8,6 +8,7 @@ import ./framing { Framing }
 import ./hand { Grip, Hand }
 import ./keeping
 import ./keepsake
+import ./messages
 import ./paint/picture { Look }
 import ./scene { Scene }
 import ./vector { Vector }
@@ -104,8 +105,8 @@ fn bring_on(take name: Text, framing: Framing) -> Scene {
       @snow_count = Census.of(globe.snow)
       return Scene.of(globe, name, framing)
     }
-    :damaged => keeping.say_damaged([name])
-    :out_of_reach => keeping.say_out_of_reach(name)
+    :damaged => messages.snow_damaged([name])
+    :out_of_reach => messages.snow_unread(name)
     :nothing => {}
   }
 
