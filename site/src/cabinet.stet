@@ -106,10 +106,10 @@ view Exhibit(name: Str, is_shown: Bool, on.choose, on.rename) {
     >
       <Icon name={icons.pencil}/>
     </button>
-    match miniature.trouble_with(name) {
+    match miniature.state_of(name) {
       some(:damaged) => <small class="damaged">"Snow damaged"</small>
-      some(:out_of_reach) => <small class="unread">"Couldn't read snow"</small>
-      none => {}
+      some(:unread) => <small class="unread">"Couldn't read snow"</small>
+      some(:missing | :found(_)) | none => {}
     }
     <div class="tools">
       <button

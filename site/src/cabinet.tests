@@ -260,7 +260,7 @@ test "damaged snow in a file costs only that globe its snow" {
   expect flakes(tab, "Adrift") > 2200 and tab.is_visible("Turn over")
 }
 
-test "snow that can't be read doesn't spoil a saved cabinet" {
+test "damaged snow that isn't JSON doesn't spoil a saved cabinet" {
   set_time_limit(120s)
   tab = open_cabinet(
     [("Oslo", "[oops"), ("Lima", first_snow("Lima")), ("Riga", "")],

@@ -1,7 +1,7 @@
 // The file that takes a cabinet to another browser. README.md gives its form.
 import json { Json, RawJson }
 
-// The snow is left unread here, so that whatever is wrong with it spoils only its own globe.
+// The snow isn't checked here, so that whatever is wrong with it spoils only its own globe.
 pub data Entry { name: Text, snow: RawJson? }
 pub Entry is Json
 
@@ -11,11 +11,11 @@ Contents is Json { is_saved = true }
 const version = 1
 const before_snow = `"snow":`
 
-// This stands for snow that was kept, but can't be read.
-pub fn lost_snow() -> RawJson { json.encode_raw("damaged") }
+// This stands in for snow that's damaged.
+pub fn damaged_snow() -> RawJson { json.encode_raw("damaged") }
 
 // Anything that isn't JSON would spoil the file around it.
-pub fn as_snow(text: Str) -> RawJson { RawJson.read_json(text) else lost_snow() }
+pub fn as_snow(text: Str) -> RawJson { RawJson.read_json(text) else damaged_snow() }
 
 // Each globe's snow has a line to itself.
 pub fn write(globes: [Entry]) -> Text {

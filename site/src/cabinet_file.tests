@@ -55,6 +55,6 @@ test "JSON that isn't a cabinet is refused" {
 test "snow that's garbled past being JSON spoils no other globe" (garbage: List<u8>) {
   (head, some(tail)) = write(three_globes()).cut_text("[[1,2]]") else panic("Prague has flakes")
   var expected = three_globes()
-  expected[0].snow = lost_snow()
+  expected[0].snow = damaged_snow()
   expect read(concat([head, "?", garbage.filter(byte => byte != '\n'), tail])) == expected
 }

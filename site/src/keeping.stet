@@ -5,15 +5,15 @@ import json
 import storage
 import ./cabinet_file { Entry }
 import ./collection { Collection, Rename, after_renames }
-import ./globe { Globe }
 import ./keepsake { Keepsake }
+import ./kept_snow { Kept, Sound, checked }
 import ./messages { UndoOffer }
-import ./names { engraved, is_same_city, name_key }
+import ./names { engraved, is_same_city }
 import ./offers
 import ./rehousing { rehoused }
 import ./shelf_copy { shelf_key }
+import ./snow_files { Order, key_of, order_to_restore }
 
-const snow_folder = "snow/"
 const file_name = "Snow globe cabinet.json"
 
 // A tab's write takes a few milliseconds to reach the others, so its turn lasts this much longer.
@@ -22,18 +22,9 @@ const handover = 50ms
 // This is only read. A slot goes on showing a change that it couldn't save, and saves it later.
 live saved = storage.slot(shelf_key, Collection {})
 
-// This goes up whenever any globe's snow may have changed.
-pub var edition = 0
-live other_tabs = storage.watch(snow_folder, on.outside_change: @edition += 1)
-
 pub fn has(name: Str) -> Bool { @saved.value.has(name) }
 live names_on_shelf = @saved.value.on_shelf()
 pub live spellings = @names_on_shelf.map(kept => engraved(kept))
-
-// A globe from an old shelf has no snow. Snow that's out of reach may well be sound, since it's
-// only that the browser won't read it just now.
-pub type Stored = missing | not_text | out_of_reach | found(Text)
-pub type Kept = nothing | damaged | out_of_reach | sound(Globe)
 
 // Until this is true, the shelf may be one that a crash has left out of date.
 var is_open = false
@@ -52,25 +43,16 @@ task open_shelf {
   if window.is_secure_context { carry_out(:sweep) }
 }
 
-pub fn take_down(name: Str) -> Kept {
+pub fn take_down(name: Str) -> Kept<Sound> {
   await until @is_open
-  if not has(name) { return :nothing }
+  if not has(name) { return :missing }
   await until not carry_out.running
-  (await read_snow(name)).open(name)
-}
-
-pub fn Stored.open(self, name: Str) -> Kept {
-  match self {
-    :missing => :nothing
-    :not_text => :damaged
-    :out_of_reach => :out_of_reach
-    :found(snow) => if keepsake.read(snow, name) is some(globe) { :sound(globe) } else { :damaged }
-  }
+  checked(await snow_files.read(key_of(name)), name)
 }
 
 // All that Undo needs. `order` is how the names stood, with this one among them, once the first
 // `renames_seen` of the renames had been made.
-pub type Removal { name: Text, snow: Stored, order: List<Text>, renames_seen: Size }
+pub type Removal { name: Text, snow: Kept<Text>, order: List<Text>, renames_seen: Size }
 
 // How the names stood at this tab's last removal, counting those that it had removed before.
 var order_before = List<Text>()
@@ -137,14 +119,14 @@ fn make_change(errand: Errand) {
 
 fn keep(name: Str, snow: Str) {
   if has(name) { return }
-  is_kept = await bring_in([(snow_key(name), :found(snow))], it => it.keep(name))
+  is_kept = await bring_in([(key_of(name), :write(snow))], it => it.keep(name))
   if not is_kept { messages.no_room("keep {name}") }
 }
 
 fn keep_snow(name: Str, snow: Str) {
   if not has(name) {
     messages.gone_before_snow_was_kept(name)
-  } else if await with_room(() => await write_snow(snow_key(name), :found(snow))) {
+  } else if await with_room(() => await snow_files.apply(key_of(name), :write(snow))) {
     messages.snow_kept(name)
   } else {
     messages.no_room("keep this snow")
@@ -152,7 +134,7 @@ fn keep_snow(name: Str, snow: Str) {
 }
 
 // `taken` has the other globe's spelling.
-pub type Refusal = gone | taken(Text) | no_room | snow_out_of_reach
+pub type Refusal = gone | taken(Text) | no_room | snow_unread
 
 var rename_refusal: Refusal? = none
 
@@ -178,14 +160,14 @@ fn rename(name: Str, new_name: Str) -> Refusal? {
   }
 
   // Damaged snow isn't copied, since it might pass for sound in the new city.
-  snow: Stored = match (await read_snow(name)).open(name) {
-    :nothing => :missing
-    :out_of_reach => return :snow_out_of_reach
-    :damaged => :found(cabinet_file.lost_snow().text())
-    :sound(globe) => :found(keepsake.write(rehoused(globe, new_name)))
+  order: Order = match checked(await snow_files.read(key_of(name)), name) {
+    :missing => :delete
+    :unread => return :snow_unread
+    :damaged => :write(cabinet_file.damaged_snow().text())
+    :found(sound) => :write(keepsake.write(rehoused(sound.globe, new_name)))
   }
 
-  is_renamed = await bring_in([(snow_key(new_name), snow)], it => it.rename(name, new_name))
+  is_renamed = await bring_in([(key_of(new_name), order)], it => it.rename(name, new_name))
   if not is_renamed { return :no_room }
   await forget(name)
   none
@@ -194,7 +176,7 @@ fn rename(name: Str, new_name: Str) -> Refusal? {
 // The snow stays in the browser while Undo is on offer, so that Undo needs next to no room.
 fn remove(shown: Str) {
   name = @saved.value.spelling_of(shown) else return
-  snow = await read_snow(name)
+  snow = await snow_files.read(key_of(name))
   order = @saved.value.with_removed(@order_before)
   if not change_shelf(it => it.remove(name)) { return messages.no_room("remove {shown}") }
   @order_before = order
@@ -205,7 +187,7 @@ fn remove(shown: Str) {
 action offer_undo(removal: Removal, offer: UndoOffer) {
   overlap if running
 
-  await offers.hold(snow_key(removal.name), () => {
+  await offers.hold(key_of(removal.name), () => {
     if await messages.offer_undo(engraved(removal.name), offer) {
       carry_out(:put_back(removal))
       await until not carry_out.running
@@ -219,31 +201,30 @@ fn put_back(removal: Removal) {
   name = removal.name
   if has(name) { return messages.kept_again(engraved(name)) }
   order = after_renames(removal.order, name, @renames[removal.renames_seen..])
-  if await bring_in([(snow_key(name), removal.snow)], it => it.put_back(name, order)) { return }
+  file = (key_of(name), order_to_restore(removal.snow))
+  if await bring_in([file], it => it.put_back(name, order)) { return }
   offer_undo(removal, :after_no_room)
 }
 
-fn forget(name: Str) { await drop_unowned([snow_key(name)]) }
+fn forget(name: Str) { await drop_unowned([key_of(name)]) }
 
 fn save() {
   var globes = List<Entry>()
   for name in copy @spellings {
-    snow: json.RawJson? = match await read_snow(name) {
+    snow: json.RawJson? = match checked(await snow_files.read(key_of(name)), name) {
       :missing => none
-      :not_text => cabinet_file.lost_snow()
-      :out_of_reach => return messages.cabinet_not_saved(name)
-      :found(text) => if keepsake.read(text, name) is none {
-        cabinet_file.lost_snow()
-      } else {
-        cabinet_file.as_snow(text)
-      }
+      :damaged => cabinet_file.damaged_snow()
+      :unread => return messages.cabinet_not_saved(name)
+      :found(sound) => cabinet_file.as_snow(sound.text)
     }
 
     globes.push(Entry { name, snow })
   }
 
   Files.download(File([cabinet_file.write(globes)], file_name, type: "application/json"))
-  messages.snow_damaged(globes.filter(it => it.snow == cabinet_file.lost_snow()).map(it => it.name))
+  messages.snow_damaged(
+    globes.filter(it => it.snow == cabinet_file.damaged_snow()).map(it => it.name)
+  )
 }
 
 // Checking the snow is the slow part, so that's done before other changes are held up.
@@ -257,7 +238,7 @@ pub action add_from(file: File) {
     snow = entry.snow else continue
     entry.snow = match keepsake.read(snow.text(), entry.name) {
       some(globe) => json.encode_raw(Keepsake.of(globe))
-      none => cabinet_file.lost_snow()
+      none => cabinet_file.damaged_snow()
     }
 
     await sleep(1ms)
@@ -276,17 +257,19 @@ fn add(offered: [Entry]) {
   names = after.names[@saved.value.names.size..]
   fresh = names.filter_map(name => offered.first_where(it => it.name == name))
   files = fresh.map(entry => {
-    snow: Stored = if entry.snow is some(raw) { :found(raw.text()) } else { :missing }
-    (snow_key(entry.name), snow)
+    order: Order = if entry.snow is some(raw) { :write(raw.text()) } else { :delete }
+    (key_of(entry.name), order)
   })
 
   is_added = names.is_empty() or await bring_in(files, it => it.add_last(names))
   if not is_added { return messages.no_room("add that file's globes") }
   messages.globes_added(fresh.size, offered.size - fresh.size)
-  messages.snow_damaged(fresh.filter(it => it.snow == cabinet_file.lost_snow()).map(it => it.name))
+  messages.snow_damaged(
+    fresh.filter(it => it.snow == cabinet_file.damaged_snow()).map(it => it.name)
+  )
 }
 
-// Returns false if there's no room. A shelf that can't be read is set aside, as a slot's would be.
+// Returns false if there's no room. A damaged shelf is set aside, as a slot's would be.
 fn change_shelf(change: fn(edit Collection)) -> Bool {
   @saved.read_again()
   if @saved.is_unreadable
@@ -301,37 +284,8 @@ fn change_shelf(change: fn(edit Collection)) -> Bool {
   is_saved
 }
 
-pub fn read_snow(name: Str) -> Stored { await read_file(snow_key(name)) }
-
-fn read_file(key: Str) -> Stored {
-  match await Storage.get_file(key) {
-    :found(file) => {
-      if await Files.read_text(file) is some(snow) { return :found(snow) }
-
-      // Only the bytes can tell a file that isn't text from a read that failed.
-      bytes = await Files.read_bytes(file) else return :out_of_reach
-      if bytes.utf8() is none { :not_text } else { :out_of_reach }
-    }
-    :missing => :missing
-    :failed(_) => :out_of_reach
-  }
-}
-
-// Returns false if there's no room. Snow that couldn't be read is left as it is.
-fn write_snow(key: Str, snow: Stored) -> Bool {
-  file: File? = match snow {
-    :found(text) => File([text], "snow.json")
-    :missing => none
-    :not_text | :out_of_reach => return true
-  }
-
-  is_saved = await Storage.set_file(key, file)
-  @edition += 1
-  is_saved
-}
-
-// A snow file's key, and what it's to hold.
-type SnowFile = (Text, Stored)
+// A snow file's key, and what's to be done to it.
+type SnowFile = (Text, Order)
 
 // Puts names on the shelf, after their snow, so that none is ever there without it. Returns false
 // if there's no room. Snow that Undo is offering under one of those names must outlast a refusal,
@@ -341,9 +295,9 @@ fn bring_in(files: [SnowFile], change: fn(edit Collection)) -> Bool {
   var writes = files.filter(((key, _)) => not on_offer.has(key))
   var if_made = List<SnowFile>(), if_refused = List<SnowFile>()
   for (key, snow) in files.filter(((key, _)) => on_offer.has(key)) {
-    offered = await read_file(key)
+    offered = order_to_restore(await snow_files.read(key))
     if snow == offered { continue }
-    if snow is :missing {
+    if snow is :delete {
       if_made.push((key, snow))
     } else {
       writes.push((key, snow))
@@ -360,7 +314,7 @@ fn bring_in(files: [SnowFile], change: fn(edit Collection)) -> Bool {
 fn write_unowned(files: [SnowFile]) -> Bool {
   if not files.is_empty() { await shelf_copy.make() }
   for (key, snow) in files {
-    if not await write_snow(key, snow) { return false }
+    if not await snow_files.apply(key, snow) { return false }
   }
 
   true
@@ -377,16 +331,12 @@ fn with_room(write: fn() -> Bool) -> Bool {
 }
 
 // Snow is left behind by a change that's cut short, or by a tab that closes while it offers Undo.
-fn sweep() {
-  await drop_unowned((await Storage.files(snow_folder) else []).map(((key, _)) => key))
-}
+fn sweep() { await drop_unowned(await snow_files.all_keys()) }
 
 // Deletes these files, except any that a kept globe owns or that Undo is offering to bring back.
 fn drop_unowned(keys: [Text]) {
   on_offer = await offers.held()
-  owned = Set.of(@saved.value.names.map(name => snow_key(name)))
+  owned = Set.of(@saved.value.names.map(name => key_of(name)))
   unowned = keys.filter(key => not owned.has(key) and not on_offer.has(key))
-  _ = await write_unowned(unowned.map(key => (key, Stored.missing)))
+  _ = await write_unowned(unowned.map(key => (key, Order.delete)))
 }
-
-fn snow_key(name: Str) -> Text { snow_folder + name_key(name) }

@@ -106,7 +106,7 @@ test "each of two flakes that can't lie side by side can lie there alone" {
   expect kept.globe("Prague") is not none
 }
 
-test "snow that can't be read isn't used" {
+test "snow that's damaged in its form isn't used" {
   good = json.encode(sound_snow())
   expect read(good[..good.size / 2], "Prague") is none
   for (from, to) in [("[240,6,", "[481,6,"), ("[240,6,", "[240.5,6,"), ("north", "up")] {

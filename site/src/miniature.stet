@@ -3,20 +3,31 @@
 import browser
 import fnv
 import ./keeping
+import ./kept_snow { Kept, checked }
 import ./paint/ornament
+import ./snow_files
 
-pub type Trouble = damaged | out_of_reach
-
-// `edition` is that of the kept snow when this was last compared with it.
-data Painting { canvas: HTMLCanvasElement, fingerprint: u32?, edition: Int, trouble: Trouble? }
+data Painting {
+  canvas: HTMLCanvasElement,
+  // The snow's file as it was read, with a hash for its text. While that stays the same, the snow
+  // needn't be checked or painted again.
+  fingerprint: Kept<u32>,
+  // The edition of the snow files when that was last compared.
+  edition: Int,
+  // What the check found.
+  state: Kept<()>,
+}
 
 var paintings = Map<Text, Painting>()
 
 // A name is here twice if it can be seen both on the shelf and in the cabinet.
 var in_view = List<Text>()
-live next_to_paint = @in_view.first_where(name => @paintings.get(name)?.edition != keeping.edition)
 
-pub fn trouble_with(name: Str) -> Trouble? { (try @paintings.get(name)).trouble }
+live next_to_paint =
+  @in_view.first_where(name => @paintings.get(name)?.edition != snow_files.edition)
+
+// This is none until the globe has been painted.
+pub fn state_of(name: Str) -> Kept<()>? { @paintings.get(name)?.state }
 
 fn paint_again(name: Str) { _ = @paintings.swap_remove(name) }
 
@@ -46,9 +57,9 @@ pub view Miniature(name: Str, pixels: Int) {
   task ask_for_painting {
     run while @is_in_view
 
-    // Snow that was out of reach gets another try each time that its globe comes into view.
+    // Unread snow gets another try each time that its globe comes into view.
     wanted = Text(name)
-    if trouble_with(wanted) == :out_of_reach { paint_again(wanted) }
+    if state_of(wanted) == :unread { paint_again(wanted) }
     @in_view.push(wanted)
     _listed =
       on_exit(() => _ = @in_view.remove(@in_view.find(wanted) else panic("it was added above")))
@@ -81,32 +92,20 @@ task paint_in_turn {
 }
 
 fn bring_up_to_date(take name: Text) {
-  edition = keeping.edition
-  snow = await keeping.read_snow(name)
-  fingerprint: u32? = match snow {
-    :missing => none
-    :not_text => 0
-    :out_of_reach => 1
-    :found(text) => fnv.hash_32(text)
-  }
-
+  edition = snow_files.edition
+  file = await snow_files.read(snow_files.key_of(name))
+  fingerprint = file.map(text => fnv.hash_32(text))
   if edit @paintings.get(name) is some(known) and known.fingerprint == fingerprint {
     known.edition = edition
     return
   }
 
-  kept = snow.open(name)
+  kept = checked(file, name)
   canvas = match kept {
-    :sound(globe) => ornament.paint(globe, name)
+    :found(sound) => ornament.paint(sound.globe, name)
     else => ornament.paint_without_snow(name)
   }
 
-  trouble: Trouble? = match kept {
-    :damaged => :damaged
-    :out_of_reach => :out_of_reach
-    :nothing | :sound(_) => none
-  }
-
   @paintings.retain((painted, _) => keeping.spellings.has(painted))
-  @paintings[name] = Painting { canvas, fingerprint, edition, trouble }
+  @paintings[name] = Painting { canvas, fingerprint, edition, state: kept.map(_ => ()) }
 }

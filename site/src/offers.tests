@@ -104,7 +104,7 @@ test "a later visit sweeps away the snow that was left behind, and no other" {
     == [bern, none, "Oslo's snow"]
 }
 
-test "a shelf that can't be read doesn't get its snow swept away" {
+test "a damaged shelf doesn't get its snow swept away" {
   set_time_limit(120s)
   tab = open_page()
   shrink(tab)

@@ -60,7 +60,7 @@ fn in_words(refusal: Refusal) -> Text {
     :gone => "This globe has been removed or renamed in another tab."
     :taken(other) => "You already have a globe called {other}."
     :no_room => "Couldn't rename it, since this browser has no room. Nothing has changed."
-    :snow_out_of_reach =>
+    :snow_unread =>
       "Couldn't rename it, since this browser wouldn't read its snow. Nothing has changed."
   }
 }

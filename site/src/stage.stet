@@ -8,6 +8,7 @@ import ./framing { Framing }
 import ./hand { Grip, Hand }
 import ./keeping
 import ./keepsake
+import ./kept_snow { Sound }
 import ./messages
 import ./paint/picture { Look }
 import ./scene { Scene }
@@ -100,14 +101,15 @@ pub view Stage(name: Str, shows_currents: Bool) {
 fn bring_on(take name: Text, framing: Framing) -> Scene {
   @wants_snow_back = false
   match take await keeping.take_down(name) {
-    :sound(globe) => {
+    :found(sound) => {
+      Sound { globe, .. } = take sound
       @hand = Hand(globe.tilt)
       @snow_count = Census.of(globe.snow)
       return Scene.of(globe, name, framing)
     }
     :damaged => messages.snow_damaged([name])
-    :out_of_reach => messages.snow_unread(name)
-    :nothing => {}
+    :unread => messages.snow_unread(name)
+    :missing => {}
   }
 
   Scene(name, framing)
