@@ -6,6 +6,7 @@ import uploads
 import extra/sortable { Sortable }
 import widgets/dialog
 import ./keeping
+import ./kept_names
 import ./miniature { Miniature }
 import ./names { is_same_city }
 import ./paint/ornament
@@ -33,14 +34,10 @@ pub view Cabinet(name: Str, on.close, on.choose: Text, on.renamed: Text) {
     <header>
       <hgroup>
         <h2 id="cabinet-title">"Your cabinet"</h2>
-        <p class="hint">{keeping.spellings.size.with_noun("globe", "globes")}</p>
+        <p class="hint">{kept_names.spellings.size.with_noun("globe", "globes")}</p>
       </hgroup>
       <div class="files">
-        <button
-          class="small"
-          disabled={keeping.spellings.is_empty()}
-          on.click={keeping.carry_out(:save)}
-        >
+        <button class="small" disabled={kept_names.spellings.is_empty()} on.click={keeping.save()}>
           <Icon name={icons.download}/>"Save the cabinet"
         </button>
         <uploads.FileButton
@@ -57,16 +54,16 @@ pub view Cabinet(name: Str, on.close, on.choose: Text, on.renamed: Text) {
       </button>
     </header>
     <div class="case" tabindex="-1">
-      if keeping.spellings.is_empty() {
+      if kept_names.spellings.is_empty() {
         <p class="hint bare">"The globes that you keep will stand here, each with its snow."</p>
       } else {
         <Sortable
-          items={keeping.spellings}
+          items={kept_names.spellings}
           id={kept => kept}
           name={kept => kept}
           label="Your globes"
           flow={:across}
-          on.move={keeping.carry_out(:move(value.id, value.to.index - value.from.index))}
+          on.move={keeping.move(value.id, value.to.index - value.from.index)}
         >
           view row(kept) {
             <Exhibit
@@ -114,18 +111,18 @@ view Exhibit(name: Str, is_shown: Bool, on.choose, on.rename) {
     <div class="tools">
       <button
         aria-label="Move {name} earlier"
-        aria-disabled={keeping.spellings.first() == name}
-        on.click={keeping.carry_out(:move(name, -1))}
+        aria-disabled={kept_names.spellings.first() == name}
+        on.click={keeping.move(name, -1)}
       >
         <Icon name={icons.chevron_left}/>
       </button>
-      <button aria-label="Remove {name}" on.click={keeping.carry_out(:remove(name))}>
+      <button aria-label="Remove {name}" on.click={keeping.remove(name)}>
         <Icon name={icons.trash_2}/>
       </button>
       <button
         aria-label="Move {name} later"
-        aria-disabled={keeping.spellings.last() == name}
-        on.click={keeping.carry_out(:move(name, 1))}
+        aria-disabled={kept_names.spellings.last() == name}
+        on.click={keeping.move(name, 1)}
       >
         <Icon name={icons.chevron_right}/>
       </button>

@@ -2,51 +2,42 @@
 // file of its own, so that damage to one can't reach the others.
 import browser
 import json
-import storage
 import ./cabinet_file { Entry }
 import ./collection { Collection, Rename, after_renames }
+import ./errands
 import ./keepsake { Keepsake }
+import ./kept_names
 import ./kept_snow { Kept, Sound, checked }
 import ./messages { UndoOffer }
 import ./names { engraved, is_same_city }
 import ./offers
 import ./rehousing { rehoused }
-import ./shelf_copy { shelf_key }
+import ./shelf_copy
 import ./snow_files { Order, key_of, order_to_restore }
+import ./turns
 
 const file_name = "Snow globe cabinet.json"
-
-// A tab's write takes a few milliseconds to reach the others, so its turn lasts this much longer.
-const handover = 50ms
-
-// This is only read. A slot goes on showing a change that it couldn't save, and saves it later.
-live saved = storage.slot(shelf_key, Collection {})
-
-pub fn has(name: Str) -> Bool { @saved.value.has(name) }
-live names_on_shelf = @saved.value.on_shelf()
-pub live spellings = @names_on_shelf.map(kept => engraved(kept))
 
 // Until this is true, the shelf may be one that a crash has left out of date.
 var is_open = false
 
 task open_shelf {
-  if await shelf_copy.is_newer() {
-    carry_out(:catch_up)
-    await until not carry_out.running
-  }
-
+  await errands.recover_from_crash()
   @is_open = true
 
   // Sweeping can wait until the page has been painted. Without locks, it might take another tab's
   // snow.
   await sleep(10s)
-  if window.is_secure_context { carry_out(:sweep) }
+  if not window.is_secure_context { return }
+  _ = await errands.carry_out_unasked(() => if kept_names.is_complete() { await sweep() })
 }
 
 pub fn take_down(name: Str) -> Kept<Sound> {
   await until @is_open
-  if not has(name) { return :missing }
-  await until not carry_out.running
+  if not kept_names.has(name) { return :missing }
+
+  // An errand that's been asked for may be about to change this snow.
+  await until turns.are_all_over
   checked(await snow_files.read(key_of(name)), name)
 }
 
@@ -62,100 +53,63 @@ var renames = List<Rename>()
 
 task notice_renames {
   loop {
-    before = copy @names_on_shelf
-    await until @names_on_shelf != before
-    rename = Rename.between(before, @names_on_shelf) else continue
+    before = copy kept_names.on_shelf
+    await until kept_names.on_shelf != before
+    rename = Rename.between(before, kept_names.on_shelf) else continue
     @order_before = rename.applied_to(@order_before)
     @renames.push(rename)
   }
 }
 
-pub type Errand =
-  | keep(name: Text, snow: Text)
-  | keep_snow(name: Text, snow: Text)
-  | move(name: Text, places: Int)
-  | rename(name: Text, new_name: Text)
-  | remove(Text)
-  | put_back(Removal)
-  | forget(Text)
-  | add(List<Entry>)
-  | save
-  | catch_up
-  | sweep
+pub action keep(name: Text, snow: Text) {
+  overlap if running
 
-// Changes are made one at a time, among all the tabs. Only a secure page has locks for that.
-pub action carry_out(errand: Errand) {
-  queue if running
-
-  if not window.is_secure_context { return await make_change(errand) }
-  _ = await navigator.locks.request(shelf_key, _ => {
-    await make_change(errand)
-    await sleep(handover)
-  }) catch _ {
-    if errand is not :sweep { messages.no_room("change your shelf") }
-    none
-  }
+  _ = await errands.carry_out(() => {
+    if kept_names.has(name) { return }
+    is_kept = await bring_in([(key_of(name), :write(snow))], it => it.keep(name))
+    if not is_kept { messages.no_room("keep {name}") }
+  })
 }
 
-fn make_change(errand: Errand) {
-  await shelf_copy.restore_if_newer()
-  @saved.read_again()
-  match errand {
-    :keep(name, snow) => await keep(name, snow)
-    :keep_snow(name, snow) => await keep_snow(name, snow)
-    :move(name, places) => {
-      if not change_shelf(it => it.move(name, places)) { messages.no_room("move {name}") }
+pub action keep_snow(name: Text, snow: Text) {
+  overlap if running
+
+  _ = await errands.carry_out(() => {
+    if not kept_names.has(name) {
+      messages.gone_before_snow_was_kept(name)
+    } else if await with_room(() => await snow_files.apply(key_of(name), :write(snow))) {
+      messages.snow_kept(name)
+    } else {
+      messages.no_room("keep this snow")
     }
-    :rename(name, new_name) => @rename_refusal = await rename(name, new_name)
-    :remove(name) => await remove(name)
-    :put_back(removal) => await put_back(removal)
-    :forget(name) => await forget(name)
-    :add(globes) => await add(globes)
-    :save => await save()
-    :catch_up => {}
-    :sweep => if shelf_copy.is_current and not @saved.is_unreadable { await sweep() }
-  }
+  })
 }
 
-fn keep(name: Str, snow: Str) {
-  if has(name) { return }
-  is_kept = await bring_in([(key_of(name), :write(snow))], it => it.keep(name))
-  if not is_kept { messages.no_room("keep {name}") }
-}
+pub action move(name: Text, places: Int) {
+  overlap if running
 
-fn keep_snow(name: Str, snow: Str) {
-  if not has(name) {
-    messages.gone_before_snow_was_kept(name)
-  } else if await with_room(() => await snow_files.apply(key_of(name), :write(snow))) {
-    messages.snow_kept(name)
-  } else {
-    messages.no_room("keep this snow")
-  }
+  _ = await errands.carry_out(() => {
+    if not kept_names.change(it => it.move(name, places)) { messages.no_room("move {name}") }
+  })
 }
 
 // `taken` has the other globe's spelling.
 pub type Refusal = gone | taken(Text) | no_room | snow_unread
 
-var rename_refusal: Refusal? = none
-
-// Waits for its turn, and returns none if the globe was renamed.
-pub fn ask_to_rename(name: Str, new_name: Str) -> Refusal? {
-  // This stands if the turn never comes.
-  @rename_refusal = :no_room
-  carry_out(:rename(name, new_name))
-  await until not carry_out.running
-  @rename_refusal
+// Returns none if the globe was renamed.
+pub fn rename(name: Str, new_name: Str) -> Refusal? {
+  await errands.carry_out(() => await rename_now(name, new_name)) else some(:no_room)
 }
 
 // The snow is under both names when the list changes, so a rename happens whole or not at all.
-fn rename(name: Str, new_name: Str) -> Refusal? {
-  if not @saved.value.may_rename(name, new_name) {
-    if not has(name) { return :gone }
-    return :taken(engraved(@saved.value.spelling_of(new_name) else new_name))
+fn rename_now(name: Str, new_name: Str) -> Refusal? {
+  if not kept_names.list.may_rename(name, new_name) {
+    if not kept_names.has(name) { return :gone }
+    return :taken(engraved(kept_names.list.spelling_of(new_name) else new_name))
   }
 
   if is_same_city(name, new_name) {
-    is_respelled = await with_room(() => change_shelf(it => it.rename(name, new_name)))
+    is_respelled = await with_room(() => kept_names.change(it => it.rename(name, new_name)))
     return if is_respelled { none } else { :no_room }
   }
 
@@ -174,14 +128,18 @@ fn rename(name: Str, new_name: Str) -> Refusal? {
 }
 
 // The snow stays in the browser while Undo is on offer, so that Undo needs next to no room.
-fn remove(shown: Str) {
-  name = @saved.value.spelling_of(shown) else return
-  snow = await snow_files.read(key_of(name))
-  order = @saved.value.with_removed(@order_before)
-  if not change_shelf(it => it.remove(name)) { return messages.no_room("remove {shown}") }
-  @order_before = order
-  removal = Removal { name, snow, order, renames_seen: @renames.size }
-  offer_undo(removal, :first)
+pub action remove(shown: Text) {
+  overlap if running
+
+  _ = await errands.carry_out(() => {
+    name = kept_names.list.spelling_of(shown) else return
+    snow = await snow_files.read(key_of(name))
+    order = kept_names.list.with_removed(@order_before)
+    if not kept_names.change(it => it.remove(name)) { return messages.no_room("remove {shown}") }
+    @order_before = order
+    removal = Removal { name, snow, order, renames_seen: @renames.size }
+    offer_undo(removal, :first)
+  })
 }
 
 action offer_undo(removal: Removal, offer: UndoOffer) {
@@ -189,17 +147,16 @@ action offer_undo(removal: Removal, offer: UndoOffer) {
 
   await offers.hold(key_of(removal.name), () => {
     if await messages.offer_undo(engraved(removal.name), offer) {
-      carry_out(:put_back(removal))
-      await until not carry_out.running
+      _ = await errands.carry_out(() => await put_back(removal))
     }
   })
 
-  carry_out(:forget(removal.name))
+  _ = await errands.carry_out(() => await forget(removal.name))
 }
 
 fn put_back(removal: Removal) {
   name = removal.name
-  if has(name) { return messages.kept_again(engraved(name)) }
+  if kept_names.has(name) { return messages.kept_again(engraved(name)) }
   order = after_renames(removal.order, name, @renames[removal.renames_seen..])
   file = (key_of(name), order_to_restore(removal.snow))
   if await bring_in([file], it => it.put_back(name, order)) { return }
@@ -208,26 +165,31 @@ fn put_back(removal: Removal) {
 
 fn forget(name: Str) { await drop_unowned([key_of(name)]) }
 
-fn save() {
-  var globes = List<Entry>()
-  for name in copy @spellings {
-    snow: json.RawJson? = match checked(await snow_files.read(key_of(name)), name) {
-      :missing => none
-      :damaged => cabinet_file.damaged_snow()
-      :unread => return messages.cabinet_not_saved(name)
-      :found(sound) => cabinet_file.as_snow(sound.text)
+pub action save() {
+  overlap if running
+
+  _ = await errands.carry_out(() => {
+    var globes = List<Entry>()
+    for name in copy kept_names.spellings {
+      snow: json.RawJson? = match checked(await snow_files.read(key_of(name)), name) {
+        :missing => none
+        :damaged => cabinet_file.damaged_snow()
+        :unread => return messages.cabinet_not_saved(name)
+        :found(sound) => cabinet_file.as_snow(sound.text)
+      }
+
+      globes.push(Entry { name, snow })
     }
 
-    globes.push(Entry { name, snow })
-  }
-
-  Files.download(File([cabinet_file.write(globes)], file_name, type: "application/json"))
-  messages.snow_damaged(
-    globes.filter(it => it.snow == cabinet_file.damaged_snow()).map(it => it.name)
-  )
+    Files.download(File([cabinet_file.write(globes)], file_name, type: "application/json"))
+    messages.snow_damaged(
+      globes.filter(it => it.snow == cabinet_file.damaged_snow()).map(it => it.name)
+    )
+  })
 }
 
-// Checking the snow is the slow part, so that's done before other changes are held up.
+// Checking the snow is the slow part, so that's done before other changes are held up. The button
+// looks busy for as long as this is running.
 pub action add_from(file: File) {
   queue if running
 
@@ -241,20 +203,18 @@ pub action add_from(file: File) {
       none => cabinet_file.damaged_snow()
     }
 
+    // A large file takes seconds, and the page can only paint and answer while this waits.
     await sleep(1ms)
   }
 
-  carry_out(:add(globes))
-
-  // Its button looks busy for as long as this is running.
-  await until not carry_out.running
+  _ = await errands.carry_out(() => await add(globes))
 }
 
 // The names go on the shelf all at once, after their snow, so a file is added whole or not at all.
 fn add(offered: [Entry]) {
-  var after = copy @saved.value
+  var after = copy kept_names.list
   after.add_last(offered.map(it => it.name))
-  names = after.names[@saved.value.names.size..]
+  names = after.names[kept_names.list.names.size..]
   fresh = names.filter_map(name => offered.first_where(it => it.name == name))
   files = fresh.map(entry => {
     order: Order = if entry.snow is some(raw) { :write(raw.text()) } else { :delete }
@@ -267,21 +227,6 @@ fn add(offered: [Entry]) {
   messages.snow_damaged(
     fresh.filter(it => it.snow == cabinet_file.damaged_snow()).map(it => it.name)
   )
-}
-
-// Returns false if there's no room. A damaged shelf is set aside, as a slot's would be.
-fn change_shelf(change: fn(edit Collection)) -> Bool {
-  @saved.read_again()
-  if @saved.is_unreadable
-      and not Storage.set(:local, "{shelf_key}.unread", Storage.get(:local, shelf_key)) {
-    return false
-  }
-
-  var changed = copy @saved.value
-  change(edit changed)
-  is_saved = Storage.set(:local, shelf_key, json.encode(changed))
-  @saved.read_again()
-  is_saved
 }
 
 // A snow file's key, and what's to be done to it.
@@ -305,7 +250,7 @@ fn bring_in(files: [SnowFile], change: fn(edit Collection)) -> Bool {
     }
   }
 
-  is_made = await with_room(() => await write_unowned(writes) and change_shelf(change))
+  is_made = await with_room(() => await write_unowned(writes) and kept_names.change(change))
   _ = await write_unowned(if is_made { if_made } else { if_refused })
   is_made
 }
@@ -336,7 +281,7 @@ fn sweep() { await drop_unowned(await snow_files.all_keys()) }
 // Deletes these files, except any that a kept globe owns or that Undo is offering to bring back.
 fn drop_unowned(keys: [Text]) {
   on_offer = await offers.held()
-  owned = Set.of(@saved.value.names.map(name => key_of(name)))
+  owned = Set.of(kept_names.list.names.map(name => key_of(name)))
   unowned = keys.filter(key => not owned.has(key) and not on_offer.has(key))
   _ = await write_unowned(unowned.map(key => (key, Order.delete)))
 }

@@ -29,6 +29,9 @@ pub fn no_room(deed: Str) {
   refuse("Couldn't {deed}, since this browser has no room. Nothing has changed.")
 }
 
+// A browser that blocks site data refuses its locks too.
+pub fn turn_refused() { no_room("change your shelf") }
+
 // The first offer follows a removal, and another follows each Undo that there's no room for.
 pub type UndoOffer = first | after_no_room
 

@@ -2,7 +2,7 @@
 // painted when it's scrolled into view, and then remembered.
 import browser
 import fnv
-import ./keeping
+import ./kept_names
 import ./kept_snow { Kept, checked }
 import ./paint/ornament
 import ./snow_files
@@ -106,6 +106,6 @@ fn bring_up_to_date(take name: Text) {
     else => ornament.paint_without_snow(name)
   }
 
-  @paintings.retain((painted, _) => keeping.spellings.has(painted))
+  @paintings.retain((painted, _) => kept_names.spellings.has(painted))
   @paintings[name] = Painting { canvas, fingerprint, edition, state: kept.map(_ => ()) }
 }

@@ -13,7 +13,7 @@ pub view Renaming(name: Str, on.cancel, on.renamed: Text) {
 
     new_name = names.spelled(@typed) else return complain("A globe's name can't be blank.")
     @complaint = none
-    match await keeping.ask_to_rename(name, new_name) {
+    match await keeping.rename(name, new_name) {
       some(refusal) => complain(in_words(refusal))
       none => await on.renamed(new_name)
     }

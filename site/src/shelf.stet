@@ -2,6 +2,7 @@
 import icons { Icon }
 import ./cabinet { Cabinet }
 import ./keeping
+import ./kept_names
 import ./miniature { Miniature }
 import ./names { is_same_city }
 import ./paint/ornament
@@ -13,7 +14,7 @@ const double_press = 750.0
 // `name` is the one on show, and `on.renamed` is only about that globe.
 pub view Shelf(name: Str, on.choose: Text, on.renamed: Text) {
   var is_cabinet_open = false
-  live is_kept = keeping.has(name)
+  live is_kept = kept_names.has(name)
 
   // The globe that was last kept or removed here, and when that press was made.
   var last_press: (Text, F64)? = none
@@ -25,7 +26,7 @@ pub view Shelf(name: Str, on.choose: Text, on.renamed: Text) {
     }
 
     @last_press = (Text(name), pressed_at)
-    if @is_kept { keeping.carry_out(:remove(name)) } else { stage.ask_to_keep(name) }
+    if @is_kept { keeping.remove(name) } else { stage.ask_to_keep(name) }
   }
 
   <section class="shelf">
@@ -39,11 +40,11 @@ pub view Shelf(name: Str, on.choose: Text, on.renamed: Text) {
         }
       </button>
     </div>
-    if keeping.spellings.is_empty() {
+    if kept_names.spellings.is_empty() {
       <p class="hint plank">"The globes that you keep will stand here."</p>
     } else {
       <ul class="plank">
-        for kept in keeping.spellings key kept {
+        for kept in kept_names.spellings key kept {
           <Souvenir name={kept} is_shown={is_same_city(kept, name)} on.choose={on.choose(kept)}/>
         }
       </ul>

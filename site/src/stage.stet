@@ -119,7 +119,7 @@ fn keep_if_asked(scene: Scene) {
   request = @wants_kept else return
   if not scene.is_of(request.name) { return }
   (name, snow) = (request.name, keepsake.write(scene.globe))
-  keeping.carry_out(if request.is_new { :keep(name, snow) } else { :keep_snow(name, snow) })
+  if request.is_new { keeping.keep(name, snow) } else { keeping.keep_snow(name, snow) }
   @wants_kept = none
 }
 
