@@ -3,7 +3,7 @@
 import browser
 import json
 import ./cabinet_file { Entry }
-import ./collection { Collection, Rename, after_renames }
+import ./collection { Rename, after_renames }
 import ./errands
 import ./keepsake { Keepsake }
 import ./kept_names
@@ -12,7 +12,7 @@ import ./messages { UndoOffer }
 import ./names { engraved, is_same_city }
 import ./offers
 import ./rehousing { rehoused }
-import ./shelf_copy
+import ./safekeeping { Arrival, bring_in }
 import ./snow_files { Order, key_of, order_to_restore }
 import ./turns
 
@@ -29,7 +29,9 @@ task open_shelf {
   // snow.
   await sleep(10s)
   if not window.is_secure_context { return }
-  _ = await errands.carry_out_unasked(() => if kept_names.is_complete() { await sweep() })
+  _ = await errands.carry_out_unasked(() => {
+    if kept_names.is_complete() { await safekeeping.sweep() }
+  })
 }
 
 pub fn take_down(name: Str) -> Kept<Sound> {
@@ -66,7 +68,7 @@ pub action keep(name: Text, snow: Text) {
 
   _ = await errands.carry_out(() => {
     if kept_names.has(name) { return }
-    is_kept = await bring_in([(key_of(name), :write(snow))], it => it.keep(name))
+    is_kept = await bring_in([Arrival { name, order: :write(snow) }], it => it.keep(name))
     if not is_kept { messages.no_room("keep {name}") }
   })
 }
@@ -77,7 +79,7 @@ pub action keep_snow(name: Text, snow: Text) {
   _ = await errands.carry_out(() => {
     if not kept_names.has(name) {
       messages.gone_before_snow_was_kept(name)
-    } else if await with_room(() => await snow_files.apply(key_of(name), :write(snow))) {
+    } else if await safekeeping.replace_snow(name, snow) {
       messages.snow_kept(name)
     } else {
       messages.no_room("keep this snow")
@@ -101,7 +103,6 @@ pub fn rename(name: Str, new_name: Str) -> Refusal? {
   await errands.carry_out(() => await rename_now(name, new_name)) else some(:no_room)
 }
 
-// The snow is under both names when the list changes, so a rename happens whole or not at all.
 fn rename_now(name: Str, new_name: Str) -> Refusal? {
   if not kept_names.list.may_rename(name, new_name) {
     if not kept_names.has(name) { return :gone }
@@ -109,7 +110,8 @@ fn rename_now(name: Str, new_name: Str) -> Refusal? {
   }
 
   if is_same_city(name, new_name) {
-    is_respelled = await with_room(() => kept_names.change(it => it.rename(name, new_name)))
+    is_respelled =
+      await safekeeping.with_room(() => kept_names.change(it => it.rename(name, new_name)))
     return if is_respelled { none } else { :no_room }
   }
 
@@ -121,9 +123,9 @@ fn rename_now(name: Str, new_name: Str) -> Refusal? {
     :found(sound) => :write(keepsake.write(rehoused(sound.globe, new_name)))
   }
 
-  is_renamed = await bring_in([(key_of(new_name), order)], it => it.rename(name, new_name))
+  is_renamed = await bring_in([Arrival { name: new_name, order }], it => it.rename(name, new_name))
   if not is_renamed { return :no_room }
-  await forget(name)
+  await safekeeping.forget(name)
   none
 }
 
@@ -151,19 +153,17 @@ action offer_undo(removal: Removal, offer: UndoOffer) {
     }
   })
 
-  _ = await errands.carry_out(() => await forget(removal.name))
+  _ = await errands.carry_out(() => await safekeeping.forget(removal.name))
 }
 
 fn put_back(removal: Removal) {
   name = removal.name
   if kept_names.has(name) { return messages.kept_again(engraved(name)) }
   order = after_renames(removal.order, name, @renames[removal.renames_seen..])
-  file = (key_of(name), order_to_restore(removal.snow))
-  if await bring_in([file], it => it.put_back(name, order)) { return }
+  arrival = Arrival { name, order: order_to_restore(removal.snow) }
+  if await bring_in([arrival], it => it.put_back(name, order)) { return }
   offer_undo(removal, :after_no_room)
 }
-
-fn forget(name: Str) { await drop_unowned([key_of(name)]) }
 
 pub action save() {
   overlap if running
@@ -210,78 +210,20 @@ pub action add_from(file: File) {
   _ = await errands.carry_out(() => await add(globes))
 }
 
-// The names go on the shelf all at once, after their snow, so a file is added whole or not at all.
 fn add(offered: [Entry]) {
   var after = copy kept_names.list
   after.add_last(offered.map(it => it.name))
   names = after.names[kept_names.list.names.size..]
   fresh = names.filter_map(name => offered.first_where(it => it.name == name))
-  files = fresh.map(entry => {
-    order: Order = if entry.snow is some(raw) { :write(raw.text()) } else { :delete }
-    (key_of(entry.name), order)
+  arrivals = fresh.map(entry => Arrival {
+    name: entry.name,
+    order: if entry.snow is some(raw) { :write(raw.text()) } else { :delete },
   })
 
-  is_added = names.is_empty() or await bring_in(files, it => it.add_last(names))
+  is_added = names.is_empty() or await bring_in(arrivals, it => it.add_last(names))
   if not is_added { return messages.no_room("add that file's globes") }
   messages.globes_added(fresh.size, offered.size - fresh.size)
   messages.snow_damaged(
     fresh.filter(it => it.snow == cabinet_file.damaged_snow()).map(it => it.name)
   )
-}
-
-// A snow file's key, and what's to be done to it.
-type SnowFile = (Text, Order)
-
-// Puts names on the shelf, after their snow, so that none is ever there without it. Returns false
-// if there's no room. Snow that Undo is offering under one of those names must outlast a refusal,
-// so it's replaced last, and is deleted only once the change has been made.
-fn bring_in(files: [SnowFile], change: fn(edit Collection)) -> Bool {
-  on_offer = await offers.held()
-  var writes = files.filter(((key, _)) => not on_offer.has(key))
-  var if_made = List<SnowFile>(), if_refused = List<SnowFile>()
-  for (key, snow) in files.filter(((key, _)) => on_offer.has(key)) {
-    offered = order_to_restore(await snow_files.read(key))
-    if snow == offered { continue }
-    if snow is :delete {
-      if_made.push((key, snow))
-    } else {
-      writes.push((key, snow))
-      if_refused.push((key, offered))
-    }
-  }
-
-  is_made = await with_room(() => await write_unowned(writes) and kept_names.change(change))
-  _ = await write_unowned(if is_made { if_made } else { if_refused })
-  is_made
-}
-
-// No kept globe owns these files, but a crash could still bring back one that did.
-fn write_unowned(files: [SnowFile]) -> Bool {
-  if not files.is_empty() { await shelf_copy.make() }
-  for (key, snow) in files {
-    if not await snow_files.apply(key, snow) { return false }
-  }
-
-  true
-}
-
-// A write that fails gets one more try, after the snow that's been left behind has gone.
-fn with_room(write: fn() -> Bool) -> Bool {
-  for _ in 0..2 {
-    if await write() { return true }
-    await sweep()
-  }
-
-  false
-}
-
-// Snow is left behind by a change that's cut short, or by a tab that closes while it offers Undo.
-fn sweep() { await drop_unowned(await snow_files.all_keys()) }
-
-// Deletes these files, except any that a kept globe owns or that Undo is offering to bring back.
-fn drop_unowned(keys: [Text]) {
-  on_offer = await offers.held()
-  owned = Set.of(kept_names.list.names.map(name => key_of(name)))
-  unowned = keys.filter(key => not owned.has(key) and not on_offer.has(key))
-  _ = await write_unowned(unowned.map(key => (key, Order.delete)))
 }

@@ -1,6 +1,5 @@
-// A killed browser keeps its files, but may lose the last minute of its local storage. That would
-// bring back names whose snow has gone since. So the shelf is copied to a file before any snow
-// goes, and a shelf that turns out to be older than its copy is replaced by it.
+// A copy of the shelf in a file, which a crash can't set back as it can local storage. A shelf that
+// turns out to be older than its copy is replaced by it. safekeeping.stet says when it's made.
 import browser
 import json { Json }
 
@@ -14,7 +13,7 @@ ShelfCopy is Json { is_saved = true }
 
 fn last_number() -> Int { Storage.get(:local, copy_key)?.to_int() else 0 }
 
-// A full browser goes without, since it has to be able to make room.
+// This does nothing if there's no room.
 pub fn make() {
   before = Storage.get(:local, copy_key)
   made = ShelfCopy { number: last_number() + 1, shelf: Storage.get(:local, shelf_key) }
