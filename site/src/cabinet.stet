@@ -11,6 +11,7 @@ import ./miniature { Miniature }
 import ./names { is_same_city }
 import ./paint/ornament
 import ./renaming { Renaming }
+import ./undo
 
 // `name` is the one on show, and `on.renamed` is only about that globe.
 pub view Cabinet(name: Str, on.close, on.choose: Text, on.renamed: Text) {
@@ -116,7 +117,7 @@ view Exhibit(name: Str, is_shown: Bool, on.choose, on.rename) {
       >
         <Icon name={icons.chevron_left}/>
       </button>
-      <button aria-label="Remove {name}" on.click={keeping.remove(name)}>
+      <button aria-label="Remove {name}" on.click={undo.remove(name)}>
         <Icon name={icons.trash_2}/>
       </button>
       <button

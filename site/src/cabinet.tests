@@ -90,16 +90,6 @@ test "a globe keeps the focus as it's moved to either end" {
   }
 }
 
-test "two removals can be undone in either order" {
-  set_time_limit(120s)
-  tab = open_cabinet(without_snow(["Oslo", "Lima", "Riga"]))
-  press(tab, "Remove Lima")
-  press(tab, "Remove Oslo")
-  press(tab, css(".toast:{each("first", "last")}-child button", text: "Undo"))
-  press(tab, "Undo")
-  expect in_cabinet(tab) == ["Oslo", "Lima", "Riga"]
-}
-
 test "Undo is in reach on a phone, for a name of any length, and after the cabinet has closed" {
   set_time_limit(120s)
   name = "w".repeat(1000)

@@ -118,7 +118,8 @@ pub fn Collection.rename(edit self, name: Str, new_name: Str) {
   @names = @on_shelf().map(kept => if is_same_city(kept, name) { Text(new_name) } else { kept })
 }
 
-// Brings a removed globe back. `order` is how the names stood then, with this one among them.
+// Brings a removed globe back. `order` is how the names stood then, with this one among them, and
+// undo_places.stet works that out.
 pub fn Collection.put_back(edit self, name: Str, order: [Text]) {
   claim if old @has(name) {
     @names == old @names
@@ -132,46 +133,6 @@ pub fn Collection.put_back(edit self, name: Str, order: [Text]) {
   ahead = order[..order.find_where(other => other == name) else 0]
   newly_kept = @names.find_where(other => order.has(other)) else @names.size
   @names.insert(newly_kept + @names[newly_kept..].count(other => ahead.has(other)), name)
-}
-
-// The names, with any from an earlier order that have gone since put back in their places. So
-// several removals can be undone in any order.
-pub fn Collection.with_removed(self, earlier: [Text]) -> List<Text> {
-  var whole = copy self
-  for name in earlier {
-    if not @names.has(name) { whole.put_back(name, earlier) }
-  }
-
-  whole.names
-}
-
-pub data Rename { from: Text, to: Text }
-
-// No other change leaves every name but one in its place.
-pub fn Rename.between(before: [Text], after: [Text]) -> Rename? {
-  if before.size != after.size { return none }
-  place = try before.find_where(name => not after.has(name))
-  if before[..place] != after[..place] or before[place + 1..] != after[place + 1..] { return none }
-  Rename { from: before[place], to: after[place] }
-}
-
-// Brings an earlier order up to date. Any globe that had the new name then has been removed.
-pub fn Rename.applied_to(self, order: [Text]) -> List<Text> {
-  order
-    .filter(name => is_same_city(name, @from) or not is_same_city(name, @to))
-    .map(name => if is_same_city(name, @from) { Text(@to) } else { name })
-}
-
-// The order that a removed globe goes back to. It has its own name still, whichever globe has had
-// that since.
-pub fn after_renames(order: [Text], removed: Str, renames: [Rename]) -> List<Text> {
-  place = order.find(removed) else panic("a removal's order has its name")
-  var ahead: List<Text> = order[..place], behind: List<Text> = order[place + 1..]
-  for rename in renames {
-    (ahead, behind) = (rename.applied_to(ahead), rename.applied_to(behind))
-  }
-
-  ahead + [Text(removed)] + behind
 }
 
 spec fn others(names: [Text], name: Str) -> [Text] {
@@ -200,50 +161,6 @@ test "any old shelf shows each name's first spelling, in order" (towns: List<Tow
   expect collection.on_shelf() == expected
   collection.remove("LİMA")
   expect collection.on_shelf() == expected.filter(name => not name.starts_with("lima"))
-}
-
-test "removals that are undone in any order leave the shelf as it was" (size: u8, steps: List<u8>) {
-  names = List.filled_by(1 + size % 7, n => "Town {n}")
-  var collection = Collection { names }, order = List<Text>()
-  var removals = Map<Text, List<Text>>()
-  for step in steps {
-    name = names[step % names.size]
-    if removals.swap_remove(name) is some(stood) {
-      collection.put_back(name, stood)
-    } else {
-      order = collection.with_removed(order)
-      removals[name] = order
-      collection.remove(name)
-    }
-
-    expect collection.names == names.filter(other => not removals.has(other))
-  }
-}
-
-test "a removed globe goes back to its place, however the others are renamed" (
-  place: u8,
-  steps: List<(u8, u8)>,
-) {
-  order = List.filled_by(4, n => "Town {n}")
-  removed = order[place % 4]
-  var collection = Collection { names: order }, renames = List<Rename>()
-  collection.remove(removed)
-  for (which, to) in steps {
-    before = copy collection.names
-    collection.rename(before[which % 3], "{["Town", "TOWN"][to % 2]} {to / 2 % 6}")
-    if Rename.between(before, collection.names) is some(rename) { renames.push(rename) }
-  }
-
-  var expected = copy collection.names
-  if not collection.has(removed) { expected.insert(place % 4, removed) }
-  collection.put_back(removed, after_renames(order, removed, renames))
-  expect collection.names == expected
-}
-
-test "keeping, moving and removing aren't taken for a rename" {
-  before: List<Text> = ["Oslo", "Lima", "Riga"]
-  after = each("Bern Oslo Lima Riga", "Lima Oslo Riga", "Oslo Riga", "Bern Oslo Riga")
-  expect Rename.between(before, after.words().list().map(word => Text(word))) is none
 }
 
 test "a globe that's put back keeps its place among later changes, and isn't repeated" {

@@ -3,17 +3,15 @@
 import browser
 import json
 import ./cabinet_file { Entry }
-import ./collection { Rename, after_renames }
 import ./errands
 import ./keepsake { Keepsake }
 import ./kept_names
 import ./kept_snow { Kept, Sound, checked }
-import ./messages { UndoOffer }
+import ./messages
 import ./names { engraved, is_same_city }
-import ./offers
 import ./rehousing { rehoused }
 import ./safekeeping { Arrival, bring_in }
-import ./snow_files { Order, key_of, order_to_restore }
+import ./snow_files { Order, key_of }
 import ./turns
 
 const file_name = "Snow globe cabinet.json"
@@ -41,26 +39,6 @@ pub fn take_down(name: Str) -> Kept<Sound> {
   // An errand that's been asked for may be about to change this snow.
   await until turns.are_all_over
   checked(await snow_files.read(key_of(name)), name)
-}
-
-// All that Undo needs. `order` is how the names stood, with this one among them, once the first
-// `renames_seen` of the renames had been made.
-pub type Removal { name: Text, snow: Kept<Text>, order: List<Text>, renames_seen: Size }
-
-// How the names stood at this tab's last removal, counting those that it had removed before.
-var order_before = List<Text>()
-
-// Undo finds a globe's place by its neighbors' names, so it needs to know of any tab's renames.
-var renames = List<Rename>()
-
-task notice_renames {
-  loop {
-    before = copy kept_names.on_shelf
-    await until kept_names.on_shelf != before
-    rename = Rename.between(before, kept_names.on_shelf) else continue
-    @order_before = rename.applied_to(@order_before)
-    @renames.push(rename)
-  }
 }
 
 pub action keep(name: Text, snow: Text) {
@@ -127,42 +105,6 @@ fn rename_now(name: Str, new_name: Str) -> Refusal? {
   if not is_renamed { return :no_room }
   await safekeeping.forget(name)
   none
-}
-
-// The snow stays in the browser while Undo is on offer, so that Undo needs next to no room.
-pub action remove(shown: Text) {
-  overlap if running
-
-  _ = await errands.carry_out(() => {
-    name = kept_names.list.spelling_of(shown) else return
-    snow = await snow_files.read(key_of(name))
-    order = kept_names.list.with_removed(@order_before)
-    if not kept_names.change(it => it.remove(name)) { return messages.no_room("remove {shown}") }
-    @order_before = order
-    removal = Removal { name, snow, order, renames_seen: @renames.size }
-    offer_undo(removal, :first)
-  })
-}
-
-action offer_undo(removal: Removal, offer: UndoOffer) {
-  overlap if running
-
-  await offers.hold(key_of(removal.name), () => {
-    if await messages.offer_undo(engraved(removal.name), offer) {
-      _ = await errands.carry_out(() => await put_back(removal))
-    }
-  })
-
-  _ = await errands.carry_out(() => await safekeeping.forget(removal.name))
-}
-
-fn put_back(removal: Removal) {
-  name = removal.name
-  if kept_names.has(name) { return messages.kept_again(engraved(name)) }
-  order = after_renames(removal.order, name, @renames[removal.renames_seen..])
-  arrival = Arrival { name, order: order_to_restore(removal.snow) }
-  if await bring_in([arrival], it => it.put_back(name, order)) { return }
-  offer_undo(removal, :after_no_room)
 }
 
 pub action save() {

@@ -1,12 +1,12 @@
 // The collector's shelf, and the buttons that keep a globe on it.
 import icons { Icon }
 import ./cabinet { Cabinet }
-import ./keeping
 import ./kept_names
 import ./miniature { Miniature }
 import ./names { is_same_city }
 import ./paint/ornament
 import ./stage
+import ./undo
 
 // In milliseconds. It's longer than a slow double click, and shorter than a change of mind.
 const double_press = 750.0
@@ -26,7 +26,7 @@ pub view Shelf(name: Str, on.choose: Text, on.renamed: Text) {
     }
 
     @last_press = (Text(name), pressed_at)
-    if @is_kept { keeping.remove(name) } else { stage.ask_to_keep(name) }
+    if @is_kept { undo.remove(name) } else { stage.ask_to_keep(name) }
   }
 
   <section class="shelf">
