@@ -11,6 +11,7 @@ import ./miniature { Miniature }
 import ./names { is_same_city }
 import ./paint/ornament
 import ./renaming { Renaming }
+import ./transfer
 import ./undo
 
 // `name` is the one on show, and `on.renamed` is only about that globe.
@@ -38,14 +39,14 @@ pub view Cabinet(name: Str, on.close, on.choose: Text, on.renamed: Text) {
         <p class="hint">{kept_names.spellings.size.with_noun("globe", "globes")}</p>
       </hgroup>
       <div class="files">
-        <button class="small" disabled={kept_names.spellings.is_empty()} on.click={keeping.save()}>
+        <button class="small" disabled={kept_names.spellings.is_empty()} on.click={transfer.save()}>
           <Icon name={icons.download}/>"Save the cabinet"
         </button>
         <uploads.FileButton
           class="small"
           multiple={false}
-          aria-busy={keeping.add_from.running}
-          on.files={for file in value { keeping.add_from(file) }}
+          aria-busy={transfer.add_from.running}
+          on.files={for file in value { transfer.add_from(file) }}
         >
           <Icon name={icons.upload}/>"Add from a file"
         </uploads.FileButton>

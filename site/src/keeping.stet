@@ -1,10 +1,8 @@
-// Keeps the collection in the browser. The names are one short text, and each globe's snow is a
-// file of its own, so that damage to one can't reach the others.
+// Opens the collection, takes a globe down from it, and keeps, moves and renames one.
 import browser
-import json
-import ./cabinet_file { Entry }
+import ./cabinet_file
 import ./errands
-import ./keepsake { Keepsake }
+import ./keepsake
 import ./kept_names
 import ./kept_snow { Kept, Sound, checked }
 import ./messages
@@ -13,8 +11,6 @@ import ./rehousing { rehoused }
 import ./safekeeping { Arrival, bring_in }
 import ./snow_files { Order, key_of }
 import ./turns
-
-const file_name = "Snow globe cabinet.json"
 
 // Until this is true, the shelf may be one that a crash has left out of date.
 var is_open = false
@@ -32,6 +28,7 @@ task open_shelf {
   })
 }
 
+// The snow that's kept under this name, for putting it on show.
 pub fn take_down(name: Str) -> Kept<Sound> {
   await until @is_open
   if not kept_names.has(name) { return :missing }
@@ -105,67 +102,4 @@ fn rename_now(name: Str, new_name: Str) -> Refusal? {
   if not is_renamed { return :no_room }
   await safekeeping.forget(name)
   none
-}
-
-pub action save() {
-  overlap if running
-
-  _ = await errands.carry_out(() => {
-    var globes = List<Entry>()
-    for name in copy kept_names.spellings {
-      snow: json.RawJson? = match checked(await snow_files.read(key_of(name)), name) {
-        :missing => none
-        :damaged => cabinet_file.damaged_snow()
-        :unread => return messages.cabinet_not_saved(name)
-        :found(sound) => cabinet_file.as_snow(sound.text)
-      }
-
-      globes.push(Entry { name, snow })
-    }
-
-    Files.download(File([cabinet_file.write(globes)], file_name, type: "application/json"))
-    messages.snow_damaged(
-      globes.filter(it => it.snow == cabinet_file.damaged_snow()).map(it => it.name)
-    )
-  })
-}
-
-// Checking the snow is the slow part, so that's done before other changes are held up. The button
-// looks busy for as long as this is running.
-pub action add_from(file: File) {
-  queue if running
-
-  bytes = await Files.read_bytes(file) else return messages.file_unread()
-  var globes = cabinet_file.read(bytes) else return messages.not_a_cabinet()
-  for edit entry in globes {
-    entry.name = engraved(entry.name)
-    snow = entry.snow else continue
-    entry.snow = match keepsake.read(snow.text(), entry.name) {
-      some(globe) => json.encode_raw(Keepsake.of(globe))
-      none => cabinet_file.damaged_snow()
-    }
-
-    // A large file takes seconds, and the page can only paint and answer while this waits.
-    await sleep(1ms)
-  }
-
-  _ = await errands.carry_out(() => await add(globes))
-}
-
-fn add(offered: [Entry]) {
-  var after = copy kept_names.list
-  after.add_last(offered.map(it => it.name))
-  names = after.names[kept_names.list.names.size..]
-  fresh = names.filter_map(name => offered.first_where(it => it.name == name))
-  arrivals = fresh.map(entry => Arrival {
-    name: entry.name,
-    order: if entry.snow is some(raw) { :write(raw.text()) } else { :delete },
-  })
-
-  is_added = names.is_empty() or await bring_in(arrivals, it => it.add_last(names))
-  if not is_added { return messages.no_room("add that file's globes") }
-  messages.globes_added(fresh.size, offered.size - fresh.size)
-  messages.snow_damaged(
-    fresh.filter(it => it.snow == cabinet_file.damaged_snow()).map(it => it.name)
-  )
 }

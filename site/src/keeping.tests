@@ -1,4 +1,4 @@
-import test_tabs { BrowserTab, becomes_true, css, wait }
+import test_tabs { becomes_true, css, wait }
 import ./helpers {
   all_on_the_glass, base_side, choose, flakes, has_fresh_snowfall, kept_globe, let_snow_settle,
   on_shelf, open_page, press, reload, settled_snow, shrink, stock, stored_snow, tally, tally_of,
