@@ -15,16 +15,16 @@ pub fn Collection.spelling_of(self, name: Str) -> Text? {
 
 // The newest spelling of each name, in its place.
 pub fn Collection.on_shelf(self) -> List<Text> {
-  // No name is lost or made up, and none is listed twice.
-  claim every listed in result { @names.has(listed) }
-  claim every kept in @names { result.any(listed => name_key(listed) == name_key(kept)) }
+  // No name is lost or made up, and none is shown twice.
+  claim every shown in result { @names.has(shown) }
+  claim every kept in @names { result.any(shown => name_key(shown) == name_key(kept)) }
   claim every later in 0..result.size {
     every earlier in 0..later { name_key(result[earlier]) != name_key(result[later]) }
   }
 
   var keys = Set<Text>(), newest = List<Text>()
   for kept in @names {
-    invariant every listed in newest { keys.has(name_key(listed)) and @names.has(listed) }
+    invariant every shown in newest { keys.has(name_key(shown)) and @names.has(shown) }
     invariant every later in 0..newest.size {
       every earlier in 0..later { name_key(newest[earlier]) != name_key(newest[later]) }
     }
@@ -69,14 +69,14 @@ pub fn Collection.remove(edit self, name: Str) {
 // Moves a globe later by this many places, or earlier if that's negative, as far as there's room.
 pub fn Collection.move(edit self, name: Str, places: Int) {
   // It drops an old shelf's hidden spellings, but loses no globe, and moves no other.
-  spec listed = old @on_shelf()
-  claim is_permutation(@names, listed)
-  claim others(@names, name) == others(listed, name)
+  spec shown = old @on_shelf()
+  claim is_permutation(@names, shown)
+  claim others(@names, name) == others(shown, name)
 
   @names = @on_shelf()
   from = @names.find_where(kept => is_same_city(kept, name)) else return
   moved = @names.remove(from)
-  prove others(@names, name) == others(listed, name)
+  prove others(@names, name) == others(shown, name)
   @names.insert((from + places).clamp(0, @names.size), moved)
 }
 
@@ -92,13 +92,13 @@ pub fn Collection.may_rename(self, name: Str, new_name: Str) -> Bool {
 
 // Like a move, it drops an old shelf's hidden spellings.
 pub fn Collection.rename(edit self, name: Str, new_name: Str) {
-  spec listed = old @on_shelf()
+  spec shown = old @on_shelf()
   spec is_allowed = old @may_rename(name, new_name)
   claim if not is_allowed { @names == old @names }
   claim if is_allowed {
-    @names.size == listed.size and every place in 0..listed.size {
+    @names.size == shown.size and every place in 0..shown.size {
       @names[place]
-        == if name_key(listed[place]) == name_key(name) { new_name } else { listed[place] }
+        == if name_key(shown[place]) == name_key(name) { new_name } else { shown[place] }
     }
   }
 
